@@ -1,0 +1,45 @@
+const rules = `"carry_over": true`
+
+fn with_grades(grades: Str) -> Policy { read_policy("\{{rules}, \"grades\": [{grades}]}") }
+
+fn refusal(grades: Str) -> Text {
+  _ = with_grades(grades) catch e { return "{e}" }
+  "accepted"
+}
+
+fn refusal_of_raises(raises: Str) -> Text {
+  refusal(`{"name": "A", "starting_rate": 20, "raises": [` + raises + "]}")
+}
+
+test "a grade's steps are its starting rate and then its raises" {
+  policy = with_grades(`
+    {"name": "A", "starting_rate": 20},
+    {"name": "B", "starting_rate": 30, "raises": [{"rate": 31.5025, "months": 12, "hours": 1976}]}
+    `)
+
+  expect policy.rank_of("B") == 1 and policy.rank_of("b") is none
+  grade = policy.grades[1]
+  expect grade.top_step() == 2 and grade.rate(1) == 30 and grade.rate(2) == 31.5025
+  expect grade.raise_from(1)?.minutes() == 118_560 and grade.raise_from(2) is none
+}
+
+test "a grade needs a name of its own and a rate" {
+  expect refusal(`{"name": "A", "starting_rate": 20}, {"name": "A", "starting_rate": 30}`)
+    .contains("two grades have the same name")
+  expect refusal(`{"name": " ", "starting_rate": 20}`).contains("can't be blank")
+  expect refusal(`{"name": "A", "starting_rate": -1}`).contains("can't be negative")
+}
+
+test "a raise can't be a pay cut" {
+  expect refusal_of_raises(`{"rate": 20, "months": 1, "hours": 1}`) == "accepted"
+  expect refusal_of_raises(`{"rate": 19.99, "months": 1, "hours": 1}`).contains("can't pay less")
+  expect refusal_of_raises(
+    `{"rate": 22, "months": 1, "hours": 1}, {"rate": 21, "months": 1, "hours": 1}`
+  ).contains("can't pay less")
+}
+
+test "a requirement that's left out or misspelled is refused" {
+  expect refusal_of_raises(`{"rate": 21, "months": 1}`).contains("hours")
+  expect refusal_of_raises(`{"rate": 21, "months": 1, "hours": 1, "qualifcation": "X"}`)
+    .contains("qualifcation")
+}
