@@ -36,10 +36,17 @@ pub fn Grade.rate(self, step: Step) -> Rate {
 // Returns none at the top of the grade.
 pub fn Grade.raise_from(self, step: Step) -> read Raise? { @raises.get(step - 1) }
 
+// What unpaid leave does to the waiting time.
+pub type LeaveRule =
+  | counts                   // Nothing.
+  | pauses                   // Each day of leave adds a day.
+  | pauses_after(days: u32)  // The same, apart from the first days of each unbroken absence.
+
 // Every rule decides somebody's pay, so the provider has to state each one.
 pub data Policy {
   grades: List<Grade>,  // from the lowest to the highest
   carry_over: Bool,     // whether minutes beyond a step's hours count toward the next step
+  unpaid_leave: LeaveRule,
 } where has_distinct_names(grades), "two grades have the same name"
 
 pub Policy is Json

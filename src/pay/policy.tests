@@ -1,4 +1,4 @@
-const rules = `"carry_over": true`
+const rules = `"carry_over": true, "unpaid_leave": {"pauses_after": 14}`
 
 fn with_grades(grades: Str) -> Policy { read_policy("\{{rules}, \"grades\": [{grades}]}") }
 
