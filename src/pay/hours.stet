@@ -1,0 +1,83 @@
+// The minutes that count toward a role's steps in one grade, in the order they were worked.
+
+import time
+import ./waiting { Day }
+
+pub data Credit { day: time.DayNumber, minutes: u32, shift_id: Text }
+
+pub type Ledger { pub readonly credits: List<Credit> }
+  claim is_in_order(@credits)
+
+spec fn is_in_order(credits: [Credit]) -> Bool {
+  every later in 0..credits.size {
+    every earlier in 0..later { credits[earlier].day <= credits[later].day }
+  }
+}
+
+spec fn total(credits: [Credit]) -> Int { credits.sum(credit => credit.minutes) }
+
+spec fn total_before(credits: [Credit], day: Day) -> Int {
+  credits.sum(credit => if credit.day < day { Int(credit.minutes) } else { 0 })
+}
+
+// The minutes that have been worked as `day` begins.
+pub spec fn Ledger.worked_before(self, day: Day) -> Int { total_before(@credits, day) }
+
+// Whether the credit at this position is the one that brings the total up to `target`.
+pub spec fn Ledger.is_completed_at(self, target: Int, at: Int) -> Bool {
+  0 <= at < @credits.size and total(@credits[..at]) < target <= total(@credits[..at + 1])
+}
+
+// Credits on the same day stay in the order that they were given.
+pub fn Ledger.new(credits: [Credit]) -> Ledger {
+  claim is_permutation(result.credits, credits)
+
+  Ledger { credits: credits.sorted_by(credit => credit.day) }
+}
+
+pub fn Ledger.minutes_before(self, day: Day) -> Size {
+  claim result == @worked_before(day)
+
+  @credits.sum(credit => if credit.day < day { Int(credit.minutes) } else { 0 })
+}
+
+// Returns the position of the credit that brings the total up to `target`, or none if none does.
+pub fn Ledger.find_completing(self, target: Int) -> Size? {
+  require target > 0
+
+  claim if result is some(at) { @is_completed_at(target, at) }
+  claim every day: Day {
+    (@worked_before(day) >= target) == (result is some(at) and @credits[at].day < day)
+  } by {
+    split_by_day(@credits, result else @credits.size, day)
+  }
+
+  var minutes = 0
+  for at, credit in @credits {
+    invariant minutes == total(@credits[..at]) and minutes < target
+
+    minutes += credit.minutes
+    if minutes >= target { return at }
+  }
+
+  none
+}
+
+// The days before `day` hold either all the credits through `at`, or only some that precede it.
+proof fn split_by_day(credits: [Credit], at: Int, day: Day) {
+  require is_in_order(credits), 0 <= at <= credits.size
+
+  claim if at < credits.size and credits[at].day < day {
+    total_before(credits, day) >= total(credits[..at + 1])
+  } else {
+    total_before(credits, day) <= total(credits[..at])
+  }
+
+  if at < credits.size and credits[at].day < day {
+    prove total_before(credits[..at + 1], day) == total(credits[..at + 1])
+    prove total_before(credits[at + 1..], day) >= 0
+  } else {
+    prove total_before(credits[..at], day) <= total(credits[..at])
+    prove total_before(credits[at..], day) == 0
+  }
+}
