@@ -1,7 +1,35 @@
 // Helpers for the tests of several modules.
 
 import time
+import ./policy { Grade, Policy, Raise, Rate }
+import ./records { Role, Shift, Worker }
 
 pub fn date(text: Str) -> time.Date { time.Date.read(text) else panic("a test's date is valid") }
 
 pub fn day(text: Str) -> time.DayNumber { date(text).day_number() }
+
+fn grade(name: Str, rates: [Rate]) -> Grade {
+  raises = rates[1..].map(rate => Raise { rate, months: 12, hours: 100 })
+  Grade { name, starting_rate: rates[0], raises }
+}
+
+// Every step takes 12 months and 100 hours.
+pub fn sample_policy() -> Policy {
+  Policy {
+    grades: [grade("A", [20, 22, 24]), grade("B", [21, 23, 25, 27]), grade("C", [22, 26])],
+    carry_over: true,
+    unpaid_leave: :pauses,
+  }
+}
+
+pub fn role(name: Str, grade_name: Str = "A", starts: Str = "2024-01-01") -> Role {
+  Role { name, grade: grade_name, starts: date(starts) }
+}
+
+pub fn shift(id: Str, role_name: Str, on: Str, hours: u32) -> Shift {
+  Shift { id, role: role_name, date: date(on), minutes: hours * 60 }
+}
+
+pub fn worker(take roles: List<Role>, take shifts: List<Shift> = []) -> Worker {
+  Worker { id: "Ann", roles, shifts }
+}

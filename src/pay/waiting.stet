@@ -9,6 +9,8 @@ pub type Day = Int
 // The days from `first` to `last`, including both.
 pub data Span { first: time.DayNumber, last: time.DayNumber } where first <= last
 
+pub fn Span.has(self, day: Day) -> Bool { @first <= day <= @last }
+
 // The days that don't count toward a wait.
 pub type Pauses { spans: List<Span> } where are_apart(spans)
 

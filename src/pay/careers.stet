@@ -1,0 +1,112 @@
+// Checks a worker's records against each other and the policy, and resolves their names.
+
+import time
+import ./policy { Policy, Rank, Step }
+import ./records { Role, Shift, Worker }
+import ./waiting { Span }
+
+pub data Career {
+  jobs: List<Job>,  // one for each role, in the same order
+  work: List<Work>,
+  qualified_since: Map<Text, time.DayNumber>,
+}
+
+pub data Job { name: Text, days: Span, rank: Rank, first_step: Step, leave: List<Span> = [] }
+
+// A shift. `job` is a position in the career's jobs.
+pub data Work { shift_id: Text, job: Size, day: time.DayNumber, minutes: u32 }
+
+pub type Problem =
+  | repeated_role(role: Text)
+  | repeated_shift(shift_id: Text)
+  | unknown_role(role: Text)
+  | unknown_grade(grade: Text)
+  | unknown_step(role: Text, step: Int)
+  | ends_before_start(role: Text)
+  | shift_outside_role(shift_id: Text, role: Text)
+  | backward_leave(from: time.Date)
+
+pub Problem is Shown {
+  fn text(self) -> Text {
+    match self {
+      :repeated_role(role) => "two roles are named \"{role}\""
+      :repeated_shift(id) => "two shifts have the id \"{id}\""
+      :unknown_role(role) => "no role is named \"{role}\""
+      :unknown_grade(grade) => "the policy has no grade named \"{grade}\""
+      :unknown_step(role, step) => "role \"{role}\" starts on step {step}, which its grade lacks"
+      :ends_before_start(role) => "role \"{role}\" ends before it starts"
+      :shift_outside_role(id, role) => "shift \"{id}\" is outside the dates of role \"{role}\""
+      :backward_leave(from) => "the leave from {from} ends before it starts"
+    }
+  }
+}
+
+const end_of_calendar = time.Date { year: 9999, month: 12, day: 31 }
+
+pub fn Career.new(policy: Policy, worker: Worker) -> Career {
+  var jobs = List<Job>(), job_positions = Map<Text, Size>()
+  for role in worker.roles {
+    if job_positions.has(role.name) { fail Problem.repeated_role(role.name) }
+    job_positions[role.name] = jobs.size
+    jobs.push(check_role(policy, role))
+  }
+
+  for leave in worker.unpaid_leave {
+    if leave.to < leave.from { fail Problem.backward_leave(leave.from) }
+    days = Span { first: leave.from.day_number(), last: leave.to.day_number() }
+    if leave.role is some(role) {
+      jobs[find_job(job_positions, role)].add_leave(days)
+    } else {
+      for edit job in jobs { job.add_leave(days) }
+    }
+  }
+
+  var work = List<Work>(), shift_ids = Set<Text>()
+  for shift in worker.shifts {
+    // A timesheet that was exported twice would otherwise double its hours.
+    if shift_ids.has(shift.id) { fail Problem.repeated_shift(shift.id) }
+    shift_ids.add(shift.id)
+    work.push(check_shift(shift, jobs, find_job(job_positions, shift.role)))
+  }
+
+  var qualified_since = Map<Text, time.DayNumber>()
+  for qualification in worker.qualifications {
+    earned = qualification.earned.day_number()
+    edit earliest = qualified_since.get_or_insert(qualification.name, earned)
+    earliest = min(earliest, earned)
+  }
+
+  Career { jobs, work, qualified_since }
+}
+
+fn find_job(job_positions: Map<Text, Size>, role: Str) -> Size {
+  job_positions.get(role) else fail Problem.unknown_role(role)
+}
+
+fn find_rank(policy: Policy, grade: Str) -> Rank {
+  policy.rank_of(grade) else fail Problem.unknown_grade(grade)
+}
+
+fn check_role(policy: Policy, role: Role) -> Job {
+  rank = find_rank(policy, role.grade)
+  if role.step > policy.grades[rank].top_step() { fail Problem.unknown_step(role.name, role.step) }
+
+  first = role.starts.day_number()
+  last = (role.ends else end_of_calendar).day_number()
+  if last < first { fail Problem.ends_before_start(role.name) }
+
+  Job { name: role.name, days: Span { first, last }, rank, first_step: role.step }
+}
+
+// Leave from before the role started is no absence from it.
+fn Job.add_leave(edit self, days: Span) {
+  first = max(days.first, @days.first)
+  if first <= days.last { @leave.push(Span { first, last: days.last }) }
+}
+
+fn check_shift(shift: Shift, jobs: [Job], job: Size) -> Work {
+  day = shift.date.day_number()
+  if not jobs[job].days.has(day) { fail Problem.shift_outside_role(shift.id, shift.role) }
+
+  Work { shift_id: shift.id, job, day, minutes: shift.minutes }
+}

@@ -1,0 +1,54 @@
+import ./fixtures { date, day, role, sample_policy, shift, worker }
+import ./records { Leave, Qualification }
+
+fn career(records: Worker) -> Career { Career(sample_policy(), records) }
+
+fn leave(from: Str, to: Str) -> Leave { Leave { from: date(from), to: date(to) } }
+
+test "a role has to fit the policy" {
+  expect career(worker([role("day"), role("day")])) fails :repeated_role("day")
+  expect career(worker([role("day", "Z")])) fails :unknown_grade("Z")
+  expect career(worker([Role { ..role("day"), step: 3 }])).jobs[0].first_step == 3
+  expect career(worker([Role { ..role("day"), step: 4 }])) fails :unknown_step("day", 4)
+  expect career(worker([
+    Role { ..role("day"), ends: date("2023-12-31") },
+  ])) fails :ends_before_start("day")
+}
+
+test "a shift is listed once, within the dates of its role" {
+  one_day = Role { ..role("day"), ends: date("2024-01-01") }
+  worked = shift("s", "day", "2024-01-01", 1)
+  expect career(worker([one_day], [worked])).work.size == 1
+  expect career(worker([one_day], [worked, worked])) fails :repeated_shift("s")
+  expect career(worker([role("night")], [worked])) fails :unknown_role("day")
+  expect career(
+    worker([one_day], [shift("s", "day", each("2023-12-31", "2024-01-02"), 1)])
+  ) fails :shift_outside_role("s", "day")
+}
+
+test "leave is from the role that it names, or else from every role that has started" {
+  var ann = worker([role("day"), role("night", starts: "2024-03-10")])
+  ann.unpaid_leave = [
+    leave("2024-02-01", "2024-02-02"),
+    leave("2024-03-01", "2024-03-20"),
+    Leave { ..leave("2024-05-01", "2024-05-01"), role: "day" },
+  ]
+
+  jobs = career(ann).jobs
+  expect jobs[0].leave.size == 3
+  expect jobs[1].leave == [Span { first: day("2024-03-10"), last: day("2024-03-20") }]
+
+  ann.unpaid_leave = [leave("2024-02-02", "2024-02-01")]
+  expect career(ann) fails :backward_leave(_)
+  ann.unpaid_leave = [Leave { ..leave("2024-02-01", "2024-02-01"), role: "camp" }]
+  expect career(ann) fails :unknown_role("camp")
+}
+
+test "a qualification that was earned twice is held from the first time" {
+  var ann = worker([])
+  for earned in ["2023-01-01", "2020-01-01", "2025-01-01"] {
+    ann.qualifications.push(Qualification { name: "Cert", earned: date(earned) })
+  }
+
+  expect career(ann).qualified_since.get("Cert") == day("2020-01-01")
+}

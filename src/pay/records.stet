@@ -1,0 +1,33 @@
+// What a provider knows about its workers. Any of these lists may be in any order.
+
+import json { Json }
+import time
+import ./policy { Name, Step }
+
+pub data Worker {
+  id: Name,
+  roles: List<Role>,
+  shifts: List<Shift> = [],
+  qualifications: List<Qualification> = [],
+  unpaid_leave: List<Leave> = [],
+}
+
+pub Worker is Json
+
+pub data Role {
+  name: Name,
+  grade: Name,  // the grade that it starts in
+  step: Step = 1,
+  starts: time.Date,
+  ends: time.Date? = none,  // its last day
+}
+
+pub data Shift { id: Name, role: Name, date: time.Date, minutes: u32 }
+
+pub data Qualification { name: Name, earned: time.Date }
+
+// Both dates are days of leave. With no role, it's leave from all of them.
+pub data Leave { from: time.Date, to: time.Date, role: Name? = none }
+
+// A misspelled field is refused, since skipping it could change a worker's pay.
+pub fn read_workers(source: [u8]) -> List<Worker> { json.decode_strict<List<Worker>>(source) }
