@@ -1,0 +1,81 @@
+import ./fixtures { date, role, sample_policy, shift, worker }
+import ./records { Leave, Qualification, Role }
+
+fn status_on(on: Str, ann: Worker, rules: Policy = sample_policy()) -> RoleStatus {
+  replay(rules, ann, date(on))[0]
+}
+
+fn steady_worker() -> Worker {
+  worker(
+    [role("day")],
+    [
+      shift("third", "day", "2024-11-01", 30),
+      shift("first", "day", "2024-02-01", 60),
+      shift("second", "day", "2024-06-01", 50),
+    ],
+  )
+}
+
+test "a role reports its step, the shift that earned it and the hours still needed" {
+  report = status_on("2025-03-01", steady_worker())
+  expect report.current == PayStep {
+    from: date("2025-01-01"),
+    grade: "A",
+    step: 2,
+    rate: 22,
+    reason: :raise,
+    earned_by: Source { shift: "second", date: date("2024-06-01") },
+    carried_minutes: 40 * 60,
+  }
+
+  expect report.next == NextStep {
+    step: 3,
+    rate: 24,
+    minutes_counted: 40 * 60,
+    minutes_needed: 60 * 60,
+    wait_ends: date("2026-01-01"),
+    missing_qualification: none,
+    due: none,
+  }
+
+  expect report.history.map(pay => pay.reason) == [:start, :raise]
+}
+
+test "a report counts its own day's shifts, and no later ones" {
+  expect replay(sample_policy(), steady_worker(), date("2023-12-31")).is_empty()
+  expect status_on("2024-05-31", steady_worker()).next?.minutes_needed == 40 * 60
+  expect status_on("2024-05-31", steady_worker()).next?.due is none
+  expect status_on("2024-06-01", steady_worker()).next?.minutes_needed == 0
+  expect status_on("2024-06-01", steady_worker()).next?.due == date("2025-01-01")
+}
+
+test "booked leave moves the day that a raise is due" {
+  var ann = steady_worker()
+  ann.unpaid_leave = [Leave { from: date("2024-12-01"), to: date("2024-12-10") }]
+  expect status_on("2024-06-01", ann).next?.due == date("2025-01-11")
+}
+
+test "a qualification is missing until the day that it's earned" {
+  var rules = sample_policy(), ann = steady_worker()
+  rules.grades[0].raises[0].qualification = "Cert"
+  ann.qualifications = [Qualification { name: "Cert", earned: date("2025-04-01") }]
+  expect status_on("2025-03-31", ann, rules).next?.missing_qualification == "Cert"
+  expect status_on("2025-03-31", ann, rules).next?.due is none
+  expect status_on("2025-04-01", ann, rules).current.step == 2
+}
+
+test "a role earns nothing after its last day" {
+  var ann = steady_worker()
+  ann.roles[0].ends = date("2024-12-31")
+  last_day = status_on("2024-12-31", ann)
+  expect last_day.ended is none
+    and last_day.next?.minutes_needed == 0
+    and last_day.next?.due is none
+  later = status_on("2026-01-01", ann)
+  expect later.ended == date("2024-12-31") and later.current.step == 1 and later.next is none
+}
+
+test "the top of a grade has no next step, even on the calendar's last day" {
+  report = status_on("9999-12-31", worker([Role { ..role("day"), step: 3 }]))
+  expect report.current.rate == 24 and report.next is none and report.ended is none
+}

@@ -1,0 +1,40 @@
+// What a replay reports about a role.
+
+import json { Json }
+import time
+import ./policy { Rate, Step }
+
+pub data RoleStatus {
+  role: Text,
+  ended: time.Date?,  // its last day, if that has passed
+  current: PayStep,
+  next: NextStep?,         // none at the top of the grade, and once the role has ended
+  history: List<PayStep>,  // from the role's start, up to and including the current step
+}
+
+pub RoleStatus is Json
+
+pub data PayStep {
+  from: time.Date,
+  grade: Text,
+  step: Step,
+  rate: Rate,
+  reason: Reason,
+  earned_by: Source? = none,  // what completed its hours, if it's a raise that asked for any
+  carried_minutes: Size = 0,  // the minutes beyond those hours that count toward the next step
+  dropped_minutes: Size = 0,  // the minutes beyond those hours that don't
+}
+
+pub type Reason = start | raise
+
+pub data Source { shift: Text, date: time.Date }
+
+pub data NextStep {
+  step: Step,
+  rate: Rate,
+  minutes_counted: Size,
+  minutes_needed: Size,
+  wait_ends: time.Date?,  // allows for booked leave, and is none if it's after the year 9999
+  missing_qualification: Text?,
+  due: time.Date?,  // the day that it starts, once no more hours or qualification are needed
+}
