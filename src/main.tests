@@ -1,0 +1,80 @@
+import json
+import server/scenarios { CommandResult, run_command }
+
+const policy_file = `
+  {"carry_over": false, "unpaid_leave": "pauses",
+   "grades": [{"name": "A", "starting_rate": 20, "raises": [
+     {"rate": 21.5, "months": 6, "hours": 8}, {"rate": 23, "months": 6, "hours": 8}]}]}
+  `
+
+const ann_file = `
+  [{"id": "ann", "roles": [{"name": "Day", "grade": "A", "starts": "2025-01-01"}],
+    "shifts": [{"id": "s1", "role": "Day", "date": "2025-02-03", "minutes": 500},
+               {"id": "s2", "role": "Day", "date": "2025-07-01", "minutes": 45}]}]
+  `
+
+const mistakes_file = `
+  [{"id": "ann", "roles": []},
+   {"id": "bo", "roles": [{"name": "Day", "grade": "Z", "starts": "2025-01-01"}]},
+   {"id": "ann", "roles": []}]
+  `
+
+fn with_files(scene: fn()) {
+  files: [(Str, [u8])] = [
+    ("policy", policy_file),
+    ("ann", ann_file),
+    ("mistakes", mistakes_file),
+    ("negative", ann_file.replace("500", "-5")),
+    ("nobody", "[]"),
+  ]
+
+  scenarios.run(main, autostart: false, files: files, scene)
+}
+
+test "it reports each role" with scenarios {
+  expected = `
+    ann, Day: A step 2 at 21.50
+      2025-01-01  A step 1  20.00  start
+      2025-07-01  A step 2  21.50  raise, earned by shift s1 on 2025-02-03, 0h 20m not carried
+      Step 3 at 23.00 needs 7h 15m more. Its wait ends on 2026-01-01.
+    `
+
+  with_files(() => {
+    expect run_command("policy ann --on 2025-07-01") == CommandResult { stdout: "{expected}\n" }
+    expect run_command("policy ann --on 2024-01-01").stdout == "ann: no role has started\n"
+    expect run_command("policy nobody --on 2025-07-01") == CommandResult {}
+  })
+}
+
+test "--json reports the same for programs" with scenarios {
+  with_files(() => {
+    output = json.parse(run_command("policy ann --on 2025-07-01 --json").stdout)
+    role = output.root().item(0).at("roles").item(0)
+    expect role.at("current").at("step").int() == 2
+    expect role.at("current").at("from").text() == "2025-07-01"
+    expect role.at("next").at("minutes_needed").int() == 435
+  })
+}
+
+test "it names every worker who is refused, and reports nobody" with scenarios {
+  with_files(() => {
+    expect run_command("policy mistakes --on 2025-07-01") == CommandResult {
+      exit_code: 1,
+      stderr: "paysteps: bo: the policy has no grade named \"Z\"\n"
+        + "paysteps: ann: two workers have this id\n",
+    }
+  })
+}
+
+test "a bad file or option is named" with scenarios {
+  with_files(() => {
+    negative = run_command("policy negative --on 2025-07-01")
+    expect negative.exit_code == 1 and negative.stderr.contains("[0].shifts[0].minutes")
+    swapped = run_command("ann policy --on 2025-07-01")
+    expect swapped.exit_code == 1 and swapped.stderr.starts_with("paysteps: ann: ")
+    missing = run_command("policy lost --on 2025-07-01")
+    expect missing.exit_code == 2 and missing.stderr.contains("lost")
+    expect run_command("policy ann").exit_code == 2
+    expect run_command("policy ann --on 2025-02-30").exit_code == 2
+  })
+}

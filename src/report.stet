@@ -1,0 +1,75 @@
+// Writes the status of workers' roles, for people or for programs.
+
+import json { Json }
+import printf
+import time
+import unicode
+import ./pay/policy { Rate }
+import ./pay/status { NextStep, PayStep, RoleStatus }
+
+pub data WorkerStatus { worker: Text, roles: List<RoleStatus> }
+
+WorkerStatus is Json
+
+pub fn as_json(workers: [WorkerStatus]) -> Text { json.pretty(json.encode(workers)) + "\n" }
+
+pub fn as_text(workers: [WorkerStatus], on: time.Date) -> Text {
+  var sections = List<Text>()
+  for worker in workers {
+    if worker.roles.is_empty() { sections.push(line("{worker.worker}: no role has started")) }
+    for role in worker.roles { sections.push(role_section(worker.worker, role, on)) }
+  }
+
+  sections.join("\n")
+}
+
+fn role_section(worker: Str, role: RoleStatus, on: time.Date) -> Text {
+  pay = role.current
+  var section = line("{worker}, {role.role}: {pay.grade} step {pay.step} at {money(pay.rate)}")
+  for row in unicode.format_table(role.history.map(history_row), []).lines() {
+    section.add(line("  {row}"))
+  }
+
+  outlook = if role.ended is some(last_day) {
+    "The role ended on {last_day}."
+  } else if role.next is some(next) {
+    describe_next(next, on)
+  } else {
+    "This is the top of the grade."
+  }
+
+  section + line("  {outlook}")
+}
+
+fn history_row(pay: PayStep) -> List<Text> {
+  var why: Text = pay.reason.name
+  if pay.earned_by is some(source) { why.add(", earned by shift {source.shift} on {source.date}") }
+  if pay.carried_minutes > 0 { why.add(", {hours(pay.carried_minutes)} carried forward") }
+  if pay.dropped_minutes > 0 { why.add(", {hours(pay.dropped_minutes)} not carried") }
+  ["{pay.from}", "{pay.grade} step {pay.step}", money(pay.rate), why]
+}
+
+fn describe_next(next: NextStep, on: time.Date) -> Text {
+  step = "Step {next.step} at {money(next.rate)}"
+  if next.due is some(due) { return "{step} is due on {due}." }
+
+  var needs = List<Text>()
+  if next.minutes_needed > 0 { needs.push("{hours(next.minutes_needed)} more") }
+  if next.missing_qualification is some(name) { needs.push(name) }
+  wait = match next.wait_ends {
+    some(end) if end <= on => "Its wait is over."
+    some(end) => "Its wait ends on {end}."
+    none => "Its wait has no end date."
+  }
+
+  need = if needs.is_empty() { "needs no more hours" } else { "needs " + needs.join(", and ") }
+  "{step} {need}. {wait}"
+}
+
+// Names come from the input, so they mustn't be able to forge a line or drive the terminal.
+fn line(text: Str) -> Text { printf.replace_control_chars(text) + "\n" }
+
+fn hours(minutes: Size) -> Text { "{minutes / 60}h {(minutes % 60).zero_pad(2)}m" }
+
+// Shows two places, or as many as the rate has.
+fn money(rate: Rate) -> Text { rate.text().trim_suffix("0").trim_suffix("0") }

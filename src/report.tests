@@ -1,0 +1,33 @@
+import ./pay/fixtures { date }
+
+test "amounts are shown exactly" {
+  expect money(30) == "30.00" and money(30.5) == "30.50" and money(30.125) == "30.125"
+  expect money(30.0001) == "30.0001"
+  expect hours(0) == "0h 00m" and hours(118_565) == "1976h 05m"
+}
+
+test "the next step says all that it's waiting for" {
+  today = date("2025-01-01")
+  var next = NextStep {
+    step: 2,
+    rate: 22,
+    minutes_counted: 0,
+    minutes_needed: 90,
+    wait_ends: today,
+    missing_qualification: "Cert IV",
+    due: none,
+  }
+
+  expect describe_next(next, today)
+    == "Step 2 at 22.00 needs 1h 30m more, and Cert IV. Its wait is over."
+  next = NextStep { ..next, minutes_needed: 0, missing_qualification: none, wait_ends: none }
+  expect describe_next(next, today)
+    == "Step 2 at 22.00 needs no more hours. Its wait has no end date."
+  next.due = date("2025-01-02")
+  expect describe_next(next, today) == "Step 2 at 22.00 is due on 2025-01-02."
+}
+
+test "a name can't add a line to the report" {
+  text = as_text([WorkerStatus { worker: "a\nb", roles: [] }], date("2025-01-01"))
+  expect text == "a\u{FFFD}b: no role has started\n"
+}
