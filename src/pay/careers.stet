@@ -11,7 +11,16 @@ pub data Career {
   qualified_since: Map<Text, time.DayNumber>,
 }
 
-pub data Job { name: Text, days: Span, rank: Rank, first_step: Step, leave: List<Span> = [] }
+pub data Job {
+  name: Text,
+  days: Span,
+  first_step: Step,
+  postings: List<Posting>,  // in order, and together they cover its days
+  leave: List<Span> = [],
+}
+
+// The time that a job spends in one grade.
+pub data Posting { rank: Rank, days: Span }
 
 // A shift. `job` is a position in the career's jobs.
 pub data Work { shift_id: Text, job: Size, day: time.DayNumber, minutes: u32 }
@@ -23,6 +32,8 @@ pub type Problem =
   | unknown_grade(grade: Text)
   | unknown_step(role: Text, step: Int)
   | ends_before_start(role: Text)
+  | misdated_promotion(role: Text, date: time.Date)
+  | not_a_promotion(role: Text, grade: Text)
   | shift_outside_role(shift_id: Text, role: Text)
   | backward_leave(from: time.Date)
 
@@ -35,6 +46,9 @@ pub Problem is Shown {
       :unknown_grade(grade) => "the policy has no grade named \"{grade}\""
       :unknown_step(role, step) => "role \"{role}\" starts on step {step}, which its grade lacks"
       :ends_before_start(role) => "role \"{role}\" ends before it starts"
+      :misdated_promotion(role, date) =>
+        "the promotion on {date} needs a day of its own in role \"{role}\", after its first"
+      :not_a_promotion(role, grade) => "role \"{role}\" is already at or above grade \"{grade}\""
       :shift_outside_role(id, role) => "shift \"{id}\" is outside the dates of role \"{role}\""
       :backward_leave(from) => "the leave from {from} ends before it starts"
     }
@@ -95,7 +109,27 @@ fn check_role(policy: Policy, role: Role) -> Job {
   last = (role.ends else end_of_calendar).day_number()
   if last < first { fail Problem.ends_before_start(role.name) }
 
-  Job { name: role.name, days: Span { first, last }, rank, first_step: role.step }
+  days = Span { first, last }
+  postings = split_at_promotions(policy, role, Posting { rank, days })
+  Job { name: role.name, days, first_step: role.step, postings }
+}
+
+fn split_at_promotions(policy: Policy, role: Role, whole: Posting) -> List<Posting> {
+  var postings = List<Posting>(), rest = whole
+  for promotion in role.promotions.sorted_by(promotion => promotion.date) {
+    rank = find_rank(policy, promotion.grade)
+    first = promotion.date.day_number()
+    if not rest.days.first < first <= rest.days.last {
+      fail Problem.misdated_promotion(role.name, promotion.date)
+    }
+
+    if rank <= rest.rank { fail Problem.not_a_promotion(role.name, promotion.grade) }
+
+    postings.push(Posting { rank: rest.rank, days: Span { ..rest.days, last: first - 1 } })
+    rest = Posting { rank, days: Span { ..rest.days, first } }
+  }
+
+  postings + [rest]
 }
 
 // Leave from before the role started is no absence from it.

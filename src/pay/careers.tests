@@ -1,5 +1,5 @@
-import ./fixtures { date, day, role, sample_policy, shift, worker }
-import ./records { Leave, Qualification }
+import ./fixtures { date, day, promotion, role, sample_policy, shift, worker }
+import ./records { Leave, Promotion, Qualification }
 
 fn career(records: Worker) -> Career { Career(sample_policy(), records) }
 
@@ -51,4 +51,33 @@ test "a qualification that was earned twice is held from the first time" {
   }
 
   expect career(ann).qualified_since.get("Cert") == day("2020-01-01")
+}
+
+fn promoted(take promotions: List<Promotion>) -> Career {
+  career(worker([Role { ..role("day"), ends: date("2024-12-31"), promotions }]))
+}
+
+test "promotions divide a role's days among its grades" {
+  expect promoted([promotion("C", "2024-12-31"), promotion("B", "2024-01-02")]).jobs[0].postings
+    == [
+      Posting { rank: 0, days: Span { first: day("2024-01-01"), last: day("2024-01-01") } },
+      Posting { rank: 1, days: Span { first: day("2024-01-02"), last: day("2024-12-30") } },
+      Posting { rank: 2, days: Span { first: day("2024-12-31"), last: day("2024-12-31") } },
+    ]
+}
+
+test "a promotion is to a higher grade, on a day of its own within the role" {
+  expect promoted([promotion("B", each("2024-01-01", "2025-01-01"))]) fails :misdated_promotion(
+    _, _,
+  )
+  expect promoted([
+    promotion("B", "2024-05-01"),
+    promotion("C", "2024-05-01"),
+  ]) fails :misdated_promotion(_, _)
+  expect promoted([promotion("A", "2024-05-01")]) fails :not_a_promotion("day", "A")
+  expect promoted([
+    promotion("C", "2024-05-01"),
+    promotion("B", "2024-06-01"),
+  ]) fails :not_a_promotion("day", "B")
+  expect promoted([promotion("Z", "2024-05-01")]) fails :unknown_grade("Z")
 }

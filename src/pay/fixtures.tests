@@ -2,7 +2,7 @@
 
 import time
 import ./policy { Grade, Policy, Raise, Rate }
-import ./records { Role, Shift, Worker }
+import ./records { Promotion, Role, Shift, Worker }
 
 pub fn date(text: Str) -> time.Date { time.Date.read(text) else panic("a test's date is valid") }
 
@@ -19,11 +19,16 @@ pub fn sample_policy() -> Policy {
     grades: [grade("A", [20, 22, 24]), grade("B", [21, 23, 25, 27]), grade("C", [22, 26])],
     carry_over: true,
     unpaid_leave: :pauses,
+    promotion_increase: 0,
   }
 }
 
 pub fn role(name: Str, grade_name: Str = "A", starts: Str = "2024-01-01") -> Role {
   Role { name, grade: grade_name, starts: date(starts) }
+}
+
+pub fn promotion(grade_name: Str, on: Str) -> Promotion {
+  Promotion { grade: grade_name, date: date(on) }
 }
 
 pub fn shift(id: Str, role_name: Str, on: Str, hours: u32) -> Shift {

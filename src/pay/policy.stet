@@ -47,6 +47,7 @@ pub data Policy {
   grades: List<Grade>,  // from the lowest to the highest
   carry_over: Bool,     // whether minutes beyond a step's hours count toward the next step
   unpaid_leave: LeaveRule,
+  promotion_increase: Rate,  // the least that a promotion should add to the hourly rate
 } where has_distinct_names(grades), "two grades have the same name"
 
 pub Policy is Json

@@ -1,4 +1,6 @@
-const rules = `"carry_over": true, "unpaid_leave": {"pauses_after": 14}`
+const rules = `
+  "carry_over": true, "unpaid_leave": {"pauses_after": 14}, "promotion_increase": 0.5
+  `
 
 fn with_grades(grades: Str) -> Policy { read_policy("\{{rules}, \"grades\": [{grades}]}") }
 

@@ -20,7 +20,11 @@ pub data Role {
   step: Step = 1,
   starts: time.Date,
   ends: time.Date? = none,  // its last day
+  promotions: List<Promotion> = [],
 }
+
+// The date is the first day in the new grade.
+pub data Promotion { grade: Name, date: time.Date }
 
 pub data Shift { id: Name, role: Name, date: time.Date, minutes: u32 }
 

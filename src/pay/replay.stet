@@ -1,17 +1,25 @@
 // The library's entry point, which replays a worker's records into the status of each role.
 
 import time
-import ./careers { Career, Job }
+import ./careers { Career, Posting }
 import ./hours { Credit, Ledger }
 import ./policy { Grade, Policy, Raise }
 import ./progression { Service, Standing }
+import ./promotion { Placement, place }
 import ./records { Worker }
-import ./status { NextStep, PayStep, RoleStatus, Source }
+import ./status { NextStep, PayStep, Reason, RoleStatus, Source }
 import ./waiting { Pauses }
 
 // Returns the status of each role that has started, at the end of the day `on`. Fails with a
 // careers.Problem if any of the records, even a later one, contradicts the others or the policy.
 pub fn replay(policy: Policy, worker: Worker, on: time.Date) -> List<RoleStatus> uses nothing {
+  // Neither a promotion nor a raise ever lowers a role's hourly rate.
+  claim if succeeds {
+    every role in result {
+      never_falls(role.history) and role.history.last() == role.current
+    }
+  }
+
   career = Career(policy, worker)
   today = on.day_number()
   var statuses = List<RoleStatus>()
@@ -22,21 +30,41 @@ pub fn replay(policy: Policy, worker: Worker, on: time.Date) -> List<RoleStatus>
   statuses
 }
 
+spec fn never_falls(history: [PayStep]) -> Bool {
+  every at in 1..history.size { history[at - 1].rate <= history[at].rate }
+}
+
 fn replay_job(policy: Policy, career: Career, position: Size, today: time.DayNumber) -> RoleStatus {
+  claim never_falls(result.history) and result.history.last() == result.current
+
   job = career.jobs[position]
-  grade = policy.grades[job.rank]
-  last_day = min(today, job.days.last)
-  service = service_until(policy, career, position, last_day)
-  start = Standing { step: job.first_step, since: job.days.first }
-  standings = service.climb(grade, policy.carry_over, start, last_day)
-  history = standings.map(standing => pay_step(grade, service.ledger, standing, start))
-  latest = standings[standings.size - 1]
+  var history = List<PayStep>(), next: NextStep? = none
+  for posting in job.postings {
+    invariant never_falls(history)
+
+    if posting.days.first > today { break }
+    grade = policy.grades[posting.rank]
+    (entry, reason) = match history.last() {
+      none => (Placement { step: job.first_step, rate: grade.rate(job.first_step) }, Reason.start)
+      some(before) => (place(grade, before.rate, policy.promotion_increase), Reason.promotion)
+    }
+
+    // A raise that's due on the day of a promotion is granted first.
+    last_chance = min(job.days.last, posting.days.last + 1)
+    last_day = min(today, last_chance)
+    service = service_until(policy, career, position, posting, last_day)
+    start = Standing { step: entry.step, since: posting.days.first }
+    standings = service.climb(grade, policy.carry_over, start, last_day)
+    history.append(pay_steps(grade, service.ledger, entry, reason, standings))
+    next = next_step(grade, service, standings[standings.size - 1], last_chance, today)
+  }
+
   has_ended = job.days.last < today
   RoleStatus {
     role: job.name,
     ended: if has_ended { date_of(job.days.last) } else { none },
     current: history[history.size - 1],
-    next: if has_ended { none } else { next_step(grade, service, latest, job, today) },
+    next: if has_ended { none } else { next },
     history,
   }
 }
@@ -46,10 +74,11 @@ fn service_until(
   policy: Policy,
   career: Career,
   position: Size,
+  posting: Posting,
   last_day: time.DayNumber,
 ) -> Service {
   credits = career.work
-    .filter(work => work.job == position and work.day <= last_day)
+    .filter(work => work.job == position and posting.days.has(work.day) and work.day <= last_day)
     .map(work => Credit { day: work.day, minutes: work.minutes, shift_id: work.shift_id })
 
   var qualified_since = copy career.qualified_since
@@ -61,28 +90,47 @@ fn service_until(
   }
 }
 
-fn pay_step(grade: Grade, ledger: Ledger, standing: Standing, start: Standing) -> PayStep {
-  PayStep {
-    from: date_of(standing.since),
-    grade: grade.name,
-    step: standing.step,
-    rate: grade.rate(standing.step),
-    reason: if standing.step == start.step { :start } else { :raise },
-    earned_by: standing.earned_by.map(at => source_of(ledger.credits[at])),
-    carried_minutes: standing.carried_minutes,
-    dropped_minutes: standing.dropped_minutes,
+// Describes a climb. Its first standing is where the worker entered the grade.
+fn pay_steps(
+  grade: Grade,
+  ledger: Ledger,
+  entry: Placement,
+  entered_by: Reason,
+  standings: [Standing],
+) -> List<PayStep> {
+  proved require entry.fits(grade)
+  proved require every at, standing in standings {
+    standing.step == entry.step + at <= grade.top_step()
   }
+
+  claim result.size == standings.size and never_falls(result)
+  claim result.size == 0 or result[0].rate == entry.rate
+
+  standings.map(standing => {
+    is_entry = standing.step == entry.step
+    PayStep {
+      from: date_of(standing.since),
+      grade: grade.name,
+      step: standing.step,
+      rate: if is_entry { entry.rate } else { grade.rate(standing.step) },
+      reason: if is_entry { entered_by } else { :raise },
+      earned_by: standing.earned_by.map(at => source_of(ledger.credits[at])),
+      carried_minutes: standing.carried_minutes,
+      dropped_minutes: standing.dropped_minutes,
+    }
+  })
 }
 
 fn source_of(credit: Credit) -> Source {
   Source { shift: credit.shift_id, date: date_of(credit.day) }
 }
 
+// A raise is only due if it comes by `last_chance`, before the role ends or leaves the grade.
 fn next_step(
   grade: Grade,
   service: Service,
   standing: Standing,
-  job: Job,
+  last_chance: time.DayNumber,
   today: time.DayNumber,
 ) -> NextStep? {
   // The hours still needed are the fewest that would complete the step's hours.
@@ -103,7 +151,7 @@ fn next_step(
     minutes_needed: max(0, raise.minutes() - minutes_counted),
     wait_ends: service.pauses.wait_end(standing.since, raise.months).map(date_of),
     missing_qualification: missing_qualification(service, raise),
-    due: if due is some(day) and job.days.has(day) { date_of(day) } else { none },
+    due: if due is some(day) and day <= last_chance { date_of(day) } else { none },
   }
 }
 

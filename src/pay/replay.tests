@@ -1,4 +1,4 @@
-import ./fixtures { date, role, sample_policy, shift, worker }
+import ./fixtures { date, promotion, role, sample_policy, shift, worker }
 import ./records { Leave, Qualification, Role }
 
 fn status_on(on: Str, ann: Worker, rules: Policy = sample_policy()) -> RoleStatus {
@@ -78,4 +78,33 @@ test "a role earns nothing after its last day" {
 test "the top of a grade has no next step, even on the calendar's last day" {
   report = status_on("9999-12-31", worker([Role { ..role("day"), step: 3 }]))
   expect report.current.rate == 24 and report.next is none and report.ended is none
+}
+
+fn steps_of(report: RoleStatus) -> List<Text> {
+  report.history.map(pay => "{pay.from} {pay.grade}{pay.step} {pay.reason.name}")
+}
+
+test "a promotion starts the wait and the hours again" {
+  var ann = steady_worker()
+  ann.roles[0].promotions = [promotion("B", "2024-11-01")]
+  expect status_on("2024-10-31", ann).current.grade == "A"
+  expect status_on("2024-10-31", ann).next?.due is none
+
+  report = status_on("2025-03-01", ann)
+  expect steps_of(report) == ["2024-01-01 A1 start", "2024-11-01 B1 promotion"]
+  expect report.next?.minutes_counted == 30 * 60 and report.next?.wait_ends == date("2025-11-01")
+}
+
+test "a raise that's due on the day of a promotion counts toward its placement" {
+  var ann = steady_worker()
+  ann.roles[0].promotions = [promotion("B", "2025-01-01")]
+  expect steps_of(status_on("2025-01-01", ann))
+    == ["2024-01-01 A1 start", "2025-01-01 A2 raise", "2025-01-01 B2 promotion"]
+}
+
+test "a worker who is paid more than the new grade's top step keeps their rate" {
+  ann = worker([Role { ..role("day", "B"), step: 4, promotions: [promotion("C", "2024-06-01")] }])
+  report = status_on("2025-01-01", ann)
+  expect report.current.grade == "C" and report.current.step == 2 and report.current.rate == 27
+  expect report.next is none
 }

@@ -25,7 +25,7 @@ pub data PayStep {
   dropped_minutes: Size = 0,  // the minutes beyond those hours that don't
 }
 
-pub type Reason = start | raise
+pub type Reason = start | raise | promotion
 
 pub data Source { shift: Text, date: time.Date }
 
