@@ -22,8 +22,13 @@ pub data Job {
 // The time that a job spends in one grade.
 pub data Posting { rank: Rank, days: Span }
 
-// A shift. `job` is a position in the career's jobs.
-pub data Work { shift_id: Text, job: Size, day: time.DayNumber, minutes: u32 }
+pub data Work {
+  shift_id: Text,
+  job: Size,   // a position in the career's jobs
+  rank: Rank,  // the job's grade on that day
+  day: time.DayNumber,
+  minutes: u32,
+}
 
 pub type Problem =
   | repeated_role(role: Text)
@@ -140,7 +145,8 @@ fn Job.add_leave(edit self, days: Span) {
 
 fn check_shift(shift: Shift, jobs: [Job], job: Size) -> Work {
   day = shift.date.day_number()
-  if not jobs[job].days.has(day) { fail Problem.shift_outside_role(shift.id, shift.role) }
+  posting = jobs[job].postings.first_where(posting => posting.days.has(day))
+    else fail Problem.shift_outside_role(shift.id, shift.role)
 
-  Work { shift_id: shift.id, job, day, minutes: shift.minutes }
+  Work { shift_id: shift.id, job, rank: posting.rank, day, minutes: shift.minutes }
 }

@@ -18,6 +18,7 @@ pub fn sample_policy() -> Policy {
   Policy {
     grades: [grade("A", [20, 22, 24]), grade("B", [21, 23, 25, 27]), grade("C", [22, 26])],
     carry_over: true,
+    roles_share_hours: false,
     unpaid_leave: :pauses,
     promotion_increase: 0,
   }

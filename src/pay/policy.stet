@@ -44,8 +44,9 @@ pub type LeaveRule =
 
 // Every rule decides somebody's pay, so the provider has to state each one.
 pub data Policy {
-  grades: List<Grade>,  // from the lowest to the highest
-  carry_over: Bool,     // whether minutes beyond a step's hours count toward the next step
+  grades: List<Grade>,      // from the lowest to the highest
+  carry_over: Bool,         // whether minutes beyond a step's hours count toward the next step
+  roles_share_hours: Bool,  // whether a shift also counts for other roles in the same grade
   unpaid_leave: LeaveRule,
   promotion_increase: Rate,  // the least that a promotion should add to the hourly rate
 } where has_distinct_names(grades), "two grades have the same name"

@@ -2,6 +2,7 @@
 
 import time
 import ./careers { Career, Posting }
+import ./crediting { shift_credits }
 import ./hours { Credit, Ledger }
 import ./policy { Grade, Policy, Raise }
 import ./progression { Service, Standing }
@@ -77,10 +78,7 @@ fn service_until(
   posting: Posting,
   last_day: time.DayNumber,
 ) -> Service {
-  credits = career.work
-    .filter(work => work.job == position and posting.days.has(work.day) and work.day <= last_day)
-    .map(work => Credit { day: work.day, minutes: work.minutes, shift_id: work.shift_id })
-
+  credits = shift_credits(policy, career.work, position, posting, last_day)
   var qualified_since = copy career.qualified_since
   qualified_since.retain((_, earned) => earned <= last_day)
   Service {
