@@ -3,7 +3,7 @@ import server/scenarios { CommandResult, run_command }
 
 const policy_file = `
   {"carry_over": false, "unpaid_leave": "pauses", "promotion_increase": 0,
-   "roles_share_hours": true,
+   "roles_share_hours": true, "higher_duties": "own_grade",
    "grades": [{"name": "A", "starting_rate": 20, "raises": [
      {"rate": 21.5, "months": 6, "hours": 8}, {"rate": 23, "months": 6, "hours": 8}]}]}
   `

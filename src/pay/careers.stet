@@ -24,11 +24,12 @@ pub data Posting { rank: Rank, days: Span }
 
 pub data Work {
   shift_id: Text,
-  job: Size,   // a position in the career's jobs
-  rank: Rank,  // the job's grade on that day
+  job: Size,           // a position in the career's jobs
+  rank: Rank,          // the job's grade on that day
+  higher_rank: Rank?,  // the grade that it was worked at, if that's higher
   day: time.DayNumber,
   minutes: u32,
-}
+} where higher_rank is not some(higher) or higher > rank
 
 pub type Problem =
   | repeated_role(role: Text)
@@ -85,7 +86,7 @@ pub fn Career.new(policy: Policy, worker: Worker) -> Career {
     // A timesheet that was exported twice would otherwise double its hours.
     if shift_ids.has(shift.id) { fail Problem.repeated_shift(shift.id) }
     shift_ids.add(shift.id)
-    work.push(check_shift(shift, jobs, find_job(job_positions, shift.role)))
+    work.push(check_shift(policy, shift, jobs, find_job(job_positions, shift.role)))
   }
 
   var qualified_since = Map<Text, time.DayNumber>()
@@ -143,10 +144,13 @@ fn Job.add_leave(edit self, days: Span) {
   if first <= days.last { @leave.push(Span { first, last: days.last }) }
 }
 
-fn check_shift(shift: Shift, jobs: [Job], job: Size) -> Work {
+fn check_shift(policy: Policy, shift: Shift, jobs: [Job], job: Size) -> Work {
   day = shift.date.day_number()
   posting = jobs[job].postings.first_where(posting => posting.days.has(day))
     else fail Problem.shift_outside_role(shift.id, shift.role)
 
-  Work { shift_id: shift.id, job, rank: posting.rank, day, minutes: shift.minutes }
+  rank = posting.rank
+  worked_rank = if shift.grade is some(grade) { find_rank(policy, grade) } else { rank }
+  higher_rank: Rank? = if worked_rank > rank { worked_rank } else { none }
+  Work { shift_id: shift.id, job, rank, higher_rank, day, minutes: shift.minutes }
 }

@@ -7,17 +7,34 @@ import ./policy { Policy }
 
 // Whether a shift counts toward the steps that the job at position `job` climbs during `posting`.
 fn counts_toward(policy: Policy, work: Work, job: Size, posting: Posting) -> Bool {
-  // Work in a role's own grade always counts for it.
-  claim if work.job == job and work.rank == posting.rank and posting.days.has(work.day) { result }
+  spec is_own_role = work.job == job
 
-  // Nothing counts for a grade that it wasn't worked in, or for a role that's kept separate.
-  claim if result {
-    work.rank == posting.rank and (work.job == job or policy.roles_share_hours)
+  // A role's work counts for its own grade, unless it's higher duties that the policy sends above.
+  claim if is_own_role and work.rank == posting.rank and posting.days.has(work.day) {
+    result == (work.higher_rank is none or policy.higher_duties is not :higher_grade)
   }
 
-  work.rank == posting.rank
-    and posting.days.has(work.day)
-    and (work.job == job or policy.roles_share_hours)
+  // Higher duties are waiting for the worker when they're promoted, if the policy credits them.
+  claim if is_own_role and work.rank < posting.rank and work.day < posting.days.first {
+    result == (work.higher_rank == posting.rank and policy.higher_duties is not :own_grade)
+  }
+
+  // Nothing counts for a grade that it has nothing to do with, or for a role that's kept separate.
+  claim if result {
+    work.rank == posting.rank or work.higher_rank == posting.rank
+  }
+
+  claim if result and not is_own_role { policy.roles_share_hours and posting.days.has(work.day) }
+
+  is_during = posting.days.has(work.day) and (work.job == job or policy.roles_share_hours)
+  if work.higher_rank == posting.rank {
+    is_before_promotion = work.job == job and work.day < posting.days.first
+    return policy.higher_duties.credits_higher and (is_during or is_before_promotion)
+  }
+
+  is_during
+    and work.rank == posting.rank
+    and (work.higher_rank is none or policy.higher_duties.credits_own)
 }
 
 // Returns a credit for each shift up to `last_day` that counts toward the posting.

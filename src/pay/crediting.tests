@@ -1,5 +1,6 @@
 import ./fixtures { date, promotion, role, sample_policy, shift, worker }
-import ./records { Worker }
+import ./policy { HigherDutiesRule }
+import ./records { Shift, Worker }
 import ./replay { replay }
 
 // The hours that count toward each role's next step, before any wait is over.
@@ -42,4 +43,64 @@ test "a shift in one role can earn the step in another" {
 
   day_role = replay(sharing(), ann, date("2025-02-02"))[0]
   expect day_role.current.step == 2 and day_role.current.earned_by?.shift == "n"
+}
+
+// Ann works 1 ordinary hour in grade A, 2 in B and 4 in C.
+fn acting_up() -> Worker {
+  worker(
+    [role("day")],
+    [
+      shift("ordinary", "day", "2024-02-01", 1),
+      Shift { ..shift("in B", "day", "2024-02-02", 2), grade: "B" },
+      Shift { ..shift("in C", "day", "2024-02-03", 4), grade: "C" },
+    ],
+  )
+}
+
+// The hours for grades A and B.
+table expected_hours(rule: HigherDutiesRule) -> (Int, Int) {
+  :own_grade    => (7, 0)
+  :higher_grade => (1, 2)
+  :both_grades  => (7, 2)
+}
+
+test "higher duties count for the grades that the policy names, from promotion on" {
+  rules = Policy { ..sample_policy(), higher_duties: each(HigherDutiesRule.all) }
+  (own, higher) = expected_hours(rules.higher_duties)
+  var ann = acting_up()
+  expect hours_counted(rules, ann) == [own]
+  ann.roles[0].promotions = [promotion("B", "2024-06-01")]
+  expect hours_counted(rules, ann) == [higher]
+}
+
+test "higher duties count for another role only if it shares hours and has started" {
+  rules = Policy { ..sharing(), higher_duties: each(HigherDutiesRule.all) }
+  (own, higher) = expected_hours(rules.higher_duties)
+  var ann = acting_up()
+  ann.roles.push(role("lead", "B"))
+  ann.roles.push(role("later", "B", "2024-06-01"))
+  expect hours_counted(rules, ann) == [own, higher, 0]
+  expect hours_counted(Policy { ..rules, roles_share_hours: false }, ann) == [own, 0, 0]
+}
+
+test "higher duties can complete a step's hours, but not its wait" {
+  var ann =
+    worker([role("day")], [Shift { ..shift("acting", "day", "2024-02-01", 100), grade: "B" }])
+  ann.roles[0].promotions = [promotion("B", "2024-06-01")]
+  expect replay(sample_policy(), ann, date("2025-05-31"))[0].current.step == 1
+  current = replay(sample_policy(), ann, date("2025-06-01"))[0].current
+  expect current.step == 2 and current.earned_by?.shift == "acting"
+}
+
+test "a shift at or below the role's grade is ordinary work" {
+  rules = Policy { ..sample_policy(), higher_duties: :higher_grade }
+  worked = shift("s", "lead", "2024-02-01", 3)
+  expect hours_counted(
+    rules,
+    worker([role("lead", "B")], [Shift { ..worked, grade: each("A", "B") }]),
+  ) == [3]
+  expect hours_counted(
+    rules,
+    worker([role("lead", "B")], [Shift { ..worked, grade: "Z" }]),
+  ) fails :unknown_grade("Z")
 }

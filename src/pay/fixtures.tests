@@ -19,6 +19,7 @@ pub fn sample_policy() -> Policy {
     grades: [grade("A", [20, 22, 24]), grade("B", [21, 23, 25, 27]), grade("C", [22, 26])],
     carry_over: true,
     roles_share_hours: false,
+    higher_duties: :both_grades,
     unpaid_leave: :pauses,
     promotion_increase: 0,
   }

@@ -36,6 +36,13 @@ pub fn Grade.rate(self, step: Step) -> Rate {
 // Returns none at the top of the grade.
 pub fn Grade.raise_from(self, step: Step) -> read Raise? { @raises.get(step - 1) }
 
+// Which grade gets the hours of a shift that's worked above the role's own.
+pub table HigherDutiesRule | credits_own: Bool | credits_higher: Bool {
+  own_grade                | true              | false
+  higher_grade             | false             | true
+  both_grades              | true              | true
+}
+
 // What unpaid leave does to the waiting time.
 pub type LeaveRule =
   | counts                   // Nothing.
@@ -47,6 +54,7 @@ pub data Policy {
   grades: List<Grade>,      // from the lowest to the highest
   carry_over: Bool,         // whether minutes beyond a step's hours count toward the next step
   roles_share_hours: Bool,  // whether a shift also counts for other roles in the same grade
+  higher_duties: HigherDutiesRule,
   unpaid_leave: LeaveRule,
   promotion_increase: Rate,  // the least that a promotion should add to the hourly rate
 } where has_distinct_names(grades), "two grades have the same name"

@@ -1,6 +1,6 @@
 const rules = `
   "carry_over": true, "unpaid_leave": {"pauses_after": 14}, "promotion_increase": 0.5,
-  "roles_share_hours": true
+  "roles_share_hours": true, "higher_duties": "both_grades"
   `
 
 fn with_grades(grades: Str) -> Policy { read_policy("\{{rules}, \"grades\": [{grades}]}") }

@@ -26,7 +26,13 @@ pub data Role {
 // The date is the first day in the new grade.
 pub data Promotion { grade: Name, date: time.Date }
 
-pub data Shift { id: Name, role: Name, date: time.Date, minutes: u32 }
+pub data Shift {
+  id: Name,
+  role: Name,
+  date: time.Date,
+  minutes: u32,
+  grade: Name? = none,  // the grade that it was worked at, for higher duties
+}
 
 pub data Qualification { name: Name, earned: time.Date }
 
