@@ -43,7 +43,12 @@ fn role_section(worker: Str, role: RoleStatus, on: time.Date) -> Text {
 
 fn history_row(pay: PayStep) -> List<Text> {
   var why: Text = pay.reason.name
-  if pay.earned_by is some(source) { why.add(", earned by shift {source.shift} on {source.date}") }
+  match pay.earned_by {
+    some(:shift(shift)) => why.add(", earned by shift {shift.id} on {shift.date}")
+    some(:prior_service) => why.add(", earned by prior service")
+    none => {}
+  }
+
   if pay.carried_minutes > 0 { why.add(", {hours(pay.carried_minutes)} carried forward") }
   if pay.dropped_minutes > 0 { why.add(", {hours(pay.dropped_minutes)} not carried") }
   ["{pay.from}", "{pay.grade} step {pay.step}", money(pay.rate), why]

@@ -2,6 +2,7 @@
 
 import time
 import ./policy { Policy, Rank, Step }
+import ./recognition { Recognition, recognize }
 import ./records { Role, Shift, Worker }
 import ./waiting { Span }
 
@@ -20,7 +21,7 @@ pub data Job {
 }
 
 // The time that a job spends in one grade.
-pub data Posting { rank: Rank, days: Span }
+pub data Posting { rank: Rank, days: Span, recognized: Recognition? = none }
 
 pub data Work {
   shift_id: Text,
@@ -38,6 +39,7 @@ pub type Problem =
   | unknown_grade(grade: Text)
   | unknown_step(role: Text, step: Int)
   | ends_before_start(role: Text)
+  | impossible_service(role: Text)
   | misdated_promotion(role: Text, date: time.Date)
   | not_a_promotion(role: Text, grade: Text)
   | shift_outside_role(shift_id: Text, role: Text)
@@ -52,6 +54,7 @@ pub Problem is Shown {
       :unknown_grade(grade) => "the policy has no grade named \"{grade}\""
       :unknown_step(role, step) => "role \"{role}\" starts on step {step}, which its grade lacks"
       :ends_before_start(role) => "role \"{role}\" ends before it starts"
+      :impossible_service(role) => "the prior service of role \"{role}\" begins before the year 0"
       :misdated_promotion(role, date) =>
         "the promotion on {date} needs a day of its own in role \"{role}\", after its first"
       :not_a_promotion(role, grade) => "role \"{role}\" is already at or above grade \"{grade}\""
@@ -116,7 +119,12 @@ fn check_role(policy: Policy, role: Role) -> Job {
   if last < first { fail Problem.ends_before_start(role.name) }
 
   days = Span { first, last }
-  postings = split_at_promotions(policy, role, Posting { rank, days })
+  var whole = Posting { rank, days }
+  if role.prior_service is some(prior) {
+    whole.recognized = recognize(prior, role.starts) else fail Problem.impossible_service(role.name)
+  }
+
+  postings = split_at_promotions(policy, role, whole)
   Job { name: role.name, days, first_step: role.step, postings }
 }
 
@@ -131,7 +139,7 @@ fn split_at_promotions(policy: Policy, role: Role, whole: Posting) -> List<Posti
 
     if rank <= rest.rank { fail Problem.not_a_promotion(role.name, promotion.grade) }
 
-    postings.push(Posting { rank: rest.rank, days: Span { ..rest.days, last: first - 1 } })
+    postings.push(Posting { ..rest, days: Span { ..rest.days, last: first - 1 } })
     rest = Posting { rank, days: Span { ..rest.days, first } }
   }
 

@@ -42,7 +42,9 @@ test "a shift in one role can earn the step in another" {
   )
 
   day_role = replay(sharing(), ann, date("2025-02-02"))[0]
-  expect day_role.current.step == 2 and day_role.current.earned_by?.shift == "n"
+  expect day_role.current.step == 2
+    and day_role.current.earned_by is some(:shift(by))
+    and by.id == "n"
 }
 
 // Ann works 1 ordinary hour in grade A, 2 in B and 4 in C.
@@ -89,7 +91,7 @@ test "higher duties can complete a step's hours, but not its wait" {
   ann.roles[0].promotions = [promotion("B", "2024-06-01")]
   expect replay(sample_policy(), ann, date("2025-05-31"))[0].current.step == 1
   current = replay(sample_policy(), ann, date("2025-06-01"))[0].current
-  expect current.step == 2 and current.earned_by?.shift == "acting"
+  expect current.step == 2 and current.earned_by is some(:shift(by)) and by.id == "acting"
 }
 
 test "a shift at or below the role's grade is ordinary work" {

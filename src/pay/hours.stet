@@ -3,7 +3,8 @@
 import time
 import ./waiting { Day }
 
-pub data Credit { day: time.DayNumber, minutes: u32, shift_id: Text }
+// A credit with no shift is recognized earlier service.
+pub data Credit { day: time.DayNumber, minutes: u32, shift_id: Text? }
 
 pub type Ledger { pub readonly credits: List<Credit> }
   claim is_in_order(@credits)

@@ -20,8 +20,12 @@ pub data Role {
   step: Step = 1,
   starts: time.Date,
   ends: time.Date? = none,  // its last day
+  prior_service: PriorService? = none,
   promotions: List<Promotion> = [],
 }
+
+// Earlier service that counts toward the steps above the one that the role starts on.
+pub data PriorService { months: u32, minutes: u32 }
 
 // The date is the first day in the new grade.
 pub data Promotion { grade: Name, date: time.Date }

@@ -8,7 +8,7 @@ import ./policy { Grade, Policy, Raise }
 import ./progression { Service, Standing }
 import ./promotion { Placement, place }
 import ./records { Worker }
-import ./status { NextStep, PayStep, Reason, RoleStatus, Source }
+import ./status { EarningShift, NextStep, PayStep, Reason, RoleStatus, Source }
 import ./waiting { Pauses }
 
 // Returns the status of each role that has started, at the end of the day `on`. Fails with a
@@ -54,9 +54,9 @@ fn replay_job(policy: Policy, career: Career, position: Size, today: time.DayNum
     last_chance = min(job.days.last, posting.days.last + 1)
     last_day = min(today, last_chance)
     service = service_until(policy, career, position, posting, last_day)
-    start = Standing { step: entry.step, since: posting.days.first }
+    start = Standing { step: entry.step, since: posting.recognized?.since else posting.days.first }
     standings = service.climb(grade, policy.carry_over, start, last_day)
-    history.append(pay_steps(grade, service.ledger, entry, reason, standings))
+    history.append(pay_steps(grade, posting, service.ledger, entry, reason, standings))
     next = next_step(grade, service, standings[standings.size - 1], last_chance, today)
   }
 
@@ -78,7 +78,9 @@ fn service_until(
   posting: Posting,
   last_day: time.DayNumber,
 ) -> Service {
-  credits = shift_credits(policy, career.work, position, posting, last_day)
+  var credits = shift_credits(policy, career.work, position, posting, last_day)
+  if posting.recognized is some(recognized) { credits.extend(recognized.credits) }
+
   var qualified_since = copy career.qualified_since
   qualified_since.retain((_, earned) => earned <= last_day)
   Service {
@@ -91,6 +93,7 @@ fn service_until(
 // Describes a climb. Its first standing is where the worker entered the grade.
 fn pay_steps(
   grade: Grade,
+  posting: Posting,
   ledger: Ledger,
   entry: Placement,
   entered_by: Reason,
@@ -107,7 +110,8 @@ fn pay_steps(
   standings.map(standing => {
     is_entry = standing.step == entry.step
     PayStep {
-      from: date_of(standing.since),
+      // A step that prior service earned is paid from the role's first day.
+      from: date_of(max(standing.since, posting.days.first)),
       grade: grade.name,
       step: standing.step,
       rate: if is_entry { entry.rate } else { grade.rate(standing.step) },
@@ -120,7 +124,8 @@ fn pay_steps(
 }
 
 fn source_of(credit: Credit) -> Source {
-  Source { shift: credit.shift_id, date: date_of(credit.day) }
+  id = credit.shift_id else return :prior_service
+  :shift(EarningShift { id, date: date_of(credit.day) })
 }
 
 // A raise is only due if it comes by `last_chance`, before the role ends or leaves the grade.

@@ -24,7 +24,7 @@ test "a role reports its step, the shift that earned it and the hours still need
     step: 2,
     rate: 22,
     reason: :raise,
-    earned_by: Source { shift: "second", date: date("2024-06-01") },
+    earned_by: :shift(EarningShift { id: "second", date: date("2024-06-01") }),
     carried_minutes: 40 * 60,
   }
 

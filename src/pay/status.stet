@@ -27,7 +27,11 @@ pub data PayStep {
 
 pub type Reason = start | raise | promotion
 
-pub data Source { shift: Text, date: time.Date }
+pub type Source = shift(EarningShift) | prior_service
+
+pub Source is Json { tag = :member("kind") }
+
+pub data EarningShift { id: Text, date: time.Date }
 
 pub data NextStep {
   step: Step,

@@ -1,0 +1,38 @@
+// Earlier service that the provider recognizes. It's replayed as if it had been worked in the
+// months just before the role started, so that the rules for steps apply to it unchanged.
+
+import time
+import ./hours { Credit }
+import ./records { PriorService }
+
+pub data Recognition {
+  since: time.DayNumber,  // the day that the wait for the role's first raise counts from
+  credits: List<Credit>,
+}
+
+// Spreads the minutes evenly over the months, and credits each month's share on its last day.
+// Returns none if the months reach back before the calendar.
+pub fn recognize(prior: PriorService, starts: time.Date) -> Recognition? {
+  // Every recognized minute is credited, and no more.
+  claim if result is some(recognition) {
+    recognition.credits.sum(credit => credit.minutes) == prior.minutes
+  }
+
+  since = try starts.plus_months(-Int(prior.months))
+
+  // Service of less than a month is one share, on the day before the role starts.
+  shares = max(Int(prior.months), 1)
+  var credits = List<Credit>(), credited = 0
+  for month in 1..shares + 1 {
+    invariant credited == credits.sum(credit => credit.minutes)
+    invariant credited == Int(prior.minutes) * (month - 1) / shares
+
+    following = since.plus_months(min(month, Int(prior.months))) else panic("it's before `starts`")
+    through_month = Int(prior.minutes) * month / shares
+    last_day = try time.DayNumber.of(following.day_number() - 1)
+    credits.push(Credit { day: last_day, minutes: u32(through_month - credited), shift_id: none })
+    credited = through_month
+  }
+
+  Recognition { since: since.day_number(), credits }
+}
