@@ -1,0 +1,317 @@
+// Compares `replay` with a payroll clerk who goes through the calendar one day at a time. The clerk
+// shares only the input and output types with the library, and has to stay that way.
+
+import random
+import time { Date }
+import ./fixtures { date }
+import ./policy { Grade, HigherDutiesRule, LeaveRule, Policy, Raise, Rate }
+import ./records { Leave, PriorService, Promotion, Qualification, Role, Shift, Worker }
+import ./replay { replay }
+import ./status { EarningShift, NextStep, PayStep, Reason, RoleStatus, Source }
+
+fn days_after(from: Date, days: Int) -> Date { from.plus_days(days) else panic("it's in range") }
+
+fn months_after(from: Date, months: Int) -> Date {
+  from.plus_months(months) else panic("it's in range")
+}
+
+data Slip { source: Source, minutes: Int }
+
+data Clerk {
+  rules: Policy,
+  worker: Worker,
+  role: Role,
+  grade: Int,
+  step: Int,
+  wait_ends: Date,
+  slips: List<Slip> = [],             // the minutes toward the next step, oldest first
+  set_aside: List<(Int, Slip)> = [],  // higher duties, with their grade
+  history: List<PayStep> = [],
+}
+
+fn grade_named(rules: Policy, name: Str) -> Int {
+  rules.grades.find_where(grade => grade.name == name) else panic("the grade exists")
+}
+
+fn grade_on(rules: Policy, role: Role, today: Date) -> Int {
+  var grade = grade_named(rules, role.grade)
+  for promotion in role.promotions {
+    if promotion.date <= today { grade = max(grade, grade_named(rules, promotion.grade)) }
+  }
+
+  grade
+}
+
+fn Clerk.rates(self) -> List<Rate> {
+  grade = @rules.grades[@grade]
+  [grade.starting_rate] + grade.raises.map(raise => raise.rate)
+}
+
+fn Clerk.next_raise(self) -> Raise? { @rules.grades[@grade].raises.get(@step - 1) }
+
+fn Clerk.is_away(self, today: Date) -> Bool {
+  today >= @role.starts and @worker.unpaid_leave.any(leave => {
+    leave.from <= today <= leave.to and (leave.role is none or leave.role == @role.name)
+  })
+}
+
+fn Clerk.is_paused(self, today: Date) -> Bool {
+  match @rules.unpaid_leave {
+    :counts => false
+    :pauses => @is_away(today)
+    :pauses_after(days) => every back in 0..=Int(days) { @is_away(days_after(today, -back)) }
+  }
+}
+
+fn Clerk.lacks(self, raise: Raise, today: Date) -> Text? {
+  name = try raise.qualification
+  if @worker.qualifications.any(held => held.name == name and held.earned <= today) { return none }
+  name
+}
+
+// Writes down the step that begins today, and counts off the wait for the next one.
+fn Clerk.begin_step(edit self, today: Date, rate: Rate, reason: Reason) {
+  from = if today < @role.starts { @role.starts } else { today }
+  @history.push(PayStep { from, grade: @rules.grades[@grade].name, step: @step, rate, reason })
+  raise = @next_raise() else return
+  var days_left = time.days_between(today, months_after(today, raise.months))
+  @wait_ends = today
+  while days_left > 0 {
+    if not @is_paused(@wait_ends) { days_left -= 1 }
+    @wait_ends = days_after(@wait_ends, 1)
+  }
+}
+
+fn Clerk.grant_raises(edit self, today: Date) {
+  while @next_raise() is some(raise) {
+    var owed = Int(raise.hours) * 60, earned_by: Source? = none
+    if today < @wait_ends or @slips.sum(slip => slip.minutes) < owed { return }
+    if @lacks(raise, today) is not none { return }
+
+    for edit slip in @slips {
+      spent = min(owed, slip.minutes)
+      if spent > 0 { earned_by = slip.source }
+      slip.minutes -= spent
+      owed -= spent
+    }
+
+    left_over = @slips.sum(slip => slip.minutes)
+    if not @rules.carry_over { @slips.clear() }
+    @step += 1
+    @begin_step(today, raise.rate, :raise)
+    edit granted = @history[@history.size - 1]
+    granted.earned_by = earned_by
+    if @rules.carry_over {
+      granted.carried_minutes = left_over
+    } else {
+      granted.dropped_minutes = left_over
+    }
+  }
+}
+
+fn Clerk.promote(edit self, today: Date, grade: Int) {
+  old_rate = @history[@history.size - 1].rate
+  @grade = grade
+  rates = @rates()
+  @step =
+    1 + (rates.find_where(rate => rate >= old_rate + @rules.promotion_increase) else rates.size - 1)
+  @slips = @set_aside.filter(aside => aside.0 == grade).map(aside => aside.1)
+  @begin_step(today, max(old_rate, rates[@step - 1]), :promotion)
+}
+
+fn Clerk.file_shift(edit self, shift: Shift) {
+  is_own = shift.role == @role.name
+  if not is_own and not @rules.roles_share_hours { return }
+
+  role = @worker.roles.first_where(role => role.name == shift.role) else panic("the role exists")
+  held = grade_on(@rules, role, shift.date)
+  worked = if shift.grade is some(name) { grade_named(@rules, name) } else { held }
+  grades: List<Int> = match @rules.higher_duties {
+    _ if worked <= held => [held]
+    :own_grade => [held]
+    :higher_grade => [worked]
+    :both_grades => [held, worked]
+  }
+
+  slip = Slip {
+    source: :shift(EarningShift { id: shift.id, date: shift.date }),
+    minutes: shift.minutes,
+  }
+
+  for grade in grades {
+    if grade == @grade { @slips.push(slip) } else if is_own { @set_aside.push((grade, slip)) }
+  }
+}
+
+fn Clerk.next_step(self, today: Date) -> NextStep? {
+  raise = try @next_raise()
+  minutes_counted = @slips.sum(slip => slip.minutes)
+  minutes_needed = max(0, Int(raise.hours) * 60 - minutes_counted)
+  missing_qualification = @lacks(raise, today)
+  due = if @wait_ends > today { @wait_ends } else { days_after(today, 1) }
+  is_overtaken = (@role.ends is some(last_day) and last_day < due)
+    or @role.promotions.any(promotion => today < promotion.date < due)
+  is_ready = minutes_needed == 0 and missing_qualification is none and not is_overtaken
+  NextStep {
+    step: @step + 1,
+    rate: raise.rate,
+    minutes_counted,
+    minutes_needed,
+    wait_ends: @wait_ends,
+    missing_qualification,
+    due: if is_ready { due } else { none },
+  }
+}
+
+fn clerks_status(rules: Policy, worker: Worker, role: Role, on: Date) -> RoleStatus {
+  prior = role.prior_service else PriorService { months: 0, minutes: 0 }
+  began = months_after(role.starts, -Int(prior.months))
+  grade = grade_named(rules, role.grade)
+  var clerk = Clerk { rules, worker, role, grade, step: role.step, wait_ends: began }
+  clerk.begin_step(began, clerk.rates()[role.step - 1], :start)
+  if prior.months == 0 {
+    clerk.slips.push(Slip { source: :prior_service, minutes: prior.minutes })
+  }
+
+  ended: Date? = if role.ends is some(last_day) and last_day < on { last_day } else { none }
+  var months_served = 0, minutes_served = 0
+  for today in began.through(ended else on) {
+    if months_served < prior.months and today == months_after(began, months_served + 1) {
+      months_served += 1
+      share = Int(prior.minutes) * months_served / prior.months - minutes_served
+      minutes_served += share
+      clerk.slips.push(Slip { source: :prior_service, minutes: share })
+    }
+
+    clerk.grant_raises(today)
+    for promotion in role.promotions {
+      if promotion.date != today { continue }
+      clerk.promote(today, grade_named(rules, promotion.grade))
+      clerk.grant_raises(today)
+    }
+
+    for shift in worker.shifts {
+      if shift.date == today and today >= role.starts { clerk.file_shift(shift) }
+    }
+  }
+
+  RoleStatus {
+    role: role.name,
+    ended,
+    current: clerk.history[clerk.history.size - 1],
+    next: if ended is none { clerk.next_step(on) } else { none },
+    history: clerk.history,
+  }
+}
+
+// The random cases have short steps and few dates, so that events often fall on the same day.
+
+fn pick<T: Copy + Owned>(edit rng: random.Rng, choices: [T]) -> T {
+  choices[rng.below(choices.size)]
+}
+
+fn random_policy(edit rng: random.Rng) -> Policy {
+  var grades = List<Grade>()
+  for name in ["A", "B", "C"] {
+    starting_rate = Rate.units(10_000 * (20 + rng.below(4)))
+    var raises = List<Raise>(), rate = starting_rate
+    for _ in 0..rng.below(5) {
+      rate += Rate.units(10_000 * rng.below(3))
+      qualification: Text? = if rng.below(5) == 0 { "Cert" } else { none }
+      raises.push(Raise {
+        rate,
+        months: u32(rng.below(3)),
+        hours: u32(rng.below(5)),
+        qualification,
+      })
+    }
+
+    grades.push(Grade { name, starting_rate, raises })
+  }
+
+  Policy {
+    grades,
+    carry_over: rng.below(2) == 0,
+    roles_share_hours: rng.below(2) == 0,
+    higher_duties: pick(edit rng, HigherDutiesRule.all),
+    unpaid_leave: pick(edit rng, [LeaveRule.counts, :pauses, :pauses_after(u32(rng.below(12)))]),
+    promotion_increase: Rate.units(10_000 * rng.below(2)),
+  }
+}
+
+fn random_day(edit rng: random.Rng, from: Date, days: Int) -> Date {
+  days_after(from, if rng.below(2) == 0 { rng.below(days) } else { rng.below(days) / 30 * 30 })
+}
+
+fn random_role(edit rng: random.Rng, rules: Policy, name: Str) -> Role {
+  grade = pick(edit rng, [0, 0, 1, 2])
+  starts = random_day(edit rng, date("2024-01-01"), 70)
+  var role = Role { name, grade: rules.grades[grade].name, starts }, latest = starts
+  if rng.below(4) == 0 {
+    role.step = 1 + rng.below(rules.grades[grade].raises.size + 1)
+  }
+
+  if rng.below(3) == 0 {
+    role.prior_service = PriorService {
+      months: u32(rng.below(5)),
+      minutes: u32(20 * rng.below(40)),
+    }
+  }
+
+  for higher in rules.grades[grade + 1..] {
+    if rng.below(2) == 0 { continue }
+    latest = random_day(edit rng, days_after(latest, 1), 90)
+    role.promotions.insert(0, Promotion { grade: higher.name, date: latest })
+  }
+
+  if rng.below(4) == 0 { role.ends = random_day(edit rng, latest, 100) }
+  role
+}
+
+fn random_worker(edit rng: random.Rng, rules: Policy) -> Worker {
+  var worker = Worker { id: "Ann", roles: [] }
+  for number in 0..1 + rng.below(3) { worker.roles.push(random_role(edit rng, rules, "r{number}")) }
+
+  for number in 0..rng.below(40) {
+    role = pick(edit rng, worker.roles)
+    days = if role.ends is some(last_day) {
+      time.days_between(role.starts, last_day) + 1
+    } else {
+      200
+    }
+
+    worked = random_day(edit rng, role.starts, days)
+    minutes = u32(pick(edit rng, [0, 1, 59, 60, 60, 120]))
+    grade: Text? = if rng.below(3) == 0 { pick(edit rng, rules.grades).name } else { none }
+    worker.shifts.push(Shift { id: "s{number}", role: role.name, date: worked, minutes, grade })
+  }
+
+  for _ in 0..rng.below(5) {
+    from = random_day(edit rng, date("2023-12-15"), 200)
+    role: Text? = if rng.below(2) == 0 { pick(edit rng, worker.roles).name } else { none }
+    worker.unpaid_leave.push(Leave { from, to: random_day(edit rng, from, 35), role })
+  }
+
+  for _ in 0..rng.below(3) {
+    earned = random_day(edit rng, date("2023-11-01"), 250)
+    worker.qualifications.push(Qualification {
+      name: pick(edit rng, ["Cert", "Cert", "CPR"]),
+      earned,
+    })
+  }
+
+  worker
+}
+
+fn compare(seed: u64) {
+  var rng = random.new(seed)
+  rules = random_policy(edit rng)
+  worker = random_worker(edit rng, rules)
+  on = random_day(edit rng, date("2024-01-01"), 280)
+  started = worker.roles.filter(role => role.starts <= on)
+  expect replay(rules, worker, on) == started.map(role => clerks_status(rules, worker, role, on))
+}
+
+test "a replay agrees with a clerk who goes day by day" (seed: u64) { compare(seed) }
+
+test "the same, on a fixed set of cases" { compare(u64(each(0..2000))) }
