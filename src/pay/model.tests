@@ -303,15 +303,28 @@ fn random_worker(edit rng: random.Rng, rules: Policy) -> Worker {
   worker
 }
 
+// Half of the reports are for a day when something happens, or the day on either side of it.
+fn report_day(edit rng: random.Rng, worker: Worker) -> Date {
+  if rng.below(2) == 0 { return random_day(edit rng, date("2024-01-01"), 280) }
+
+  var days = worker.qualifications.map(held => held.earned)
+  for role in worker.roles {
+    days.push(role.ends else role.starts)
+    days.append(role.promotions.map(promotion => promotion.date))
+  }
+
+  days_after(pick(edit rng, days), rng.below(3) - 1)
+}
+
 fn compare(seed: u64) {
   var rng = random.new(seed)
   rules = random_policy(edit rng)
   worker = random_worker(edit rng, rules)
-  on = random_day(edit rng, date("2024-01-01"), 280)
+  on = report_day(edit rng, worker)
   started = worker.roles.filter(role => role.starts <= on)
   expect replay(rules, worker, on) == started.map(role => clerks_status(rules, worker, role, on))
 }
 
 test "a replay agrees with a clerk who goes day by day" (seed: u64) { compare(seed) }
 
-test "the same, on a fixed set of cases" { compare(u64(each(0..2000))) }
+test "the same, on a fixed set of cases" { compare(u64(each(0..5000))) }
