@@ -1,0 +1,18 @@
+#!/bin/sh
+# Runs the built program on the demo, which is the example in README.md.
+set -eu
+demo=$(dirname "$0")/../demo
+
+"$PROGRAM" "$demo/policy.json" "$demo/workers.json" --on 2025-08-31 > report
+diff "$demo/report.txt" report
+
+"$PROGRAM" "$demo/policy.json" "$demo/workers.json" --on 2025-08-31 --json > report.json
+grep -qF '"kind": "shift"' report.json
+grep -qF '"kind": "prior_service"' report.json
+
+# A report that can't be written is a failure.
+if [ -c /dev/full ]; then
+  code=0
+  "$PROGRAM" "$demo/policy.json" "$demo/workers.json" --on 2025-08-31 > /dev/full 2> error || code=$?
+  [ "$code" = 3 ]
+fi
