@@ -6,6 +6,7 @@ SPEC.md is a short brief. These are the answers that the program gives until the
 - **Is the shift that completes the hours paid at the new rate?** No. The step starts the next day, so a day has one rate.
 - **What if no step of the new grade pays what a promoted worker already gets?** They go on its top step and keep their old rate.
 - **What does a qualification do?** A step can require one, beside its time and hours. It never replaces them.
+- **Does a second role start on the step that the first has reached?** No. Each role has its own step and wait, and a new one gets only the `step` and `prior_service` that the provider gives it.
 - **When were the hours of recognized service worked?** The provider gives only totals, so they're taken to be spread evenly over its months.
 
 ## Rules that must always hold
@@ -16,3 +17,33 @@ SPEC.md is a short brief. These are the answers that the program gives until the
 5. My hours count toward the grades that the policy says, and no shift counts twice toward one step.
 6. Unpaid leave delays my raise by no more than the days that the policy doesn't count.
 7. The shift named for my step is the one that completed its hours, and the hours still needed are exact.
+
+## Other rules
+Waiting and leave
+- A wait ends on the same day of a later month, or on that month's last day if it's too short. Each paused day adds one.
+- A wait counts from the day that the step below began, so a late step delays those after it.
+- Leave records that overlap or touch are one absence. Days before a role starts are no part of an absence from it.
+- Leave never takes away hours. A shift during leave counts, the day is still leave, and a step that's complete is granted.
+
+Hours
+- A shift counts in full on its `date`, even overnight. Shifts on one day count in the order that they're listed.
+- Without carry-over, all the minutes beyond a step's hours are dropped, up to the day before it starts.
+- A shift at or below the role's grade is ordinary work.
+- Higher duties add hours but no waiting time to the higher grade. They count for just the grade that was worked, and not for one in between.
+- Where roles share hours, higher duties that credit the higher grade also count for another role that's in it that day. They're kept for a later promotion only in the role that worked them.
+
+Promotion
+- It starts the wait and the hours again, apart from higher duties that were kept. A raise that's due on the same day is granted first.
+- Placement and a role's starting `step` ignore qualifications.
+- It has to be to a higher grade, after the role's first day, and at most once a day. Record a move down as a new role.
+
+Prior service
+- It counts only for its own role's starting grade. It's replayed as the months just before the start, with each month's share of the minutes credited on that month's last day, and carry-over applies as usual.
+- A step that it earns is paid from the role's first day.
+
+Reports
+- Shifts and qualifications after the report's day are checked, but not counted. Booked leave moves the end of a wait.
+- A raise isn't shown as due if the role will have ended or been promoted before it.
+- A role that hasn't started is left out. One that has ended keeps the step of its last day.
+- The policy has one table of rates, so past steps are shown at those rates.
+- Names match exactly. Workers' ids, and one worker's role names and shift ids, can't repeat. A shift outside its role's dates is refused.
