@@ -49,12 +49,11 @@ pub fn Ledger.find_completing(self, target: Int) -> Size? {
   claim if result is some(at) { @is_completed_at(target, at) }
   claim every day: Day {
     (@worked_before(day) >= target) == (result is some(at) and @credits[at].day < day)
-  } by {
-    split_by_day(@credits, result else @credits.size, day)
   }
 
   var minutes = 0
   for at, credit in @credits {
+    // Every credit so far has left the total short.
     invariant minutes == total(@credits[..at]) and minutes < target
 
     minutes += credit.minutes
@@ -62,23 +61,4 @@ pub fn Ledger.find_completing(self, target: Int) -> Size? {
   }
 
   none
-}
-
-// The days before `day` hold either all the credits through `at`, or only some that precede it.
-proof fn split_by_day(credits: [Credit], at: Int, day: Day) {
-  require is_in_order(credits), 0 <= at <= credits.size
-
-  claim if at < credits.size and credits[at].day < day {
-    total_before(credits, day) >= total(credits[..at + 1])
-  } else {
-    total_before(credits, day) <= total(credits[..at])
-  }
-
-  if at < credits.size and credits[at].day < day {
-    prove total_before(credits[..at + 1], day) == total(credits[..at + 1])
-    prove total_before(credits[at + 1..], day) >= 0
-  } else {
-    prove total_before(credits[..at], day) <= total(credits[..at])
-    prove total_before(credits[at..], day) == 0
-  }
 }

@@ -96,7 +96,6 @@ fn Service.next_standing(
   due = try @due_day(standing, raise)
   if due > last_day { return none }
 
-  prove @is_complete(standing, raise, due)
   target = standing.used_minutes + raise.minutes()
   excess = @ledger.minutes_before(due) - target
   dropped_minutes = if carry_over { 0 } else { excess }

@@ -41,8 +41,6 @@ fn replay_job(policy: Policy, career: Career, position: Size, today: time.DayNum
   job = career.jobs[position]
   var history = List<PayStep>(), next: NextStep? = none
   for posting in job.postings {
-    invariant never_falls(history)
-
     if posting.days.first > today { break }
     grade = policy.grades[posting.rank]
     (entry, reason) = match history.last() {

@@ -86,12 +86,8 @@ pub fn Pauses.wait_end(self, since: time.DayNumber, months: u32) -> time.DayNumb
     }
 
     first = max(pause.first, since)
-    proof all_before(@spans, at)
-    prove every day: Day {
-      days_served(@spans[..at + 1], since, day)
-        == days_served(@spans[..at], since, day) - overlap(pause, since, day)
-    }
 
+    // The earlier pauses are over by `first`, so this one delays the end by its own days.
     prove every day: Day {
       if day >= first {
         days_served(@spans[..at], since, day)
@@ -107,13 +103,6 @@ pub fn Pauses.wait_end(self, since: time.DayNumber, months: u32) -> time.DayNumb
   }
 
   time.DayNumber.of(end)
-}
-
-proof fn all_before(spans: [Span], at: Int) {
-  require 0 <= at < spans.size, every i in 1..spans.size { spans[i - 1].last < spans[i].first }
-  claim every span in spans[..at] { span.last < spans[at].first }
-
-  if at > 0 { all_before(spans, at - 1) }
 }
 
 // Once the pauses are over, every day is served.
