@@ -76,10 +76,10 @@ Within a grade, given the hours credited to it and the days that pause its waits
 And beyond one grade:
 - A role's hourly rate never falls, by promotion or otherwise, anywhere in the history that `replay` returns.
 - Placement picks the lowest step that gives the policy's increase, or else the top step.
-- A role's shifts count for its own grade, and its higher duties after promotion, exactly as the policy says. A shift that counts does so once and in full. None counts for an unrelated grade, or for another role unless the policy shares hours.
+- A role's shifts count for its own grade, and its higher duties after promotion, exactly as the policy says. The minutes credited add up to those of the shifts that count. None counts for an unrelated grade, or for another role unless the policy shares hours.
 - The minutes credited for prior service add up to those that were recognized.
 
 ## What's only tested
-Adding months to a date, turning leave into paused days, finding each shift's grade, that shared hours do reach other roles, dating prior service, and passing all of those to the proved parts and their answers to the report. Thousands of random careers compare whole replays with a separate model that goes day by day. Refusing bad input and the command's output are tested by examples. A million shifts take about a second and 300 MB.
+Looking up a step's rate, adding months to a date, turning leave into paused days, finding each shift's grade, that shared hours do reach other roles, dating prior service, and passing all of those to the proved parts and their answers to the report. Thousands of random careers compare whole replays with a separate model that goes day by day. Refusing bad input and the command's output are tested by examples. A million shifts take about a second and 300 MB.
 
 A policy's own rules, such as that no raise is a pay cut, are checked at run time. JSON that breaks one is refused, and code that builds such a value panics. The program isn't proved free of panics.
