@@ -3,11 +3,38 @@
 import time
 import ./careers { Posting, Work }
 import ./hours { Credit }
-import ./policy { Policy }
+import ./policy { Policy, Rank }
+
+// Whether the policy gives a shift's hours to the grade of this rank.
+spec fn goes_to(policy: Policy, work: Work, rank: Rank) -> Bool {
+  higher = work.higher_rank else return rank == work.rank
+  match policy.higher_duties {
+    :own_grade => rank == work.rank
+    :higher_grade => rank == higher
+    :both_grades => rank == work.rank or rank == higher
+  }
+}
+
+// Rule 5 in full: whether a shift is owed to the job at position `job` during `posting`.
+pub spec fn is_owed(policy: Policy, work: Work, job: Size, posting: Posting) -> Bool {
+  if work.day > posting.days.last or not goes_to(policy, work, posting.rank) { return false }
+
+  // Only a role's own higher duties are kept for its promotion.
+  if work.day < posting.days.first { return work.job == job and work.rank < posting.rank }
+
+  work.job == job or policy.roles_share_hours
+}
 
 // Whether a shift counts toward the steps that the job at position `job` climbs during `posting`.
 fn counts_toward(policy: Policy, work: Work, job: Size, posting: Posting) -> Bool {
   spec is_own_role = work.job == job
+
+  claim result == is_owed(policy, work, job, posting)
+
+  // Where hours are shared, splitting a worker's week between two roles costs them nothing.
+  claim if policy.roles_share_hours and posting.days.has(work.day) {
+    result == is_owed(policy, Work { ..work, job }, job, posting)
+  }
 
   // A role's work counts for its own grade, unless it's higher duties that the policy sends above.
   claim if is_own_role and work.rank == posting.rank and posting.days.has(work.day) {
