@@ -64,6 +64,20 @@ fn counts_toward(policy: Policy, work: Work, job: Size, posting: Posting) -> Boo
     and (work.higher_rank is none or policy.higher_duties.credits_own)
 }
 
+// One credit for each shift up to `last_day` that's owed, with that shift's own day, minutes and
+// id, in the order that the shifts are listed.
+pub spec fn owed_credits(
+  policy: Policy,
+  shifts: [Work],
+  job: Size,
+  posting: Posting,
+  last_day: time.DayNumber,
+) -> [Credit] {
+  shifts
+    .filter(work => work.day <= last_day and is_owed(policy, work, job, posting))
+    .map(work => Credit { day: work.day, minutes: work.minutes, shift_id: work.shift_id })
+}
+
 // Returns a credit for each shift up to `last_day` that counts toward the posting.
 pub fn shift_credits(
   policy: Policy,
@@ -72,6 +86,8 @@ pub fn shift_credits(
   posting: Posting,
   last_day: time.DayNumber,
 ) -> List<Credit> {
+  claim result == owed_credits(policy, shifts, job, posting, last_day)
+
   // Each shift that counts does so once, and in full.
   claim result.sum(credit => credit.minutes) == shifts.sum(work => {
     if work.day <= last_day and counts_toward(policy, work, job, posting) {

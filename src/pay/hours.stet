@@ -29,9 +29,16 @@ pub spec fn Ledger.is_completed_at(self, target: Int, at: Int) -> Bool {
   0 <= at < @credits.size and total(@credits[..at]) < target <= total(@credits[..at + 1])
 }
 
-// Credits on the same day stay in the order that they were given.
+// Whether it has just these credits, and those on the same day are in the order that's given.
+pub spec fn Ledger.holds(self, credits: [Credit]) -> Bool {
+  keeps_ties(@credits, credits, (a, b) => a.day < b.day)
+}
+
 pub fn Ledger.new(credits: [Credit]) -> Ledger {
   claim is_permutation(result.credits, credits)
+
+  // The order within a day decides which shift is named for a step.
+  claim result.holds(credits)
 
   Ledger { credits: credits.sorted_by(credit => credit.day) }
 }
