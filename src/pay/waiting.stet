@@ -18,27 +18,70 @@ fn are_apart(spans: [Span]) -> Bool {
   every at in 1..spans.size { spans[at - 1].last < spans[at].first }
 }
 
+// Whether one of the spans has this day.
+pub spec fn covers(spans: [Span], day: Day) -> Bool {
+  any span in spans { span.first <= day <= span.last }
+}
+
+// Whether the policy leaves this day out of a wait.
+pub spec fn is_paused(leave: [Span], rule: LeaveRule, day: Day) -> Bool {
+  match rule {
+    :counts => false
+    :pauses => covers(leave, day)
+    :pauses_after(days) => every earlier in day - days..day + 1 { covers(leave, earlier) }
+  }
+}
+
+// Whether its days are exactly those that the rule leaves out of a wait.
+pub spec fn Pauses.follows(self, leave: [Span], rule: LeaveRule) -> Bool {
+  every day: Day { covers(@spans, day) == is_paused(leave, rule, day) }
+}
+
 // The leave may be in any order, and may overlap.
 pub fn Pauses.new(leave: [Span], rule: LeaveRule) -> Pauses {
+  claim result.follows(leave, rule)
+
   counted_days = match rule {
     :counts => return Pauses { spans: [] }
     :pauses => 0
     :pauses_after(days) => Int(days)
   }
 
-  spans = unbroken_absences(leave).filter_map(absence => {
+  absences = unbroken_absences(leave)
+  spans = absences.filter_map(absence => {
     first = absence.first + counted_days
     if first <= absence.last { Span { first, last: absence.last } } else { none }
   })
 
+  prove every day: Day { covers(spans, day) == is_paused(leave, rule, day) } by {
+    a_run_is_one_absence(absences, day - counted_days, day)
+  }
+
   Pauses { spans }
+}
+
+// Whether they're in order, with at least a day between each and the next.
+spec fn have_gaps(spans: [Span]) -> Bool {
+  every later in 0..spans.size {
+    every earlier in 0..later { spans[earlier].last + 1 < spans[later].first }
+  }
 }
 
 // Joins leave that overlaps or touches, so that splitting an absence into two records changes
 // nothing.
 fn unbroken_absences(leave: [Span]) -> List<Span> {
+  claim every day: Day { covers(result, day) == covers(leave, day) }
+  claim have_gaps(result)
+
   var absences = List<Span>()
-  for span in leave.sorted_by(span => span.first) {
+  in_order = leave.sorted_by(span => span.first)
+  for at, span in in_order {
+    invariant every day: Day { covers(absences, day) == covers(in_order[..at], day) }
+    invariant have_gaps(absences)
+    invariant every absence in absences {
+      every later in in_order[at..] { absence.first <= later.first }
+    }
+
     if absences.last() is some(latest) and span.first <= latest.last + 1 {
       absences[absences.size - 1] = Span { first: latest.first, last: max(latest.last, span.last) }
     } else {
@@ -110,5 +153,20 @@ proof fn no_more_pauses(spans: [Span], since: Day, from: Day, day: Day) {
   require every span in spans { span.last < from }
   claim if day >= from {
     days_served(spans, since, day) == days_served(spans, since, from) + day - from
+  }
+}
+
+// Consecutive days of leave are all in one absence, since the day before an absence isn't leave.
+proof fn a_run_is_one_absence(absences: [Span], from: Day, to: Day) {
+  require have_gaps(absences), from <= to
+  claim (every day in from..to + 1 { covers(absences, day) })
+    == any absence in absences { absence.first <= from and to <= absence.last }
+
+  prove every absence in absences { not covers(absences, absence.first - 1) }
+
+  if absences.first_where(absence => absence.first <= to <= absence.last) is some(latest) {
+    prove not covers(absences, latest.first - 1)
+  } else {
+    prove not covers(absences, to)
   }
 }
