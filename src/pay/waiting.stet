@@ -95,6 +95,18 @@ fn unbroken_absences(leave: [Span]) -> List<Span> {
 // The same day of a later month, or that month's last day if it's too short. Returns none after the
 // year 9999.
 pub fn anniversary(since: time.DayNumber, months: u32) -> time.DayNumber? {
+  spec began = time.date_of_epoch_day(since)
+  spec final_month = began.year * 12 + began.month + months
+
+  claim (result is none) == (final_month > 9999 * 12 + 12)
+  claim if result is some(day) {
+    ends = time.date_of_epoch_day(day)
+    ends.year * 12 + ends.month == final_month
+      and ends.day == min(began.day, time.month_length(ends.year, ends.month))
+  }
+
+  claim if result is some(day) { day >= since }
+
   time.Date.from_day_number(since).plus_months(months)?.day_number()
 }
 
@@ -107,11 +119,16 @@ spec fn days_served(spans: [Span], since: Day, day: Day) -> Int {
   day - since - spans.sum(span => overlap(span, since, day))
 }
 
+// How many of the days from `since` up to `day` are in any of the spans.
+spec fn days_covered(spans: [Span], since: Day, day: Day) -> Int {
+  range_list(since, day).count(each => covers(spans, each))
+}
+
 // Whether, as `day` begins, the worker has served as many unpaused days as there are from `since`
 // to its anniversary.
 pub spec fn Pauses.has_waited(self, since: time.DayNumber, months: u32, day: Day) -> Bool {
   due = anniversary(since, months) else return false
-  day >= since and days_served(@spans, since, day) >= due - since
+  day >= since and day - days_covered(@spans, since, day) >= due
 }
 
 // Returns the first day on which a wait that began on `since` is over, or none if the calendar ends
@@ -145,7 +162,47 @@ pub fn Pauses.wait_end(self, since: time.DayNumber, months: u32) -> time.DayNumb
     if first < end and first <= pause.last { end += pause.last + 1 - first }
   }
 
+  prove every day: time.DayNumber {
+    if day >= since {
+      days_served(@spans, since, day) == day - since - days_covered(@spans, since, day)
+    }
+  } by {
+    overlaps_count_days(@spans, since, day)
+  }
+
   time.DayNumber.of(end)
+}
+
+// Rule 6, for any pauses that `Pauses.new` returns.
+pub proof fn leave_costs_at_most_its_days(
+  pauses: Pauses,
+  leave: [Span],
+  rule: LeaveRule,
+  since: time.DayNumber,
+  months: u32,
+) {
+  require pauses.follows(leave, rule)
+
+  // A wait is longer by just the days in it that the policy leaves out.
+  claim if pauses.wait_end(since, months) is some(end) {
+    anniversary(since, months) is some(due)
+      and end - due == range_list(since, end).count(day => is_paused(leave, rule, day))
+  }
+
+  // Whatever the policy, leave never shortens a wait, or costs more days than the worker was away.
+  claim if pauses.wait_end(since, months) is some(end) {
+    anniversary(since, months) is some(due) and 0 <= end - due <= days_covered(leave, since, end)
+  }
+
+  if pauses.wait_end(since, months) is some(end) {
+    prove pauses.has_waited(since, months, end)
+    prove if end > since { not pauses.has_waited(since, months, end - 1) }
+    count_same(
+      range_list(since, end),
+      day => covers(pauses.spans, day),
+      day => is_paused(leave, rule, day),
+    )
+  }
 }
 
 // Once the pauses are over, every day is served.
@@ -169,4 +226,22 @@ proof fn a_run_is_one_absence(absences: [Span], from: Day, to: Day) {
   } else {
     prove not covers(absences, to)
   }
+}
+
+// Pauses are apart, so adding up their overlaps counts no day twice.
+proof fn overlaps_count_days(spans: [Span], since: Day, day: Day) {
+  require are_apart(spans), since <= day
+  claim spans.sum(span => overlap(span, since, day)) == days_covered(spans, since, day)
+  decreases day - since
+
+  if day > since {
+    overlaps_count_days(spans, since, day - 1)
+    one_more_day(spans, since, day - 1)
+  }
+}
+
+proof fn one_more_day(spans: [Span], since: Day, day: Day) {
+  require are_apart(spans), since <= day
+  claim spans.sum(span => overlap(span, since, day + 1))
+    == spans.sum(span => overlap(span, since, day)) + Int(covers(spans, day))
 }
