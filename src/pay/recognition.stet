@@ -10,12 +10,36 @@ pub data Recognition {
   credits: List<Credit>,
 }
 
+// Whether it begins the recognized months before `starts`, and has a credit on the last day of each
+// of them, which brings the total up to an even share of the minutes, rounded down.
+pub spec fn Recognition.spreads(self, prior: PriorService, starts: time.Date) -> Bool {
+  began = starts.plus_months(-Int(prior.months)) else return false
+  shares = max(Int(prior.months), 1)
+  @since == time.epoch_day(began) and @credits.size == shares and every at, credit in @credits {
+    credit.shift_id is none
+      and credit.minutes == prior.minutes * (at + 1) / shares - prior.minutes * at / shares
+      and began.plus_months(min(at + 1, Int(prior.months))) is some(following)
+      and credit.day == time.epoch_day(following) - 1
+  }
+}
+
 // Spreads the minutes evenly over the months, and credits each month's share on its last day.
 // Returns none if the months reach back before the calendar.
 pub fn recognize(prior: PriorService, starts: time.Date) -> Recognition? {
   // Every recognized minute is credited, and no more.
   claim if result is some(recognition) {
     recognition.credits.sum(credit => credit.minutes) == prior.minutes
+  }
+
+  claim if result is some(recognition) { recognition.spreads(prior, starts) }
+
+  // It's only refused if it reaches back to the calendar's first month.
+  claim if prior.months < starts.year * 12 + starts.month - 1 { result is not none }
+
+  // The worker has all of it by their first day.
+  claim if result is some(recognition) {
+    recognition.since <= time.epoch_day(starts)
+      and every credit in recognition.credits { credit.day < time.epoch_day(starts) }
   }
 
   since = try starts.plus_months(-Int(prior.months))
@@ -26,6 +50,15 @@ pub fn recognize(prior: PriorService, starts: time.Date) -> Recognition? {
   for month in 1..shares + 1 {
     invariant credited == credits.sum(credit => credit.minutes)
     invariant credited == Int(prior.minutes) * (month - 1) / shares
+    invariant credits.size == month - 1
+    invariant every at, credit in credits {
+      credit.shift_id is none
+        and credit.minutes == prior.minutes * (at + 1) / shares - prior.minutes * at / shares
+        and since.plus_months(min(at + 1, Int(prior.months))) is some(following)
+        and credit.day == time.epoch_day(following) - 1
+    }
+
+    invariant every credit in credits { credit.day < time.epoch_day(starts) }
 
     following = since.plus_months(min(month, Int(prior.months))) else panic("it's before `starts`")
     through_month = Int(prior.minutes) * month / shares
