@@ -8,6 +8,7 @@ import ./policy { Grade, Policy, Raise }
 import ./progression { Service, Standing }
 import ./promotion { Placement, place }
 import ./records { Worker }
+import ./rules { is_service_of }
 import ./status { EarningShift, NextStep, PayStep, Reason, RoleStatus, Source }
 import ./waiting { Pauses }
 
@@ -76,6 +77,8 @@ fn service_until(
   posting: Posting,
   last_day: time.DayNumber,
 ) -> Service {
+  claim is_service_of(policy, career, position, posting, last_day, result)
+
   var credits = shift_credits(policy, career.work, position, posting, last_day)
   if posting.recognized is some(recognized) { credits.extend(recognized.credits) }
 
