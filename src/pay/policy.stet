@@ -30,6 +30,12 @@ pub fn Grade.top_step(self) -> Step { @raises.size + 1 }
 pub fn Grade.rate(self, step: Step) -> Rate {
   require step <= @top_step()
 
+  // The claims about pay all use this lookup, so it's tied to the table here.
+  claim if step == 1 { result == @starting_rate }
+  claim every at, raise in @raises {
+    if step == at + 2 { result == raise.rate }
+  }
+
   if step == 1 { @starting_rate } else { @raises[step - 2].rate }
 }
 

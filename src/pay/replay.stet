@@ -4,11 +4,11 @@ import time
 import ./careers { Career, Posting }
 import ./crediting { shift_credits }
 import ./hours { Credit, Ledger }
-import ./policy { Grade, Policy, Raise }
+import ./policy { Grade, Policy, Raise, Rate }
 import ./progression { Service, Standing }
 import ./promotion { Placement, place }
 import ./records { Worker }
-import ./rules { is_service_of }
+import ./rules { Stint, are_reported, is_next_step, is_service_of, is_stint_of }
 import ./status { EarningShift, NextStep, PayStep, Reason, RoleStatus, Source }
 import ./waiting { Pauses }
 
@@ -43,20 +43,10 @@ fn replay_job(policy: Policy, career: Career, position: Size, today: time.DayNum
   var history = List<PayStep>(), next: NextStep? = none
   for posting in job.postings {
     if posting.days.first > today { break }
-    grade = policy.grades[posting.rank]
-    (entry, reason) = match history.last() {
-      none => (Placement { step: job.first_step, rate: grade.rate(job.first_step) }, Reason.start)
-      some(before) => (place(grade, before.rate, policy.promotion_increase), Reason.promotion)
-    }
-
-    // A raise that's due on the day of a promotion is granted first.
-    last_chance = min(job.days.last, posting.days.last + 1)
-    last_day = min(today, last_chance)
-    service = service_until(policy, career, position, posting, last_day)
-    start = Standing { step: entry.step, since: posting.recognized?.since else posting.days.first }
-    standings = service.climb(grade, policy.carry_over, start, last_day)
-    history.append(pay_steps(grade, posting, service.ledger, entry, reason, standings))
-    next = next_step(grade, service, standings[standings.size - 1], last_chance, today)
+    old_rate = history.last()?.rate
+    stint = replay_posting(policy, career, position, posting, old_rate, today)
+    history.append(stint.steps)
+    next = stint.next
   }
 
   has_ended = job.days.last < today
@@ -67,6 +57,37 @@ fn replay_job(policy: Policy, career: Career, position: Size, today: time.DayNum
     next: if has_ended { none } else { next },
     history,
   }
+}
+
+// `old_rate` is what the role paid before this posting, and is none for its first.
+fn replay_posting(
+  policy: Policy,
+  career: Career,
+  position: Size,
+  posting: Posting,
+  old_rate: Rate?,
+  today: time.DayNumber,
+) -> Stint {
+  claim is_stint_of(policy, career, position, posting, old_rate, today, result)
+  claim result.steps.size >= 1 and never_falls(result.steps)
+  claim if old_rate is some(rate) { rate <= result.steps[0].rate }
+
+  job = career.jobs[position]
+  grade = policy.grades[posting.rank]
+  (entry, reason) = match old_rate {
+    none => (Placement { step: job.first_step, rate: grade.rate(job.first_step) }, Reason.start)
+    some(rate) => (place(grade, rate, policy.promotion_increase), Reason.promotion)
+  }
+
+  // A raise that's due on the day of a promotion is granted first.
+  last_chance = min(job.days.last, posting.days.last + 1)
+  last_day = min(today, last_chance)
+  service = service_until(policy, career, position, posting, last_day)
+  start = Standing { step: entry.step, since: posting.recognized?.since else posting.days.first }
+  standings = service.climb(grade, policy.carry_over, start, last_day)
+  steps = pay_steps(grade, posting, service, entry, reason, standings)
+  next = next_step(grade, service, standings[standings.size - 1], last_chance, today)
+  Stint { service, standings, steps, next }
 }
 
 // Later shifts and qualifications are left out, but booked leave isn't.
@@ -95,7 +116,7 @@ fn service_until(
 fn pay_steps(
   grade: Grade,
   posting: Posting,
-  ledger: Ledger,
+  service: Service,
   entry: Placement,
   entered_by: Reason,
   standings: [Standing],
@@ -106,7 +127,8 @@ fn pay_steps(
   }
 
   claim result.size == standings.size and never_falls(result)
-  claim result.size == 0 or result[0].rate == entry.rate
+  claim result.size == 0 or result[0].rate == entry.rate and result[0].reason == entered_by
+  claim are_reported(grade, posting, service, standings, result)
 
   standings.map(standing => {
     is_entry = standing.step == entry.step
@@ -117,7 +139,7 @@ fn pay_steps(
       step: standing.step,
       rate: if is_entry { entry.rate } else { grade.rate(standing.step) },
       reason: if is_entry { entered_by } else { :raise },
-      earned_by: standing.earned_by.map(at => source_of(ledger.credits[at])),
+      earned_by: standing.earned_by.map(at => source_of(service.ledger.credits[at])),
       carried_minutes: standing.carried_minutes,
       dropped_minutes: standing.dropped_minutes,
     }
@@ -144,6 +166,7 @@ fn next_step(
   }
 
   claim (result is none) == (standing.step >= grade.top_step())
+  claim is_next_step(grade, service, standing, last_chance, today, result)
 
   raise = try grade.raise_from(standing.step)
   minutes_counted = service.ledger.minutes_before(today + 1) - standing.used_minutes

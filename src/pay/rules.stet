@@ -2,11 +2,49 @@
 // them runs. They restate the rules on purpose, so don't have them call the code that they judge.
 
 import time { epoch_day }
-import ./careers { Career, Posting }
+import ./careers { Career, Job, Posting }
 import ./crediting { owed_credits }
-import ./hours { Credit }
-import ./policy { Policy }
-import ./progression { Service }
+import ./policy { Grade, Policy, Rate }
+import ./progression { Service, Standing }
+import ./promotion { Placement }
+import ./status { NextStep, PayStep }
+
+// A role's time in one grade: what counted, how far it climbed, and how that's reported.
+pub data Stint {
+  service: Service,
+  standings: List<Standing>,
+  steps: List<PayStep>,  // one for each standing
+  next: NextStep?,
+}
+
+// Whether the stint is what the rules make of a posting by the end of `today`. `old_rate` is what
+// the role paid before it, and is none for the role's first.
+pub spec fn is_stint_of(
+  policy: Policy,
+  career: Career,
+  position: Size,
+  posting: Posting,
+  old_rate: Rate?,
+  today: time.DayNumber,
+  stint: Stint,
+) -> Bool {
+  job = career.jobs.get(position) else return false
+  grade = policy.grades.get(posting.rank) else return false
+  entry = stint.steps.first() else return false
+  latest = stint.standings.last() else return false
+
+  // A raise can still come on the day of a promotion, but not after the role's last day.
+  last_chance = min(job.days.last, posting.days.last + 1)
+  last_day = min(today, last_chance)
+  since = if posting.recognized is some(prior) { prior.since } else { posting.days.first }
+  start = Standing { step: entry.step, since }
+
+  is_service_of(policy, career, position, posting, last_day, stint.service)
+    and is_entry(policy, job, grade, old_rate, entry)
+    and is_climb(grade, policy.carry_over, stint.service, start, last_day, stint.standings)
+    and are_reported(grade, posting, stint.service, stint.standings, stint.steps)
+    and is_next_step(grade, stint.service, latest, last_chance, today, stint.next)
+}
 
 // Whether `service` is all that counts toward a posting by the end of `last_day`, and nothing else.
 pub spec fn is_service_of(
@@ -30,4 +68,106 @@ pub spec fn is_service_of(
   service.ledger.holds(credits)
     and service.pauses.follows(job.leave, policy.unpaid_leave)
     and has_its_qualifications
+}
+
+// Whether a stint begins on the role's starting step, or else where its promotion places it.
+spec fn is_entry(policy: Policy, job: Job, grade: Grade, old_rate: Rate?, entry: PayStep) -> Bool {
+  placement = Placement { step: entry.step, rate: entry.rate }
+  if old_rate is some(rate) {
+    entry.reason is :promotion
+      and placement.is_promotion_from(rate, grade, policy.promotion_increase)
+  } else {
+    entry.reason is :start
+      and entry.step == job.first_step <= grade.top_step()
+      and entry.rate == grade.rate(entry.step)
+  }
+}
+
+// Rules 1, 2 and 4: each raise is the one that the service grants next, and none is missed.
+spec fn is_climb(
+  grade: Grade,
+  carry_over: Bool,
+  service: Service,
+  start: Standing,
+  last_day: time.DayNumber,
+  standings: [Standing],
+) -> Bool {
+  latest = standings.last() else return false
+  are_granted = every at in 1..standings.size {
+    grade.raises.get(standings[at - 1].step - 1) is some(raise)
+      and service.grants(standings[at - 1], raise, carry_over, standings[at])
+      and standings[at].since <= last_day
+  }
+
+  is_one_missed = grade.raises.get(latest.step - 1) is some(raise)
+    and service.is_complete(latest, raise, last_day)
+
+  standings[0] == start and are_granted and not is_one_missed
+}
+
+// Whether each step has its standing's day, earning shift and minutes, and each raise its rate.
+pub spec fn are_reported(
+  grade: Grade,
+  posting: Posting,
+  service: Service,
+  standings: [Standing],
+  steps: [PayStep],
+) -> Bool {
+  steps.size == standings.size and every at, pay in steps {
+    standing = standings[at]
+    is_raise = pay.reason is :raise
+      and grade.raises.get(pay.step - 2) is some(raise)
+      and pay.rate == raise.rate
+
+    (at == 0 or is_raise)
+      and pay.grade == grade.name
+      and pay.step == standing.step
+      and epoch_day(pay.from) == max(standing.since, posting.days.first)
+      and names_its_credit(service, standing, pay)
+      and pay.carried_minutes == standing.carried_minutes
+      and pay.dropped_minutes == standing.dropped_minutes
+  }
+}
+
+spec fn names_its_credit(service: Service, standing: Standing, pay: PayStep) -> Bool {
+  at = standing.earned_by else return pay.earned_by is none
+  credit = service.ledger.credits.get(at) else return false
+  match pay.earned_by {
+    some(:shift(shift)) => credit.shift_id == shift.id and credit.day == epoch_day(shift.date)
+    some(:prior_service) => credit.shift_id is none
+    none => false
+  }
+}
+
+// Whether `next` is the step above `standing`, with just what it still needs at the end of `today`.
+pub spec fn is_next_step(
+  grade: Grade,
+  service: Service,
+  standing: Standing,
+  last_chance: time.DayNumber,
+  today: time.DayNumber,
+  next: NextStep?,
+) -> Bool {
+  raise = grade.raises.get(standing.step - 1) else return next is none
+  step = next else return false
+  counted = service.counted(standing, today + 1)
+  is_held = raise.qualification is some(name) and service.qualified_since.has(name)
+  dates_its_wait = every day: time.DayNumber {
+    service.pauses.has_waited(standing.since, raise.months, day)
+      == (step.wait_ends is some(end) and epoch_day(end) <= day)
+  }
+
+  // It's due on the first day that it's complete, unless that comes too late.
+  dates_the_raise = every day: time.DayNumber {
+    service.is_complete(standing, raise, min(day, last_chance))
+      == (step.due is some(due) and epoch_day(due) <= day)
+  }
+
+  step.step == standing.step + 1
+    and step.rate == raise.rate
+    and step.minutes_counted == counted
+    and step.minutes_needed == max(0, Int(raise.hours) * 60 - counted)
+    and step.missing_qualification == (if is_held { none } else { raise.qualification })
+    and dates_its_wait
+    and dates_the_raise
 }
