@@ -8,7 +8,10 @@ import ./policy { Grade, Policy, Raise, Rate }
 import ./progression { Service, Standing }
 import ./promotion { Placement, place }
 import ./records { Worker }
-import ./rules { Stint, are_reported, is_next_step, is_service_of, is_stint_of }
+import ./rules {
+  Stint, are_reported, are_stints_of, is_next_step, is_report_of, is_service_of, is_status_of,
+  is_stint_of, started_jobs, sums_up,
+}
 import ./status { EarningShift, NextStep, PayStep, Reason, RoleStatus, Source }
 import ./waiting { Pauses }
 
@@ -22,10 +25,20 @@ pub fn replay(policy: Policy, worker: Worker, on: time.Date) -> List<RoleStatus>
     }
   }
 
+  // Every date, earning shift and carried minute is the one that the rules give.
+  claim if succeeds and Career(policy, worker) returns checked {
+    is_report_of(policy, checked, time.epoch_day(on), result)
+  }
+
   career = Career(policy, worker)
   today = on.day_number()
   var statuses = List<RoleStatus>()
   for position, job in career.jobs {
+    invariant statuses.size == started_jobs(career.jobs, position, today).size
+    invariant every at, status in statuses {
+      is_status_of(policy, career, started_jobs(career.jobs, position, today)[at], today, status)
+    }
+
     if job.days.first <= today { statuses.push(replay_job(policy, career, position, today)) }
   }
 
@@ -38,25 +51,38 @@ spec fn never_falls(history: [PayStep]) -> Bool {
 
 fn replay_job(policy: Policy, career: Career, position: Size, today: time.DayNumber) -> RoleStatus {
   claim never_falls(result.history) and result.history.last() == result.current
+  claim is_status_of(policy, career, position, today, result)
 
   job = career.jobs[position]
   var history = List<PayStep>(), next: NextStep? = none
-  for posting in job.postings {
+  spec var stints: List<Stint> = []
+  for at, posting in job.postings {
+    invariant stints.size == at and are_stints_of(policy, career, position, today, stints)
+    invariant history == stints.flat_map(stint => stint.steps)
+    invariant if stints.last() is some(latest) {
+      history.last() == latest.steps.last() and next == latest.next
+    }
+
     if posting.days.first > today { break }
     old_rate = history.last()?.rate
     stint = replay_posting(policy, career, position, posting, old_rate, today)
+    spec stints = stints + [stint]
     history.append(stint.steps)
     next = stint.next
   }
 
   has_ended = job.days.last < today
-  RoleStatus {
+  status = RoleStatus {
     role: job.name,
     ended: if has_ended { date_of(job.days.last) } else { none },
     current: history[history.size - 1],
     next: if has_ended { none } else { next },
     history,
   }
+
+  prove are_stints_of(policy, career, position, today, stints)
+    and sums_up(job, stints, today, status)
+  status
 }
 
 // `old_rate` is what the role paid before this posting, and is none for its first.

@@ -7,7 +7,7 @@ import ./crediting { owed_credits }
 import ./policy { Grade, Policy, Rate }
 import ./progression { Service, Standing }
 import ./promotion { Placement }
-import ./status { NextStep, PayStep }
+import ./status { NextStep, PayStep, RoleStatus }
 
 // A role's time in one grade: what counted, how far it climbed, and how that's reported.
 pub data Stint {
@@ -15,6 +15,70 @@ pub data Stint {
   standings: List<Standing>,
   steps: List<PayStep>,  // one for each standing
   next: NextStep?,
+}
+
+// Whether there's a true status for each job that has started by `today`, in order, and no other.
+pub spec fn is_report_of(
+  policy: Policy,
+  career: Career,
+  today: time.DayNumber,
+  statuses: [RoleStatus],
+) -> Bool {
+  started = started_jobs(career.jobs, career.jobs.size, today)
+  statuses.size == started.size
+    and every at, status in statuses { is_status_of(policy, career, started[at], today, status) }
+}
+
+// The positions of the jobs that have started, among the first `count`.
+pub spec fn started_jobs(jobs: [Job], count: Int, today: time.DayNumber) -> [Int] {
+  range_list(0, count).filter(at => jobs.get(at) is some(job) and job.days.first <= today)
+}
+
+// Whether the status is made of a true stint for each grade that the job has been in.
+pub spec fn is_status_of(
+  policy: Policy,
+  career: Career,
+  position: Int,
+  today: time.DayNumber,
+  status: RoleStatus,
+) -> Bool {
+  job = career.jobs.get(position) else return false
+  any stints: List<Stint> {
+    are_stints_of(policy, career, position, today, stints) and sums_up(job, stints, today, status)
+  }
+}
+
+// Whether they're the stints of the job's first postings, each entered from the one before.
+pub spec fn are_stints_of(
+  policy: Policy,
+  career: Career,
+  position: Size,
+  today: time.DayNumber,
+  stints: [Stint],
+) -> Bool {
+  job = career.jobs.get(position) else return false
+  stints.size <= job.postings.size and every at, stint in stints {
+    old_rate = if at == 0 { none } else { stints[at - 1].steps.last()?.rate }
+    job.postings[at].days.first <= today
+      and is_stint_of(policy, career, position, job.postings[at], old_rate, today, stint)
+  }
+}
+
+// Whether the status has all of these stints, and they're all that the job has had by `today`.
+pub spec fn sums_up(job: Job, stints: [Stint], today: time.DayNumber, status: RoleStatus) -> Bool {
+  latest = stints.last() else return false
+  is_one_left_out = job.postings.get(stints.size) is some(posting) and posting.days.first <= today
+  has_its_outlook = if job.days.last < today {
+    status.ended is some(last_day) and epoch_day(last_day) == job.days.last and status.next is none
+  } else {
+    status.ended is none and status.next == latest.next
+  }
+
+  not is_one_left_out
+    and status.role == job.name
+    and status.history == stints.flat_map(stint => stint.steps)
+    and status.history.last() == status.current
+    and has_its_outlook
 }
 
 // Whether the stint is what the rules make of a posting by the end of `today`. `old_rate` is what
