@@ -1,10 +1,14 @@
 // Checks a worker's records against each other and the policy, and resolves their names.
 
 import time
+import ./career_rules {
+  are_first_earned, are_jobs_of, are_promotions, begins, go_upward, has_its_leave, is_absence,
+  is_career_of, is_job_of, is_shift, is_work_of,
+}
 import ./policy { Policy, Rank, Step }
 import ./recognition { Recognition, recognize }
-import ./records { Role, Shift, Worker }
-import ./waiting { Span }
+import ./records { Leave, Role, Shift, Worker }
+import ./waiting { Day, Span, covers }
 
 pub data Career {
   jobs: List<Job>,  // one for each role, in the same order
@@ -67,25 +71,36 @@ pub Problem is Shown {
 const end_of_calendar = time.Date { year: 9999, month: 12, day: 31 }
 
 pub fn Career.new(policy: Policy, worker: Worker) -> Career {
+  claim if succeeds { is_career_of(policy, worker, result) }
+
   var jobs = List<Job>(), job_positions = Map<Text, Size>()
-  for role in worker.roles {
+  for at, role in worker.roles {
+    invariant are_jobs_of(policy, worker.roles[..at], jobs)
+    invariant are_positions(job_positions, jobs)
+    invariant every job in jobs { job.leave.is_empty() }
+
     if job_positions.has(role.name) { fail Problem.repeated_role(role.name) }
     job_positions[role.name] = jobs.size
     jobs.push(check_role(policy, role))
   }
 
-  for leave in worker.unpaid_leave {
-    if leave.to < leave.from { fail Problem.backward_leave(leave.from) }
-    days = Span { first: leave.from.day_number(), last: leave.to.day_number() }
-    if leave.role is some(role) {
-      jobs[find_job(job_positions, role)].add_leave(days)
-    } else {
-      for edit job in jobs { job.add_leave(days) }
+  for at, leave in worker.unpaid_leave {
+    invariant are_jobs_of(policy, worker.roles, jobs)
+    invariant are_positions(job_positions, jobs)
+    invariant every job in jobs { has_its_leave(worker.unpaid_leave[..at], job) }
+
+    spec before = jobs
+    assign_leave(edit jobs, job_positions, leave)
+    prove every position, job in jobs { has_its_leave(worker.unpaid_leave[..at + 1], job) } by {
+      one_more_record(worker.unpaid_leave, at, before[position], job)
     }
   }
 
   var work = List<Work>(), shift_ids = Set<Text>()
-  for shift in worker.shifts {
+  for at, shift in worker.shifts {
+    invariant is_work_of(policy, worker.shifts[..at], jobs, work)
+    invariant every earlier in worker.shifts[..at] { shift_ids.has(earlier.id) }
+
     // A timesheet that was exported twice would otherwise double its hours.
     if shift_ids.has(shift.id) { fail Problem.repeated_shift(shift.id) }
     shift_ids.add(shift.id)
@@ -93,13 +108,20 @@ pub fn Career.new(policy: Policy, worker: Worker) -> Career {
   }
 
   var qualified_since = Map<Text, time.DayNumber>()
-  for qualification in worker.qualifications {
+  for at, qualification in worker.qualifications {
+    invariant are_first_earned(worker.qualifications[..at], qualified_since)
+
     earned = qualification.earned.day_number()
     edit earliest = qualified_since.get_or_insert(qualification.name, earned)
     earliest = min(earliest, earned)
   }
 
   Career { jobs, work, qualified_since }
+}
+
+spec fn are_positions(job_positions: Map<Text, Size>, jobs: [Job]) -> Bool {
+  (every at, job in jobs { job_positions.get(job.name) == at })
+    and every name, at in job_positions { jobs.get(at) is some(job) and job.name == name }
 }
 
 fn find_job(job_positions: Map<Text, Size>, role: Str) -> Size {
@@ -111,6 +133,8 @@ fn find_rank(policy: Policy, grade: Str) -> Rank {
 }
 
 fn check_role(policy: Policy, role: Role) -> Job {
+  claim if succeeds { is_job_of(policy, role, result) and result.leave.is_empty() }
+
   rank = find_rank(policy, role.grade)
   if role.step > policy.grades[rank].top_step() { fail Problem.unknown_step(role.name, role.step) }
 
@@ -128,9 +152,31 @@ fn check_role(policy: Policy, role: Role) -> Job {
   Job { name: role.name, days, first_step: role.step, postings }
 }
 
+// Whether the postings begin and end as `whole` does.
+spec fn carries_on(whole: Posting, postings: [Posting]) -> Bool {
+  first = postings.first() else return false
+  first.rank == whole.rank
+    and first.recognized == whole.recognized
+    and first.days.first == whole.days.first
+    and postings[postings.size - 1].days.last == whole.days.last
+}
+
 fn split_at_promotions(policy: Policy, role: Role, whole: Posting) -> List<Posting> {
+  claim if succeeds {
+    are_promotions(policy, role.promotions, result)
+      and go_upward(result)
+      and carries_on(whole, result)
+  }
+
   var postings = List<Posting>(), rest = whole
-  for promotion in role.promotions.sorted_by(promotion => promotion.date) {
+  in_order = role.promotions.sorted_by(promotion => promotion.date)
+  for at, promotion in in_order {
+    invariant postings.size == at
+    invariant go_upward(postings + [rest]) and carries_on(whole, postings + [rest])
+    invariant every done in 0..at {
+      begins(policy, in_order[done], (postings + [rest])[done + 1])
+    }
+
     rank = find_rank(policy, promotion.grade)
     first = promotion.date.day_number()
     if not rest.days.first < first <= rest.days.last {
@@ -146,6 +192,37 @@ fn split_at_promotions(policy: Policy, role: Role, whole: Posting) -> List<Posti
   postings + [rest]
 }
 
+fn assign_leave(edit jobs: List<Job>, job_positions: Map<Text, Size>, leave: Leave) {
+  proved require are_positions(job_positions, jobs)
+
+  claim if succeeds {
+    jobs.size == old jobs.size and every at, job in jobs { gains_leave(leave, (old jobs)[at], job) }
+  }
+
+  if leave.to < leave.from { fail Problem.backward_leave(leave.from) }
+  days = Span { first: leave.from.day_number(), last: leave.to.day_number() }
+  if leave.role is some(role) {
+    jobs[find_job(job_positions, role)].add_leave(days)
+  } else {
+    for edit job in jobs { job.add_leave(days) }
+  }
+}
+
+// Whether all that has changed is that the job has this leave too, if it's an absence from it.
+spec fn gains_leave(leave: Leave, before: Job, after: Job) -> Bool {
+  identical(after, Job { ..before, leave: after.leave }) and every day: Day {
+    covers(after.leave, day)
+      == (covers(before.leave, day) or is_absence(leave, before.name, before.days.first, day))
+  }
+}
+
+proof fn one_more_record(records: [Leave], at: Size, before: Job, after: Job) {
+  require at < records.size,
+    has_its_leave(records[..at], before),
+    gains_leave(records[at], before, after)
+  claim has_its_leave(records[..at + 1], after)
+}
+
 // Leave from before the role started is no absence from it.
 fn Job.add_leave(edit self, days: Span) {
   first = max(days.first, @days.first)
@@ -153,6 +230,8 @@ fn Job.add_leave(edit self, days: Span) {
 }
 
 fn check_shift(policy: Policy, shift: Shift, jobs: [Job], job: Size) -> Work {
+  claim if succeeds and jobs[job].name == shift.role { is_shift(policy, shift, jobs, result) }
+
   day = shift.date.day_number()
   posting = jobs[job].postings.first_where(posting => posting.days.has(day))
     else fail Problem.shift_outside_role(shift.id, shift.role)

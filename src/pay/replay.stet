@@ -1,6 +1,7 @@
 // The library's entry point, which replays a worker's records into the status of each role.
 
 import time
+import ./career_rules { is_career_of }
 import ./careers { Career, Posting }
 import ./crediting { shift_credits }
 import ./hours { Credit, Ledger }
@@ -27,7 +28,8 @@ pub fn replay(policy: Policy, worker: Worker, on: time.Date) -> List<RoleStatus>
 
   // Every date, earning shift and carried minute is the one that the rules give.
   claim if succeeds and Career(policy, worker) returns checked {
-    is_report_of(policy, checked, time.epoch_day(on), result)
+    is_career_of(policy, worker, checked)
+      and is_report_of(policy, checked, time.epoch_day(on), result)
   }
 
   career = Career(policy, worker)
