@@ -69,3 +69,12 @@ pub fn Ledger.find_completing(self, target: Int) -> Size? {
 
   none
 }
+
+// If a target was reached by some day, the credit that completed it was worked before that day.
+pub proof fn completed_beforehand(ledger: Ledger, target: Int, at: Int, day: Day) {
+  require ledger.is_completed_at(target, at), ledger.worked_before(day) >= target
+  claim ledger.credits[at].day < day and ledger.credits[at].minutes > 0
+
+  prove total_before(ledger.credits[..at], day) <= total(ledger.credits[..at])
+  prove if ledger.credits[at].day >= day { total_before(ledger.credits[at..], day) == 0 }
+}

@@ -13,6 +13,7 @@ import ./rules {
   Stint, are_reported, are_stints_of, is_next_step, is_report_of, is_service_of, is_status_of,
   is_stint_of, started_jobs, sums_up,
 }
+import ./safeguards { does_no_harm, reports_do_no_harm }
 import ./status { EarningShift, NextStep, PayStep, Reason, RoleStatus, Source }
 import ./waiting { Pauses }
 
@@ -32,6 +33,10 @@ pub fn replay(policy: Policy, worker: Worker, on: time.Date) -> List<RoleStatus>
       and is_report_of(policy, checked, time.epoch_day(on), result)
   }
 
+  claim if succeeds {
+    every status in result { does_no_harm(policy, worker, on, status) }
+  }
+
   career = Career(policy, worker)
   today = on.day_number()
   var statuses = List<RoleStatus>()
@@ -44,6 +49,7 @@ pub fn replay(policy: Policy, worker: Worker, on: time.Date) -> List<RoleStatus>
     if job.days.first <= today { statuses.push(replay_job(policy, career, position, today)) }
   }
 
+  proof reports_do_no_harm(policy, worker, career, on, today, statuses)
   statuses
 }
 

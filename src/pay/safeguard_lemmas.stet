@@ -1,0 +1,112 @@
+// The steps of `reports_do_no_harm`, from a status down to one credit.
+
+part of safeguards
+
+proof fn status_is_sound(
+  policy: Policy,
+  worker: Worker,
+  career: Career,
+  position: Size,
+  on: Date,
+  today: time.DayNumber,
+  status: RoleStatus,
+) {
+  require today == epoch_day(on), position < worker.roles.size
+  require is_career_of(policy, worker, career),
+    is_status_of(policy, career, position, today, status)
+  claim status.role == worker.roles[position].name
+  claim are_sound(policy, worker, worker.roles[position], on, status.history)
+
+  role = worker.roles[position]
+  prove every stints: List<Stint> {
+    if are_stints_of(policy, career, position, today, stints) {
+      are_sound(policy, worker, role, on, stints.flat_map(stint => stint.steps))
+    }
+  } by {
+    prove every at, stint in stints { are_sound(policy, worker, role, on, stint.steps) } by {
+      old_rate = if at == 0 { none } else { stints[at - 1].steps.last()?.rate }
+      stint_is_sound(policy, worker, career, position, at, old_rate, on, today, stint)
+    }
+  }
+}
+
+proof fn stint_is_sound(
+  policy: Policy,
+  worker: Worker,
+  career: Career,
+  position: Size,
+  at: Size,
+  old_rate: Rate?,
+  on: Date,
+  today: time.DayNumber,
+  stint: Stint,
+) {
+  spec job = career.jobs[position]
+  spec posting = job.postings[at]
+  spec role = worker.roles[position]
+
+  require today == epoch_day(on), is_career_of(policy, worker, career)
+  require position < career.jobs.size, at < job.postings.size, posting.days.first <= today
+  require is_stint_of(policy, career, position, posting, old_rate, today, stint)
+
+  claim are_sound(policy, worker, role, on, stint.steps)
+
+  posting_fits_its_role(policy, role, job, at)
+  last_day = min(today, min(job.days.last, posting.days.last + 1))
+  prove every pay in stint.steps { keeps_its_minutes(policy, pay) }
+  prove every pay in stint.steps { is_in_time(role, on, pay) }
+  prove every n, pay in stint.steps { names_real_work(policy, worker, role, pay) } by {
+    standing = stint.standings[n]
+    if standing.earned_by is some(earning) {
+      prove n > 0
+      before = stint.standings[n - 1]
+      target = before.used_minutes + policy.grades[posting.rank].raises[before.step - 1].hours * 60
+      completed_beforehand(stint.service.ledger, target, earning, standing.since)
+      credit = stint.service.ledger.credits[earning]
+      credit_is_real(policy, worker, career, position, posting, last_day, stint.service, credit)
+    }
+  }
+}
+
+proof fn posting_fits_its_role(policy: Policy, role: Role, job: Job, at: Size) {
+  require is_job_of(policy, role, job), at < job.postings.size
+  claim job.days.first <= job.postings[at].days.first <= job.days.last
+  claim if job.postings[at].recognized is some(prior) {
+    role.prior_service is not none
+      and prior.since <= job.days.first
+      and every credit in prior.credits { credit.shift_id is none }
+  }
+
+  go_forward(job.postings, 0, at)
+  go_forward(job.postings, at, job.postings.size - 1)
+}
+
+proof fn go_forward(postings: [Posting], from: Size, to: Size) {
+  require go_upward(postings), from <= to < postings.size
+  claim postings[from].days.first <= postings[to].days.first
+  decreases to
+
+  if from < to { go_forward(postings, from, to - 1) }
+}
+
+proof fn credit_is_real(
+  policy: Policy,
+  worker: Worker,
+  career: Career,
+  position: Size,
+  posting: Posting,
+  last_day: time.DayNumber,
+  service: Service,
+  credit: Credit,
+) {
+  require is_work_of(policy, worker.shifts, career.jobs, career.work)
+  require is_service_of(policy, career, position, posting, last_day, service)
+  require service.ledger.credits.has(credit)
+  claim (posting.recognized is some(prior) and prior.credits.has(credit))
+    or any shift in worker.shifts {
+      credit.shift_id == shift.id
+        and credit.day == epoch_day(shift.date)
+        and credit.minutes == shift.minutes
+        and (shift.role == career.jobs[position].name or policy.roles_share_hours)
+    }
+}

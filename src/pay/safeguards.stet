@@ -1,0 +1,77 @@
+// Things that a worker must never find in their report. They're worded from the records and the
+// report alone, and are proved from the definitions in rules.stet and career_rules.stet. So a
+// mistake that got into both those and the code would still have to get past these.
+
+part safeguard_lemmas
+
+import time { Date, epoch_day }
+import ./career_rules { go_upward, is_career_of, is_job_of, is_work_of }
+import ./careers { Career, Job, Posting }
+import ./crediting { is_owed, owed_credits }
+import ./hours { Credit, completed_beforehand }
+import ./policy { Policy, Rate }
+import ./progression { Service }
+import ./records { Role, Worker }
+import ./rules {
+  Stint, are_stints_of, is_report_of, is_service_of, is_status_of, is_stint_of, started_jobs,
+  sums_up,
+}
+import ./status { PayStep, RoleStatus }
+
+// Whether the status is for one of the worker's roles, and none of its steps does them any harm.
+pub spec fn does_no_harm(policy: Policy, worker: Worker, on: Date, status: RoleStatus) -> Bool {
+  any role in worker.roles {
+    role.name == status.role and are_sound(policy, worker, role, on, status.history)
+  }
+}
+
+spec fn are_sound(policy: Policy, worker: Worker, role: Role, on: Date, steps: [PayStep]) -> Bool {
+  every pay in steps {
+    keeps_its_minutes(policy, pay)
+      and is_in_time(role, on, pay)
+      and names_real_work(policy, worker, role, pay)
+  }
+}
+
+// No minute is dropped where the policy carries them, and none is carried where it doesn't.
+spec fn keeps_its_minutes(policy: Policy, pay: PayStep) -> Bool {
+  if policy.carry_over { pay.dropped_minutes == 0 } else { pay.carried_minutes == 0 }
+}
+
+// No step begins before the role does, after it has ended, or after the day of the report.
+spec fn is_in_time(role: Role, on: Date, pay: PayStep) -> Bool {
+  epoch_day(role.starts) <= epoch_day(pay.from) <= min(epoch_day(on), epoch_day(role.ends else on))
+}
+
+// A step is never put down to a shift that wasn't worked before it, or to another role's if the
+// policy keeps them apart, or to prior service that the role doesn't have.
+spec fn names_real_work(policy: Policy, worker: Worker, role: Role, pay: PayStep) -> Bool {
+  match pay.earned_by {
+    none => true
+    some(:prior_service) => role.prior_service is not none
+    some(:shift(named)) => any shift in worker.shifts {
+      shift.id == named.id
+        and epoch_day(shift.date) == epoch_day(named.date) < epoch_day(pay.from)
+        and shift.minutes > 0
+        and (shift.role == role.name or policy.roles_share_hours)
+    }
+  }
+}
+
+pub proof fn reports_do_no_harm(
+  policy: Policy,
+  worker: Worker,
+  career: Career,
+  on: Date,
+  today: time.DayNumber,
+  statuses: [RoleStatus],
+) {
+  require today == epoch_day(on)
+  require is_career_of(policy, worker, career), is_report_of(policy, career, today, statuses)
+  claim every status in statuses { does_no_harm(policy, worker, on, status) }
+
+  started = started_jobs(career.jobs, career.jobs.size, today)
+  prove every at, status in statuses { does_no_harm(policy, worker, on, status) } by {
+    status_is_sound(policy, worker, career, started[at], on, today, status)
+  }
+}
