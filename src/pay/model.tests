@@ -9,9 +9,11 @@ import ./records { Leave, PriorService, Promotion, Qualification, Role, Shift, W
 import ./replay { replay }
 import ./status { EarningShift, NextStep, PayStep, Reason, RoleStatus, Source }
 
-fn days_after(from: Date, days: Int) -> Date { from.plus_days(days) else panic("it's in range") }
+pub fn days_after(from: Date, days: Int) -> Date {
+  from.plus_days(days) else panic("it's in range")
+}
 
-fn months_after(from: Date, months: Int) -> Date {
+pub fn months_after(from: Date, months: Int) -> Date {
   from.plus_months(months) else panic("it's in range")
 }
 
@@ -174,6 +176,7 @@ fn clerks_status(rules: Policy, worker: Worker, role: Role, on: Date) -> RoleSta
   }
 
   ended: Date? = if role.ends is some(last_day) and last_day < on { last_day } else { none }
+  timesheets = worker.shifts.group_by(shift => shift.date)
   var months_served = 0, minutes_served = 0
   for today in began.through(ended else on) {
     if months_served < prior.months and today == months_after(began, months_served + 1) {
@@ -190,8 +193,8 @@ fn clerks_status(rules: Policy, worker: Worker, role: Role, on: Date) -> RoleSta
       clerk.grant_raises(today)
     }
 
-    for shift in worker.shifts {
-      if shift.date == today and today >= role.starts { clerk.file_shift(shift) }
+    if today >= role.starts and timesheets.get(today) is some(shifts) {
+      for shift in shifts { clerk.file_shift(shift) }
     }
   }
 
@@ -204,9 +207,13 @@ fn clerks_status(rules: Policy, worker: Worker, role: Role, on: Date) -> RoleSta
   }
 }
 
+pub fn clerks_report(rules: Policy, worker: Worker, on: Date) -> List<RoleStatus> {
+  worker.roles.filter(role => role.starts <= on).map(role => clerks_status(rules, worker, role, on))
+}
+
 // The random cases have short steps and few dates, so that events often fall on the same day.
 
-fn pick<T: Copy + Owned>(edit rng: random.Rng, choices: [T]) -> T {
+pub fn pick<T: Copy + Owned>(edit rng: random.Rng, choices: [T]) -> T {
   choices[rng.below(choices.size)]
 }
 
@@ -321,8 +328,7 @@ fn compare(seed: u64) {
   rules = random_policy(edit rng)
   worker = random_worker(edit rng, rules)
   on = report_day(edit rng, worker)
-  started = worker.roles.filter(role => role.starts <= on)
-  expect replay(rules, worker, on) == started.map(role => clerks_status(rules, worker, role, on))
+  expect replay(rules, worker, on) == clerks_report(rules, worker, on)
 }
 
 test "a replay agrees with a clerk who goes day by day" (seed: u64) { compare(seed) }
