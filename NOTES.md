@@ -3,6 +3,7 @@
 ## Open questions
 SPEC.md is a short brief. These are the answers that the program gives until the owner decides otherwise.
 
+- **Does rule 6 cover later steps too?** Today it holds for each step's own wait. A step that leave delays can hold back the next by more than the leave. With a 6-month wait, moving from 28 February to 1 March moves the next step from 28 August to 1 September. Without carry-over, the shifts worked during the delay are credited and then dropped with the other extra minutes, which can cost months if the worker has few shifts. Preventing either would change when a wait begins, or rule 4.
 - **Is the shift that completes the hours paid at the new rate?** No. The step starts the next day, so a day has one rate.
 - **What if no step of the new grade pays what a promoted worker already gets?** They go on its top step and keep their old rate.
 - **What does a qualification do?** A step can require one, beside its time and hours. It never replaces them.

@@ -108,3 +108,39 @@ test "a worker who is paid more than the new grade's top step keeps their rate" 
   expect report.current.grade == "C" and report.current.step == 2 and report.current.rate == 27
   expect report.next is none
 }
+
+// The next two show what leave can do to a later step, which is an open question in NOTES.md.
+
+fn with_a_day_off(ann: Worker, on: Str) -> Worker {
+  Worker { ..ann, unpaid_leave: [Leave { from: date(on), to: date(on) }] }
+}
+
+test "a step that leave moves into the next month can move the one after it further" {
+  var rules = sample_policy()
+  rules.grades[0].raises[1].months = 6
+  ann = worker([role("day", starts: "2022-02-28")], [shift("s", "day", "2022-03-01", 200)])
+  expect steps_of(status_on("2024-01-01", ann, rules))[1..]
+    == ["2023-02-28 A2 raise", "2023-08-28 A3 raise"]
+  expect steps_of(status_on("2024-01-01", with_a_day_off(ann, "2022-06-01"), rules))[1..]
+    == ["2023-03-01 A2 raise", "2023-09-01 A3 raise"]
+}
+
+test "without carry-over, the shifts worked while leave holds a step back are dropped" {
+  rules = Policy { ..sample_policy(), carry_over: false }
+  ann = worker(
+    [role("day")],
+    [
+      shift("first year", "day", "2024-02-01", 100),
+      shift("anniversary", "day", "2025-01-01", 8),
+      shift("second year", "day", "2025-02-01", 92),
+      shift("much later", "day", "2026-06-30", 8),
+    ],
+  )
+
+  expect steps_of(status_on("2027-01-01", ann, rules))[1..]
+    == ["2025-01-01 A2 raise", "2026-01-01 A3 raise"]
+
+  delayed = status_on("2027-01-01", with_a_day_off(ann, "2024-06-01"), rules)
+  expect steps_of(delayed)[1..] == ["2025-01-02 A2 raise", "2026-07-01 A3 raise"]
+  expect delayed.history[1].dropped_minutes == 8 * 60
+}
