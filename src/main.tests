@@ -57,6 +57,29 @@ test "--json reports the same for programs" with scenarios {
   })
 }
 
+test "--json has every field of the report, and no other" with scenarios {
+  expected = `
+    [{"worker": "ann", "roles": [{
+      "role": "Day",
+      "current": {"from": "2025-07-01", "grade": "A", "step": 2, "rate": 21.5000,
+                  "reason": "raise",
+                  "earned_by": {"kind": "shift", "id": "s1", "date": "2025-02-03"},
+                  "carried_minutes": 0, "dropped_minutes": 20},
+      "next": {"step": 3, "rate": 23.0000, "minutes_counted": 45, "minutes_needed": 435,
+               "wait_ends": "2026-01-01"},
+      "history": [
+        {"from": "2025-01-01", "grade": "A", "step": 1, "rate": 20.0000, "reason": "start",
+         "carried_minutes": 0, "dropped_minutes": 0},
+        {"from": "2025-07-01", "grade": "A", "step": 2, "rate": 21.5000, "reason": "raise",
+         "earned_by": {"kind": "shift", "id": "s1", "date": "2025-02-03"},
+         "carried_minutes": 0, "dropped_minutes": 20}]}]}]
+    `
+
+  with_files(() => {
+    expect json.equals(run_command("policy ann --on 2025-07-01 --json").stdout, expected)
+  })
+}
+
 test "it names every worker who is refused, and reports nobody" with scenarios {
   with_files(() => {
     expect run_command("policy mistakes --on 2025-07-01") == CommandResult {

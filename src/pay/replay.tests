@@ -1,5 +1,6 @@
 import ./fixtures { date, promotion, role, sample_policy, shift, worker }
-import ./records { Leave, Qualification, Role }
+import ./policy { LeaveRule }
+import ./records { Leave, PriorService, Qualification, Role, Shift }
 
 fn status_on(on: Str, ann: Worker, rules: Policy = sample_policy()) -> RoleStatus {
   replay(rules, ann, date(on))[0]
@@ -78,6 +79,35 @@ test "a role earns nothing after its last day" {
 test "the top of a grade has no next step, even on the calendar's last day" {
   report = status_on("9999-12-31", worker([Role { ..role("day"), step: 3 }]))
   expect report.current.rate == 24 and report.next is none and report.ended is none
+}
+
+// The claims say nothing about a replay that panics or refuses valid records.
+test "the largest and smallest dates and amounts are replayed" {
+  most = u32.max_value()
+  var rules = sample_policy()
+  rules.carry_over = each(true, false)
+  rules.unpaid_leave = each(LeaveRule.pauses, :pauses_after(most))
+  rules.promotion_increase = Rate.units(Int.max_value())
+  raise = Raise {
+    rate: Rate.units(Int.max_value()),
+    months: each(0, 1, most),
+    hours: each(0, most),
+  }
+
+  rules.grades[0].raises = [raise, raise]
+
+  starts = each("0000-01-02", "9999-12-30")
+  var ann = worker([role("day", starts: starts)])
+  ann.roles[0].prior_service = PriorService { months: u32(date(starts).year * 12), minutes: most }
+  if each(true, false) { ann.roles[0].promotions = [promotion("B", "9999-12-31")] }
+  ann.unpaid_leave = [Leave { from: date("0000-01-01"), to: date("9999-12-31") }]
+  for on in [starts, "9999-12-31"] {
+    ann.shifts.push(Shift { id: on, role: "day", date: date(on), minutes: most })
+  }
+
+  report = status_on("9999-12-31", ann, rules)
+  expect report.history[0].from == date(starts)
+  expect report.current.grade == if ann.roles[0].promotions.is_empty() { "A" } else { "B" }
 }
 
 fn steps_of(report: RoleStatus) -> List<Text> {
