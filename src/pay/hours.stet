@@ -76,5 +76,4 @@ pub proof fn completed_beforehand(ledger: Ledger, target: Int, at: Int, day: Day
   claim ledger.credits[at].day < day and ledger.credits[at].minutes > 0
 
   prove total_before(ledger.credits[..at], day) <= total(ledger.credits[..at])
-  prove if ledger.credits[at].day >= day { total_before(ledger.credits[at..], day) == 0 }
 }

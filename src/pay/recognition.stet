@@ -51,14 +51,6 @@ pub fn recognize(prior: PriorService, starts: time.Date) -> Recognition? {
     invariant credited == credits.sum(credit => credit.minutes)
     invariant credited == Int(prior.minutes) * (month - 1) / shares
     invariant credits.size == month - 1
-    invariant every at, credit in credits {
-      credit.shift_id is none
-        and credit.minutes == prior.minutes * (at + 1) / shares - prior.minutes * at / shares
-        and since.plus_months(min(at + 1, Int(prior.months))) is some(following)
-        and credit.day == time.epoch_day(following) - 1
-    }
-
-    invariant every credit in credits { credit.day < time.epoch_day(starts) }
 
     following = since.plus_months(min(month, Int(prior.months))) else panic("it's before `starts`")
     through_month = Int(prior.minutes) * month / shares

@@ -33,6 +33,8 @@ pub fn replay(policy: Policy, worker: Worker, on: time.Date) -> List<RoleStatus>
       and is_report_of(policy, checked, time.epoch_day(on), result)
   }
 
+  // No step drops minutes that should carry, has an impossible date or names a shift that didn't
+  // happen.
   claim if succeeds {
     every status in result { does_no_harm(policy, worker, on, status) }
   }
@@ -88,6 +90,7 @@ fn replay_job(policy: Policy, career: Career, position: Size, today: time.DayNum
     history,
   }
 
+  // These are the stints that `is_status_of` says there are.
   prove are_stints_of(policy, career, position, today, stints)
     and sums_up(job, stints, today, status)
   status

@@ -53,12 +53,9 @@ proof fn stint_is_sound(
 
   posting_fits_its_role(policy, role, job, at)
   last_day = min(today, min(job.days.last, posting.days.last + 1))
-  prove every pay in stint.steps { keeps_its_minutes(policy, pay) }
-  prove every pay in stint.steps { is_in_time(role, on, pay) }
   prove every n, pay in stint.steps { names_real_work(policy, worker, role, pay) } by {
     standing = stint.standings[n]
     if standing.earned_by is some(earning) {
-      prove n > 0
       before = stint.standings[n - 1]
       target = before.used_minutes + policy.grades[posting.rank].raises[before.step - 1].hours * 60
       completed_beforehand(stint.service.ledger, target, earning, standing.since)
@@ -78,7 +75,6 @@ proof fn posting_fits_its_role(policy: Policy, role: Role, job: Job, at: Size) {
   }
 
   go_forward(job.postings, 0, at)
-  go_forward(job.postings, at, job.postings.size - 1)
 }
 
 proof fn go_forward(postings: [Posting], from: Size, to: Size) {

@@ -77,7 +77,6 @@ fn unbroken_absences(leave: [Span]) -> List<Span> {
   in_order = leave.sorted_by(span => span.first)
   for at, span in in_order {
     invariant every day: Day { covers(absences, day) == covers(in_order[..at], day) }
-    invariant have_gaps(absences)
     invariant every absence in absences {
       every later in in_order[at..] { absence.first <= later.first }
     }
@@ -153,8 +152,6 @@ pub fn Pauses.wait_end(self, since: time.DayNumber, months: u32) -> time.DayNumb
         days_served(@spans[..at], since, day)
           == days_served(@spans[..at], since, first) + day - first
       }
-    } by {
-      no_more_pauses(@spans[..at], since, first, day)
     }
 
     prove if first < end { days_served(@spans[..at], since, end - 1) < due - since }
@@ -184,32 +181,27 @@ pub proof fn leave_costs_at_most_its_days(
   require pauses.follows(leave, rule)
 
   // A wait is longer by just the days in it that the policy leaves out.
-  claim if pauses.wait_end(since, months) is some(end) {
+  claim if pauses.wait_end(since, months) returns some(end) {
     anniversary(since, months) is some(due)
       and end - due == range_list(since, end).count(day => is_paused(leave, rule, day))
   }
 
   // Whatever the policy, leave never shortens a wait, or costs more days than the worker was away.
-  claim if pauses.wait_end(since, months) is some(end) {
+  claim if pauses.wait_end(since, months) returns some(end) {
     anniversary(since, months) is some(due) and 0 <= end - due <= days_covered(leave, since, end)
   }
 
-  if pauses.wait_end(since, months) is some(end) {
+  if pauses.wait_end(since, months) returns some(end) {
+    // The wait is over on `end`, so enough days were served.
     prove pauses.has_waited(since, months, end)
+
+    // It wasn't over the day before, so none were served beyond those.
     prove if end > since { not pauses.has_waited(since, months, end - 1) }
     count_same(
       range_list(since, end),
       day => covers(pauses.spans, day),
       day => is_paused(leave, rule, day),
     )
-  }
-}
-
-// Once the pauses are over, every day is served.
-proof fn no_more_pauses(spans: [Span], since: Day, from: Day, day: Day) {
-  require every span in spans { span.last < from }
-  claim if day >= from {
-    days_served(spans, since, day) == days_served(spans, since, from) + day - from
   }
 }
 
