@@ -68,18 +68,30 @@ fn print_steps(rules: Policy, worker: Worker, on: time.Date) {
 ```
 
 ## What's proved
-Within a grade, given the hours credited to it and the days that pause its waits:
-- A step is granted only when its waiting time and its hours are complete and any qualification is held, and on the first day that they are. None is missed.
-- The minutes beyond a step's hours all carry forward if the policy allows it, and otherwise none do. No minute is spent twice.
-- The credit named for a step is the one that completed its hours, and the hours still needed are exact.
+These hold for every report that `replay` returns, from the policy and the worker's records to each field of the report. [career_rules.stet](src/pay/career_rules.stet) and [rules.stet](src/pay/rules.stet) state them exactly. The first seven are the rules in NOTES.md.
 
-And beyond one grade:
-- A role's hourly rate never falls, by promotion or otherwise, anywhere in the history that `replay` returns.
-- Placement picks the lowest step that gives the policy's increase, or else the top step.
-- A role's shifts count for its own grade, and its higher duties after promotion, exactly as the policy says. The minutes credited add up to those of the shifts that count. None counts for an unrelated grade, or for another role unless the policy shares hours.
-- The minutes credited for prior service add up to those that were recognized.
+1. A step is granted only when its waiting time and its hours are complete and any qualification is held.
+2. It's dated on the first day that they are, or on the role's first day if prior service earned it. None is missed.
+3. A role's hourly rate never falls, by promotion or otherwise.
+4. The minutes beyond a step's hours all carry forward if the policy allows it, and otherwise none do. No minute is spent twice.
+5. Each shift counts once, in full and on its own date, for just the roles and grades that the policy says. That includes shared hours, and higher duties that are kept for a promotion.
+6. Unpaid leave lengthens a step's wait by exactly the days in it that the policy doesn't count, however the records overlap. That's never more than the days away.
+7. The shift named for a step is the one that completed its hours, and the hours still needed are exact. So are the end of the next wait and the day that the next raise is due.
+8. A promotion lands on the lowest step that gives the policy's increase, or else on the top step.
+9. Prior service is credited in full before the role starts, spread evenly over its months.
+10. Every role that has started is reported, with each grade that it has been in.
+
+In case those are stated wrongly, [safeguards.stet](src/pay/safeguards.stet) proves some plainer things too. No step is dated outside its role or after the report's day. A shift that's named for a step is in the records, was worked before it, and is the role's own unless hours are shared.
+
+### Where the proofs stop
+- They say nothing about a replay that refuses the records or panics. That valid records are accepted is only tested, and the program isn't proved free of panics.
+- Number 6 is about one step's wait. A delayed step can hold back later ones by more than the leave, which is the first open question in NOTES.md.
+- They begin with a `Policy` and a `Worker`, and end with the statuses. Reading JSON, the command and its output are outside them.
 
 ## What's only tested
-Looking up a step's rate, adding months to a date, turning leave into paused days, finding each shift's grade, that shared hours do reach other roles, dating prior service, and passing all of those to the proved parts and their answers to the report. Thousands of random careers compare whole replays with a separate model that goes day by day. Refusing bad input and the command's output are tested by examples. A million shifts take about a second and 300 MB.
+- **Whole replays** are compared with a separate model that goes day by day, which also shows that valid records are accepted. It runs thousands of short careers whose events often share a day, and hundreds of up to 13 years, with weekly rosters, steps of about 12 months and 1,000 hours, and up to 15 years of prior service.
+- **Examples** cover reading the files, refusing bad input, the largest and smallest dates and amounts, and the command's text, JSON and exit codes.
+- **Size.** A million shifts take about a second and 300 MB.
 
-A policy's own rules, such as that no raise is a pay cut, are checked at run time. JSON that breaks one is refused, and code that builds such a value panics. The program isn't proved free of panics.
+## What's checked at run time
+The proofs rely on a policy's own rules, which are that no raise is a pay cut, no rate is negative and no two grades have the same name. JSON that breaks one is refused, and code that builds such a value panics.
