@@ -34,6 +34,14 @@ test "service gives no step unless it has both the months and the hours" {
   expect first_day(recruit(0, 40)).next?.minutes_counted == 40 * 60
 }
 
+test "a start at the end of a month doesn't shorten the rest of the wait" {
+  var rules = sample_policy(), ann = recruit(3, 100)
+  rules.grades[0].raises[0].months = 6
+  ann.roles[0].starts = date("2025-05-31")
+  expect replay(rules, ann, date("2025-08-30"))[0].current.step == 1
+  expect replay(rules, ann, date("2025-08-31"))[0].current.step == 2
+}
+
 test "the hours beyond a recognized step carry only if the policy allows it" {
   expect first_day(recruit(18, 180), true).next?.minutes_counted == 80 * 60
   without_carry = first_day(recruit(18, 180), false)
