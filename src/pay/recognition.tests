@@ -1,5 +1,5 @@
 import ./fixtures { date, day, promotion, role, sample_policy, shift, worker }
-import ./policy { Policy }
+import ./policy { Policy, Raise }
 import ./records { Leave, Role, Worker }
 import ./replay { replay }
 import ./status { RoleStatus }
@@ -40,6 +40,26 @@ test "a start at the end of a month doesn't shorten the rest of the wait" {
   ann.roles[0].starts = date("2025-05-31")
   expect replay(rules, ann, date("2025-08-30"))[0].current.step == 1
   expect replay(rules, ann, date("2025-08-31"))[0].current.step == 2
+}
+
+// Ann has worked an hour a month, so with more hours than months it's the hours that date a step.
+test "recognized months count for just that many months, whatever day the role starts" {
+  months = each(1, 6, 12)
+  months_per_step = months + each(0, 1)
+  raise = Raise { rate: 22, months: u32(months), hours: u32(months_per_step) }
+  var rules = Policy { ..sample_policy(), carry_over: each(true, false) }
+  rules.grades[0].raises = List.filled(30, raise)
+
+  recognized = each(0..26)
+  steps_earned = recognized / months_per_step
+  months_left = months - recognized % months_per_step
+  var ann = recruit(u32(recognized), u32(recognized))
+  for starts in date("2023-01-01").through(date("2024-12-31")) {
+    ann.roles[0].starts = starts
+    report = replay(rules, ann, starts)[0]
+    expect report.current.step == 1 + steps_earned
+    expect report.next?.wait_ends == starts.plus_months(months_left)
+  }
 }
 
 test "the hours beyond a recognized step carry only if the policy allows it" {

@@ -33,8 +33,8 @@ pub fn replay(policy: Policy, worker: Worker, on: time.Date) -> List<RoleStatus>
       and is_report_of(policy, checked, time.epoch_day(on), result)
   }
 
-  // No step drops minutes that should carry, has an impossible date or names a shift that didn't
-  // happen.
+  // No step drops minutes that should carry, has an impossible date, comes before its months were
+  // served or names a shift that didn't happen.
   claim if succeeds {
     every status in result { does_no_harm(policy, worker, on, status) }
   }

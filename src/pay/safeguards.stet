@@ -4,7 +4,7 @@
 
 part safeguard_lemmas
 
-import time { Date, epoch_day }
+import time { Date, epoch_day, month_length }
 import ./career_rules { go_upward, is_career_of, is_job_of, is_work_of }
 import ./careers { Career, Job, Posting }
 import ./crediting { is_owed, owed_credits }
@@ -29,6 +29,7 @@ spec fn are_sound(policy: Policy, worker: Worker, role: Role, on: Date, steps: [
   every pay in steps {
     keeps_its_minutes(policy, pay)
       and is_in_time(role, on, pay)
+      and has_served_its_months(policy, role, pay)
       and names_real_work(policy, worker, role, pay)
   }
 }
@@ -41,6 +42,22 @@ spec fn keeps_its_minutes(policy: Policy, pay: PayStep) -> Bool {
 // No step begins before the role does, after it has ended, or after the day of the report.
 spec fn is_in_time(role: Role, on: Date, pay: PayStep) -> Bool {
   epoch_day(role.starts) <= epoch_day(pay.from) <= min(epoch_day(on), epoch_day(role.ends else on))
+}
+
+// No raise is paid until the months in the role and those that were recognized add up to its wait.
+spec fn has_served_its_months(policy: Policy, role: Role, pay: PayStep) -> Bool {
+  served = whole_months(role.starts, pay.from) + (role.prior_service?.months else 0)
+  pay.reason is not :raise or any grade in policy.grades {
+    grade.name == pay.grade
+      and grade.raises.get(pay.step - 2) is some(raise)
+      and served >= raise.months
+  }
+}
+
+// A month is whole on the same day of the next one, or on its last day if it's too short.
+spec fn whole_months(from: Date, to: Date) -> Int {
+  months = (to.year - from.year) * 12 + to.month - from.month
+  if to.day < min(from.day, month_length(to.year, to.month)) { months - 1 } else { months }
 }
 
 // A step is never put down to a shift that wasn't worked before it, or to another role's if the
