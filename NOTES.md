@@ -40,6 +40,7 @@ Promotion
 
 Prior service
 - It counts only for its own role's starting grade. It's replayed as the months just before the start, with each month's share of the minutes credited on that month's last day, and carry-over applies as usual.
+- Its months, and the waits that begin with one, are counted from the role's first day. With 3 months recognized and a start on 31 May, a 6-month wait ends on 31 August.
 - A step that it earns is paid from the role's first day.
 
 Reports

@@ -81,7 +81,7 @@ These hold for every report that `replay` returns, from the policy and the worke
 9. Prior service is credited in full before the role starts, spread evenly over its months.
 10. Every role that has started is reported, with each grade that it has been in.
 
-In case those are stated wrongly, [safeguards.stet](src/pay/safeguards.stet) proves some plainer things too. No step is dated outside its role or after the report's day. A shift that's named for a step is in the records, was worked before it, and is the role's own unless hours are shared.
+In case those are stated wrongly, [safeguards.stet](src/pay/safeguards.stet) proves some plainer things too. No step is dated outside its role or after the report's day. No raise is paid until the whole months since the role started and those that were recognized add up to its wait. A shift that's named for a step is in the records, was worked before it, and is the role's own unless hours are shared.
 
 ### Where the proofs stop
 - They say nothing about a replay that refuses the records or panics. That valid records are accepted is only tested, and the program isn't proved free of panics.

@@ -71,12 +71,24 @@ fn Clerk.lacks(self, raise: Raise, today: Date) -> Text? {
   name
 }
 
+// Months of prior service are counted back from the role's first day, and so are waits that begin
+// with one of them.
+fn Clerk.months_on(self, today: Date, months: Int) -> Date {
+  for back in 1..=Int(@role.prior_service?.months else 0) {
+    if months_after(@role.starts, -back) == today {
+      return months_after(@role.starts, months - back)
+    }
+  }
+
+  months_after(today, months)
+}
+
 // Writes down the step that begins today, and counts off the wait for the next one.
 fn Clerk.begin_step(edit self, today: Date, rate: Rate, reason: Reason) {
   from = if today < @role.starts { @role.starts } else { today }
   @history.push(PayStep { from, grade: @rules.grades[@grade].name, step: @step, rate, reason })
   raise = @next_raise() else return
-  var days_left = time.days_between(today, months_after(today, raise.months))
+  var days_left = time.days_between(today, @months_on(today, raise.months))
   @wait_ends = today
   while days_left > 0 {
     if not @is_paused(@wait_ends) { days_left -= 1 }
@@ -179,7 +191,8 @@ fn clerks_status(rules: Policy, worker: Worker, role: Role, on: Date) -> RoleSta
   timesheets = worker.shifts.group_by(shift => shift.date)
   var months_served = 0, minutes_served = 0
   for today in began.through(ended else on) {
-    if months_served < prior.months and today == months_after(began, months_served + 1) {
+    if months_served < prior.months
+        and today == months_after(role.starts, months_served + 1 - prior.months) {
       months_served += 1
       share = Int(prior.minutes) * months_served / prior.months - minutes_served
       minutes_served += share

@@ -6,7 +6,12 @@ import ./policy { Grade, Raise, Step }
 import ./waiting { Day, Pauses }
 
 // All that counts toward a role's steps in one grade.
-pub data Service { ledger: Ledger, pauses: Pauses, qualified_since: Map<Text, time.DayNumber> }
+pub data Service {
+  role_starts: time.DayNumber,
+  ledger: Ledger,
+  pauses: Pauses,
+  qualified_since: Map<Text, time.DayNumber>,
+}
 
 // A worker's time on one step.
 pub data Standing {
@@ -25,7 +30,7 @@ pub spec fn Service.counted(self, standing: Standing, day: Day) -> Int {
 
 // Whether all that the raise asks for is complete as `day` begins.
 pub spec fn Service.is_complete(self, standing: Standing, raise: Raise, day: Day) -> Bool {
-  @pauses.has_waited(standing.since, raise.months, day)
+  @pauses.has_waited(standing.since, raise.months, @role_starts, day)
     and @counted(standing, day) >= Int(raise.hours) * 60
     and @is_qualified(raise, day)
 }
@@ -41,7 +46,7 @@ pub fn Service.due_day(self, standing: Standing, raise: Raise) -> time.DayNumber
     @is_complete(standing, raise, day) == (result is some(due) and due <= day)
   }
 
-  var due: Day = try @pauses.wait_end(standing.since, raise.months)
+  var due: Day = try @pauses.wait_end(standing.since, raise.months, @role_starts)
   target = standing.used_minutes + raise.minutes()
   if target > 0 {
     // A day has one rate, so the step starts on the day after the shift that completes it.

@@ -16,7 +16,12 @@ fn grade() -> Grade {
 
 fn service(shifts: [(Str, u32)]) -> Service {
   credits = shifts.map(((on, minutes)) => Credit { day: day(on), minutes, shift_id: on })
-  Service { ledger: Ledger(credits), pauses: Pauses([], :pauses), qualified_since: Map() }
+  Service {
+    role_starts: day("2025-01-01"),
+    ledger: Ledger(credits),
+    pauses: Pauses([], :pauses),
+    qualified_since: Map(),
+  }
 }
 
 fn Service.steps(self, carry_over: Bool, until: Str = "2030-01-01") -> List<Standing> {

@@ -18,7 +18,7 @@ pub spec fn Recognition.spreads(self, prior: PriorService, starts: time.Date) ->
   @since == time.epoch_day(began) and @credits.size == shares and every at, credit in @credits {
     credit.shift_id is none
       and credit.minutes == prior.minutes * (at + 1) / shares - prior.minutes * at / shares
-      and began.plus_months(min(at + 1, Int(prior.months))) is some(following)
+      and starts.plus_months(min(at + 1 - prior.months, 0)) is some(following)
       and credit.day == time.epoch_day(following) - 1
   }
 }
@@ -52,7 +52,7 @@ pub fn recognize(prior: PriorService, starts: time.Date) -> Recognition? {
     invariant credited == Int(prior.minutes) * (month - 1) / shares
     invariant credits.size == month - 1
 
-    following = since.plus_months(min(month, Int(prior.months))) else panic("it's before `starts`")
+    following = starts.plus_months(min(month - prior.months, 0)) else panic("it's after `since`")
     through_month = Int(prior.minutes) * month / shares
     last_day = try time.DayNumber.of(following.day_number() - 1)
     credits.push(Credit { day: last_day, minutes: u32(through_month - credited), shift_id: none })

@@ -143,6 +143,7 @@ fn service_until(
   var qualified_since = copy career.qualified_since
   qualified_since.retain((_, earned) => earned <= last_day)
   Service {
+    role_starts: career.jobs[position].days.first,
     ledger: Ledger(credits),
     pauses: Pauses(career.jobs[position].leave, policy.unpaid_leave),
     qualified_since,
@@ -207,13 +208,14 @@ fn next_step(
 
   raise = try grade.raise_from(standing.step)
   minutes_counted = service.ledger.minutes_before(today + 1) - standing.used_minutes
+  wait_ends = service.pauses.wait_end(standing.since, raise.months, service.role_starts)
   due = service.due_day(standing, raise)
   NextStep {
     step: standing.step + 1,
     rate: raise.rate,
     minutes_counted,
     minutes_needed: max(0, raise.minutes() - minutes_counted),
-    wait_ends: service.pauses.wait_end(standing.since, raise.months).map(date_of),
+    wait_ends: wait_ends.map(date_of),
     missing_qualification: missing_qualification(service, raise),
     due: if due is some(day) and day <= last_chance { date_of(day) } else { none },
   }

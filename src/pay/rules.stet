@@ -129,7 +129,8 @@ pub spec fn is_service_of(
     }
   }
 
-  service.ledger.holds(credits)
+  service.role_starts == job.days.first
+    and service.ledger.holds(credits)
     and service.pauses.follows(job.leave, policy.unpaid_leave)
     and has_its_qualifications
 }
@@ -217,7 +218,7 @@ pub spec fn is_next_step(
   counted = service.counted(standing, today + 1)
   is_held = raise.qualification is some(name) and service.qualified_since.has(name)
   dates_its_wait = every day: time.DayNumber {
-    service.pauses.has_waited(standing.since, raise.months, day)
+    service.pauses.has_waited(standing.since, raise.months, service.role_starts, day)
       == (step.wait_ends is some(end) and epoch_day(end) <= day)
   }
 

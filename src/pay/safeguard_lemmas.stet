@@ -53,15 +53,72 @@ proof fn stint_is_sound(
 
   posting_fits_its_role(policy, role, job, at)
   last_day = min(today, min(job.days.last, posting.days.last + 1))
+  grade = policy.grades[posting.rank]
+  prove every n in 1..stint.standings.size {
+    stint.standings[n - 1].since <= stint.standings[n].since
+  } by {
+    before = stint.standings[n - 1]
+    prove stint.service.is_complete(before, grade.raises[before.step - 1], stint.standings[n].since)
+  }
+
+  prove every n, pay in stint.steps { has_served_its_months(policy, role, pay) } by {
+    if n > 0 {
+      before = stint.standings[n - 1]
+      raise = grade.raises[before.step - 1]
+      waits_go_forward(stint.standings, n - 1)
+      service_has_begun(policy, role, job, at, before.since)
+      prove stint.service.is_complete(before, raise, stint.standings[n].since)
+      wait_is_served(role, before.since, raise.months, pay.from)
+    }
+  }
+
   prove every n, pay in stint.steps { names_real_work(policy, worker, role, pay) } by {
     standing = stint.standings[n]
     if standing.earned_by is some(earning) {
       before = stint.standings[n - 1]
-      target = before.used_minutes + policy.grades[posting.rank].raises[before.step - 1].hours * 60
+      target = before.used_minutes + grade.raises[before.step - 1].hours * 60
       completed_beforehand(stint.service.ledger, target, earning, standing.since)
       credit = stint.service.ledger.credits[earning]
       credit_is_real(policy, worker, career, position, posting, last_day, stint.service, credit)
     }
+  }
+}
+
+proof fn waits_go_forward(standings: [Standing], to: Size) {
+  require to < standings.size
+  require every at in 1..standings.size { standings[at - 1].since <= standings[at].since }
+  claim standings[0].since <= standings[to].since
+  decreases to
+
+  if to > 0 { waits_go_forward(standings, to - 1) }
+}
+
+// No wait begins before the first of the recognized months.
+proof fn service_has_begun(policy: Policy, role: Role, job: Job, at: Size, since: time.DayNumber) {
+  require is_job_of(policy, role, job), at < job.postings.size
+  require since >= (job.postings[at].recognized?.since else job.postings[at].days.first)
+  claim months_served(role, date_of_epoch_day(since)) >= 0
+
+  posting_fits_its_role(policy, role, job, at)
+  time.date_round_trip_from_day(since)
+  time.epoch_day_is_monotonic(date_of_epoch_day(since), role.starts)
+  if role.prior_service is some(prior)
+      and role.starts.plus_months(-Int(prior.months)) is some(began) {
+    time.epoch_day_is_monotonic(date_of_epoch_day(since), began)
+  }
+}
+
+proof fn wait_is_served(role: Role, since: time.DayNumber, months: u32, from: Date) {
+  require months_served(role, date_of_epoch_day(since)) >= 0
+  require anniversary(since, months, epoch_day(role.starts)) is some(due) and due <= epoch_day(from)
+  claim months_served(role, from) >= months
+
+  time.epoch_day_round_trip(role.starts)
+  time.date_round_trip_from_day(since)
+  time.epoch_day_is_monotonic(date_of_epoch_day(since), role.starts)
+  if anniversary(since, months, epoch_day(role.starts)) is some(due) {
+    time.date_round_trip_from_day(due)
+    time.epoch_day_is_monotonic(from, date_of_epoch_day(due))
   }
 }
 

@@ -4,19 +4,20 @@
 
 part safeguard_lemmas
 
-import time { Date, epoch_day, month_length }
+import time { Date, date_of_epoch_day, epoch_day, month_length }
 import ./career_rules { go_upward, is_career_of, is_job_of, is_work_of }
 import ./careers { Career, Job, Posting }
 import ./crediting { is_owed, owed_credits }
 import ./hours { Credit, completed_beforehand }
 import ./policy { Policy, Rate }
-import ./progression { Service }
+import ./progression { Service, Standing }
 import ./records { Role, Worker }
 import ./rules {
   Stint, are_stints_of, is_report_of, is_service_of, is_status_of, is_stint_of, started_jobs,
   sums_up,
 }
 import ./status { PayStep, RoleStatus }
+import ./waiting { anniversary }
 
 // Whether the status is for one of the worker's roles, and none of its steps does them any harm.
 pub spec fn does_no_harm(policy: Policy, worker: Worker, on: Date, status: RoleStatus) -> Bool {
@@ -46,18 +47,19 @@ spec fn is_in_time(role: Role, on: Date, pay: PayStep) -> Bool {
 
 // No raise is paid until the months in the role and those that were recognized add up to its wait.
 spec fn has_served_its_months(policy: Policy, role: Role, pay: PayStep) -> Bool {
-  served = whole_months(role.starts, pay.from) + (role.prior_service?.months else 0)
   pay.reason is not :raise or any grade in policy.grades {
     grade.name == pay.grade
       and grade.raises.get(pay.step - 2) is some(raise)
-      and served >= raise.months
+      and months_served(role, pay.from) >= raise.months
   }
 }
 
 // A month is whole on the same day of the next one, or on its last day if it's too short.
-spec fn whole_months(from: Date, to: Date) -> Int {
-  months = (to.year - from.year) * 12 + to.month - from.month
-  if to.day < min(from.day, month_length(to.year, to.month)) { months - 1 } else { months }
+spec fn months_served(role: Role, by_day: Date) -> Int {
+  recognized = role.prior_service?.months else 0
+  months = recognized + (by_day.year - role.starts.year) * 12 + by_day.month - role.starts.month
+  is_whole = by_day.day >= min(role.starts.day, month_length(by_day.year, by_day.month))
+  if is_whole { months } else { months - 1 }
 }
 
 // A step is never put down to a shift that wasn't worked before it, or to another role's if the

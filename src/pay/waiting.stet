@@ -93,20 +93,40 @@ fn unbroken_absences(leave: [Span]) -> List<Span> {
 
 // The same day of a later month, or that month's last day if it's too short. Returns none after the
 // year 9999.
-pub fn anniversary(since: time.DayNumber, months: u32) -> time.DayNumber? {
+//
+// A wait that began whole months before `role_starts`, in prior service, keeps the day of the month
+// that the role starts on. Three months before 31 May is 28 February, and six from there have to
+// end on 31 August, or the worker would gain three days that nobody recognized.
+pub fn anniversary(
+  since: time.DayNumber,
+  months: u32,
+  role_starts: time.DayNumber,
+) -> time.DayNumber? {
   spec began = time.date_of_epoch_day(since)
   spec final_month = began.year * 12 + began.month + months
+  spec role_day = time.date_of_epoch_day(role_starts).day
+  spec is_months_before_role =
+    since < role_starts and began.day == min(role_day, time.month_length(began.year, began.month))
+  spec kept_day = if is_months_before_role { role_day } else { began.day }
 
   claim (result is none) == (final_month > 9999 * 12 + 12)
   claim if result is some(day) {
     ends = time.date_of_epoch_day(day)
     ends.year * 12 + ends.month == final_month
-      and ends.day == min(began.day, time.month_length(ends.year, ends.month))
+      and ends.day == min(kept_day, time.month_length(ends.year, ends.month))
   }
 
   claim if result is some(day) { day >= since }
 
-  time.Date.from_day_number(since).plus_months(months)?.day_number()
+  from = time.Date.from_day_number(since)
+  starts = time.Date.from_day_number(role_starts)
+  day_of_month = if from < starts and from == from.with_day(starts.day) {
+    starts.day
+  } else {
+    from.day
+  }
+
+  from.plus_months(months)?.with_day(day_of_month).day_number()
 }
 
 // How many of a span's days are on or after `since`, and before `day`.
@@ -125,19 +145,30 @@ spec fn days_covered(spans: [Span], since: Day, day: Day) -> Int {
 
 // Whether, as `day` begins, the worker has served as many unpaused days as there are from `since`
 // to its anniversary.
-pub spec fn Pauses.has_waited(self, since: time.DayNumber, months: u32, day: Day) -> Bool {
-  due = anniversary(since, months) else return false
+pub spec fn Pauses.has_waited(
+  self,
+  since: time.DayNumber,
+  months: u32,
+  role_starts: time.DayNumber,
+  day: Day,
+) -> Bool {
+  due = anniversary(since, months, role_starts) else return false
   day >= since and day - days_covered(@spans, since, day) >= due
 }
 
 // Returns the first day on which a wait that began on `since` is over, or none if the calendar ends
 // first.
-pub fn Pauses.wait_end(self, since: time.DayNumber, months: u32) -> time.DayNumber? {
+pub fn Pauses.wait_end(
+  self,
+  since: time.DayNumber,
+  months: u32,
+  role_starts: time.DayNumber,
+) -> time.DayNumber? {
   claim every day: time.DayNumber {
-    @has_waited(since, months, day) == (result is some(end) and end <= day)
+    @has_waited(since, months, role_starts, day) == (result is some(end) and end <= day)
   }
 
-  due = try anniversary(since, months)
+  due = try anniversary(since, months, role_starts)
   var end: Day = max(due, since)
   for at, pause in @spans {
     invariant every day: Day {
@@ -177,26 +208,28 @@ pub proof fn leave_costs_at_most_its_days(
   rule: LeaveRule,
   since: time.DayNumber,
   months: u32,
+  role_starts: time.DayNumber,
 ) {
   require pauses.follows(leave, rule)
 
   // A wait is longer by just the days in it that the policy leaves out.
-  claim if pauses.wait_end(since, months) returns some(end) {
-    anniversary(since, months) is some(due)
+  claim if pauses.wait_end(since, months, role_starts) returns some(end) {
+    anniversary(since, months, role_starts) is some(due)
       and end - due == range_list(since, end).count(day => is_paused(leave, rule, day))
   }
 
   // Whatever the policy, leave never shortens a wait, or costs more days than the worker was away.
-  claim if pauses.wait_end(since, months) returns some(end) {
-    anniversary(since, months) is some(due) and 0 <= end - due <= days_covered(leave, since, end)
+  claim if pauses.wait_end(since, months, role_starts) returns some(end) {
+    anniversary(since, months, role_starts) is some(due)
+      and 0 <= end - due <= days_covered(leave, since, end)
   }
 
-  if pauses.wait_end(since, months) returns some(end) {
+  if pauses.wait_end(since, months, role_starts) returns some(end) {
     // The wait is over on `end`, so enough days were served.
-    prove pauses.has_waited(since, months, end)
+    prove pauses.has_waited(since, months, role_starts, end)
 
     // It wasn't over the day before, so none were served beyond those.
-    prove if end > since { not pauses.has_waited(since, months, end - 1) }
+    prove if end > since { not pauses.has_waited(since, months, role_starts, end - 1) }
     count_same(
       range_list(since, end),
       day => covers(pauses.spans, day),
