@@ -43,6 +43,7 @@ pub fn replay(policy: Policy, worker: Worker, on: time.Date) -> List<RoleStatus>
   today = on.day_number()
   var statuses = List<RoleStatus>()
   for position, job in career.jobs {
+    // Each job so far that has started has its true status.
     invariant statuses.size == started_jobs(career.jobs, position, today).size
     invariant every at, status in statuses {
       is_status_of(policy, career, started_jobs(career.jobs, position, today)[at], today, status)

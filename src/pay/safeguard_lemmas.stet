@@ -54,6 +54,8 @@ proof fn stint_is_sound(
   posting_fits_its_role(policy, role, job, at)
   last_day = min(today, min(job.days.last, posting.days.last + 1))
   grade = policy.grades[posting.rank]
+
+  // A wait can't be over before it begins, so no step is older than the one below it.
   prove every n in 1..stint.standings.size {
     stint.standings[n - 1].since <= stint.standings[n].since
   } by {
@@ -66,7 +68,6 @@ proof fn stint_is_sound(
       before = stint.standings[n - 1]
       raise = grade.raises[before.step - 1]
       waits_go_forward(stint.standings, n - 1)
-      service_has_begun(policy, role, job, at, before.since)
       prove stint.service.is_complete(before, raise, stint.standings[n].since)
       wait_is_served(role, before.since, raise.months, pay.from)
     }
@@ -93,33 +94,11 @@ proof fn waits_go_forward(standings: [Standing], to: Size) {
   if to > 0 { waits_go_forward(standings, to - 1) }
 }
 
-// No wait begins before the first of the recognized months.
-proof fn service_has_begun(policy: Policy, role: Role, job: Job, at: Size, since: time.DayNumber) {
-  require is_job_of(policy, role, job), at < job.postings.size
-  require since >= (job.postings[at].recognized?.since else job.postings[at].days.first)
-  claim months_served(role, date_of_epoch_day(since)) >= 0
-
-  posting_fits_its_role(policy, role, job, at)
-  time.date_round_trip_from_day(since)
-  time.epoch_day_is_monotonic(date_of_epoch_day(since), role.starts)
-  if role.prior_service is some(prior)
-      and role.starts.plus_months(-Int(prior.months)) is some(began) {
-    time.epoch_day_is_monotonic(date_of_epoch_day(since), began)
-  }
-}
-
+// A wait that began within the worker's service ends only when they have served its months.
 proof fn wait_is_served(role: Role, since: time.DayNumber, months: u32, from: Date) {
   require months_served(role, date_of_epoch_day(since)) >= 0
   require anniversary(since, months, epoch_day(role.starts)) is some(due) and due <= epoch_day(from)
   claim months_served(role, from) >= months
-
-  time.epoch_day_round_trip(role.starts)
-  time.date_round_trip_from_day(since)
-  time.epoch_day_is_monotonic(date_of_epoch_day(since), role.starts)
-  if anniversary(since, months, epoch_day(role.starts)) is some(due) {
-    time.date_round_trip_from_day(due)
-    time.epoch_day_is_monotonic(from, date_of_epoch_day(due))
-  }
 }
 
 proof fn posting_fits_its_role(policy: Policy, role: Role, job: Job, at: Size) {
