@@ -20,10 +20,21 @@ const mistakes_file = `
    {"id": "ann", "roles": []}]
   `
 
+// Her roles have ended, reached the top and earned a raise that's still to come.
+const cy_file = `
+  [{"id": "cy", "roles": [
+      {"name": "Old", "grade": "A", "starts": "2024-01-01", "ends": "2024-03-31"},
+      {"name": "Top", "grade": "A", "starts": "2025-01-01", "step": 3},
+      {"name": "New", "grade": "A", "starts": "2025-03-01"}],
+    "shifts": [{"id": "s1", "role": "New", "date": "2025-03-03", "minutes": 480}]}]
+  `
+
 fn with_files(scene: fn()) {
   files: [(Str, [u8])] = [
     ("policy", policy_file),
     ("ann", ann_file),
+    ("cy", cy_file),
+    ("forged", ann_file.replace("s1", "s1\\n  2025-07-01  A step 3")),
     ("mistakes", mistakes_file),
     ("negative", ann_file.replace("500", "-5")),
     ("nobody", "[]"),
@@ -44,6 +55,37 @@ test "it reports each role" with scenarios {
     expect run_command("policy ann --on 2025-07-01") == CommandResult { stdout: "{expected}\n" }
     expect run_command("policy ann --on 2024-01-01").stdout == "ann: no role has started\n"
     expect run_command("policy nobody --on 2025-07-01") == CommandResult {}
+  })
+}
+
+test "it says when a role has ended, is at the top or has a raise due" with scenarios {
+  expected = `
+    cy, Old: A step 1 at 20.00
+      2024-01-01  A step 1  20.00  start
+      The role ended on 2024-03-31.
+
+    cy, Top: A step 3 at 23.00
+      2025-01-01  A step 3  23.00  start
+      This is the top of the grade.
+
+    cy, New: A step 1 at 20.00
+      2025-03-01  A step 1  20.00  start
+      Step 2 at 21.50 is due on 2025-09-01.
+    `
+
+  with_files(() => {
+    expect run_command("policy cy --on 2025-07-01") == CommandResult { stdout: "{expected}\n" }
+    output = json.parse(run_command("policy cy --on 2025-07-01 --json").stdout)
+    roles = output.root().item(0).at("roles")
+    expect roles.item(0).at("ended").text() == "2024-03-31"
+    expect roles.item(2).at("next").at("due").text() == "2025-09-01"
+  })
+}
+
+test "a shift's id can't add a step to the report" with scenarios {
+  with_files(() => {
+    report = run_command("policy forged --on 2025-07-01").stdout
+    expect report.lines().size == 4 and report.contains("s1\u{FFFD}  2025-07-01")
   })
 }
 
