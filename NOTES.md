@@ -3,7 +3,11 @@
 ## Open questions
 SPEC.md is a short brief. These are the answers that the program gives until the owner decides otherwise.
 
-- **Does rule 6 cover later steps too?** Today it holds for each step's own wait. A step that leave delays can hold back the next by more than the leave. With a 6-month wait, moving from 28 February to 1 March moves the next step from 28 August to 1 September. Without carry-over, the shifts worked during the delay are credited and then dropped with the other extra minutes, which can cost months if the worker has few shifts. Preventing either would change when a wait begins, or rule 4.
+- **Should more prior service ever give a lower step?** Without carry-over it can. With steps of 12 months and 1,000 hours, 2,000 hours in 24 months give step 3, but in 25 months only step 2, since the 13th month's hours come all at once and 40 of them are dropped. The alternative is to spread the hours by day, or to drop none of a month's share.
+- **Does rule 6 cover later steps too?** Today it holds for each step's own wait. A step that leave delays can hold back the next by more than the leave. With a 6-month wait, moving from 28 February to 1 March moves the next step from 28 August to 1 September. For the same reason, more leave can bring a later step a few days forward. Without carry-over, the shifts worked during the delay are credited and then dropped with the other extra minutes, which can cost months if the worker has few shifts. Preventing these would change when a wait begins, or rule 4.
+- **Can a promotion place a worker on a step whose qualification they lack?** Yes, and so can a role's starting `step`. The alternative is to stop below that step, and keep their old rate if it's higher.
+- **Should a shift of more than a day be refused?** It isn't, so 4560 minutes typed for 456 count in full and can bring a raise early. Accepting it lets a provider enter a pay period's total as one shift.
+- **Should the report say why a raise won't come?** If the role ends or is promoted first, it says only that the step "needs no more hours" and when its wait ends, which a worker could take for a promise. The alternative is a field and a sentence that name the ending or the promotion.
 - **Is the shift that completes the hours paid at the new rate?** No. The step starts the next day, so a day has one rate.
 - **What if no step of the new grade pays what a promoted worker already gets?** They go on its top step and keep their old rate.
 - **What does a qualification do?** A step can require one, beside its time and hours. It never replaces them.
@@ -11,12 +15,12 @@ SPEC.md is a short brief. These are the answers that the program gives until the
 - **When were the hours of recognized service worked?** The provider gives only totals, so they're taken to be spread evenly over its months.
 
 ## Rules that must always hold
-1. I get a step only when both its waiting time and its hours are complete, and I hold any qualification that it asks for.
+1. I get a raise only when both its waiting time and its hours are complete, and I hold any qualification that it asks for.
 2. I get it on the first day that they are. No raise is late or missed.
 3. A promotion never lowers my hourly rate, and nor does anything else.
 4. My minutes beyond a step's requirement carry forward if the policy allows it, all of them, and otherwise none do.
 5. My hours count toward the grades that the policy says, and no shift counts twice toward one step.
-6. Unpaid leave delays my raise by no more than the days that the policy doesn't count.
+6. Unpaid leave lengthens a step's wait by no more than the days in it that the policy doesn't count.
 7. The shift named for my step is the one that completed its hours, and the hours still needed are exact.
 
 ## Other rules
@@ -35,7 +39,6 @@ Hours
 
 Promotion
 - It starts the wait and the hours again, apart from higher duties that were kept. A raise that's due on the same day is granted first.
-- Placement and a role's starting `step` ignore qualifications.
 - It has to be to a higher grade, after the role's first day, and at most once a day. Record a move down as a new role.
 
 Prior service

@@ -70,6 +70,13 @@ test "the hours beyond a recognized step carry only if the policy allows it" {
   expect without_carry.next?.wait_ends == date("2024-07-01")
 }
 
+// Whether it should is an open question in NOTES.md.
+test "without carry-over, one more recognized month can cost a step" {
+  expect first_day(recruit(24, 200), false).current.step == 3
+  longer = first_day(recruit(25, 200), false)
+  expect longer.current.step == 2 and longer.current.dropped_minutes == 4 * 60
+}
+
 test "leave from before the role doesn't shorten recognized service" {
   var ann = recruit(12, 100)
   ann.unpaid_leave = [Leave { from: date("2023-03-01"), to: date("2023-09-30") }]

@@ -139,7 +139,7 @@ test "a worker who is paid more than the new grade's top step keeps their rate" 
   expect report.next is none
 }
 
-// The next two show what leave can do to a later step, which is an open question in NOTES.md.
+// The next three show what leave can do to a later step, which is an open question in NOTES.md.
 
 fn with_a_day_off(ann: Worker, on: Str) -> Worker {
   Worker { ..ann, unpaid_leave: [Leave { from: date(on), to: date(on) }] }
@@ -153,6 +153,19 @@ test "a step that leave moves into the next month can move the one after it furt
     == ["2023-02-28 A2 raise", "2023-08-28 A3 raise"]
   expect steps_of(status_on("2024-01-01", with_a_day_off(ann, "2022-06-01"), rules))[1..]
     == ["2023-03-01 A2 raise", "2023-09-01 A3 raise"]
+}
+
+test "a step that leave moves into the next month can bring the one after it forward" {
+  var rules = sample_policy()
+  for edit raise in rules.grades[0].raises { raise.months = 6 }
+  var ann = worker([role("day", starts: "2025-02-28")], [shift("s", "day", "2025-03-01", 200)])
+  ann.unpaid_leave = [Leave { from: date("2025-08-28"), to: date("2025-08-30") }]
+  expect steps_of(status_on("2027-01-01", ann, rules))[1..]
+    == ["2025-08-28 A2 raise", "2026-03-03 A3 raise"]
+
+  ann.unpaid_leave.push(Leave { from: date("2025-06-02"), to: date("2025-06-02") })
+  expect steps_of(status_on("2027-01-01", ann, rules))[1..]
+    == ["2025-09-01 A2 raise", "2026-03-01 A3 raise"]
 }
 
 test "without carry-over, the shifts worked while leave holds a step back are dropped" {
