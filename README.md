@@ -24,14 +24,14 @@ ben, Group home: Team Leader step 2 at 37.35
   Step 3 at 38.40 needs 14h 30m more. Its wait ends on 2025-11-05.
 ```
 
-The report is for the end of the day given by `--on`. `--json` prints the fields in [status.stet](src/pay/status.stet), leaving out those that are none. The exit code is 1 if the input is refused, 2 for a wrong option or a file that can't be read, and 3 if output is lost. If any worker is refused, it names each one and reports nobody.
+The report is for the end of the day given by `--on`. `--json` prints the fields in [status.stet](src/pay/status.stet), leaving out those that are none. The exit code is 1 if the input is refused, 2 for a wrong option or a file that can't be read, and 3 if output is lost. A closed pipe ends it quietly with 141. If any worker is refused, it names each one and reports nobody.
 
 ### The policy
 See [demo/policy.json](demo/policy.json). All of these fields are required, and an unknown one is refused.
 
 | Field | Meaning |
 |-|-|
-| `grades` | From lowest to highest. Each has a `name`, the `starting_rate` of step 1, and `raises` to steps 2 and up. A raise has its `rate`, the `months` and `hours` that it takes on the step below, and optionally a `qualification`. |
+| `grades` | From lowest to highest. Each has a `name`, the `starting_rate` of step 1, and `raises` to steps 2 and up, which a grade of one step may leave out. A raise has its `rate`, the `months` and `hours` that it takes on the step below, and optionally a `qualification`. |
 | `carry_over` | Whether minutes beyond a step's hours count toward the next step. |
 | `roles_share_hours` | Whether a shift also counts for the worker's other roles that are in the same grade that day. |
 | `higher_duties` | Which grade gets a shift that's worked above the role's own: `"own_grade"`, `"higher_grade"` or `"both_grades"`. Hours for a higher grade are kept until the role is promoted to it. |
@@ -70,10 +70,10 @@ fn print_steps(rules: Policy, worker: Worker, on: time.Date) {
 ## What's proved
 These hold for every report that `replay` returns, from the policy and the worker's records to each field of the report. [career_rules.stet](src/pay/career_rules.stet) and [rules.stet](src/pay/rules.stet) state them exactly. The first seven are the rules in NOTES.md.
 
-1. A step is granted only when its waiting time and its hours are complete and any qualification is held.
-2. It's dated on the first day that they are, or on the role's first day if prior service earned it. None is missed.
+1. A raise is granted only when its waiting time and its hours are complete and any qualification is held. A role's starting step and a promotion's placement aren't raises, and need none of these.
+2. It's dated on the first day that begins with them complete, or on the role's first day if prior service earned it. None is missed.
 3. A role's hourly rate never falls, by promotion or otherwise.
-4. The minutes beyond a step's hours all carry forward if the policy allows it, and otherwise none do. No minute is spent twice.
+4. The minutes beyond a step's hours all carry forward if the policy allows it, and otherwise none do. No minute is spent on two steps of one role in one grade.
 5. Each shift counts once, in full and on its own date, for just the roles and grades that the policy says. That includes shared hours, and higher duties that are kept for a promotion.
 6. Unpaid leave lengthens a step's wait by exactly the days in it that the policy doesn't count, however the records overlap. That's never more than the days away.
 7. The shift named for a step is the one that completed its hours, and the hours still needed are exact. So are the end of the next wait and the day that the next raise is due.
@@ -85,13 +85,14 @@ In case those are stated wrongly, [safeguards.stet](src/pay/safeguards.stet) pro
 
 ### Where the proofs stop
 - They say nothing about a replay that refuses the records or panics. That valid records are accepted is only tested, and the program isn't proved free of panics.
-- Number 6 is about one step's wait. A delayed step can hold back later ones by more than the leave, which is the first open question in NOTES.md.
+- Number 6 is about one step's wait. A delayed step can hold back later ones by more than the leave, which is an open question in NOTES.md.
 - They begin with a `Policy` and a `Worker`, and end with the statuses. Reading JSON, the command and its output are outside them.
 
 ## What's only tested
 - **Whole replays** are compared with a separate model that goes day by day, which also shows that valid records are accepted. It runs thousands of short careers whose events often share a day, and hundreds of up to 13 years, with weekly rosters, steps of about 12 months and 1,000 hours, and up to 15 years of prior service.
+- **Prior service** takes exactly its months off the waits, for every start in two years. Only the safeguard above, that no raise is paid too soon, is proved from the records alone.
 - **Examples** cover reading the files, refusing bad input, the largest and smallest dates and amounts, and the command's text, JSON and exit codes.
-- **Size.** A million shifts take about a second and 300 MB.
+- **Size.** A million shifts take about a second and 300 MB. The time to replay a worker grows with their roles times their shifts, which shows only with hundreds of roles.
 
 ## What's checked at run time
 The proofs rely on a policy's own rules, which are that no raise is a pay cut, no rate is negative and no two grades have the same name. JSON that breaks one is refused, and code that builds such a value panics.
