@@ -3,16 +3,9 @@
 ## Open questions
 SPEC.md is a short brief. These are the answers that the program gives until the owner decides otherwise.
 
-- **Should more prior service ever give a lower step?** Without carry-over it can. With steps of 12 months and 1,000 hours, 2,000 hours in 24 months give step 3, but in 25 months only step 2, since the 13th month's hours come all at once and 40 of them are dropped. The alternative is to spread the hours by day, or to drop none of a month's share.
-- **Does rule 6 cover later steps too?** Today it holds for each step's own wait. A step that leave delays can hold back the next by more than the leave. With a 6-month wait, moving from 28 February to 1 March moves the next step from 28 August to 1 September. For the same reason, more leave can bring a later step a few days forward. Without carry-over, the shifts worked during the delay are credited and then dropped with the other extra minutes, which can cost months if the worker has few shifts. Preventing these would change when a wait begins, or rule 4.
 - **Can a promotion place a worker on a step whose qualification they lack?** Yes, and so can a role's starting `step`. The alternative is to stop below that step, and keep their old rate if it's higher.
 - **Should a shift of more than a day be refused?** It isn't, so 4560 minutes typed for 456 count in full and can bring a raise early. Accepting it lets a provider enter a pay period's total as one shift.
 - **Should the report say why a raise won't come?** If the role ends or is promoted first, it says only that the step "needs no more hours" and when its wait ends, which a worker could take for a promise. The alternative is a field and a sentence that name the ending or the promotion.
-- **Is the shift that completes the hours paid at the new rate?** No. The step starts the next day, so a day has one rate.
-- **What if no step of the new grade pays what a promoted worker already gets?** They go on its top step and keep their old rate.
-- **What does a qualification do?** A step can require one, beside its time and hours. It never replaces them.
-- **Does a second role start on the step that the first has reached?** No. Each role has its own step and wait, and a new one gets only the `step` and `prior_service` that the provider gives it.
-- **When were the hours of recognized service worked?** The provider gives only totals, so they're taken to be spread evenly over its months.
 
 ## Rules that must always hold
 1. I get a raise only when both its waiting time and its hours are complete, and I hold any qualification that it asks for.
@@ -24,9 +17,15 @@ SPEC.md is a short brief. These are the answers that the program gives until the
 7. The shift named for my step is the one that completed its hours, and the hours still needed are exact.
 
 ## Other rules
+Steps
+- A step that waits for its hours starts the day after the shift that completes them, so that shift is paid at the old rate and a day has one rate.
+- A step can require a qualification, beside its time and hours. It never replaces them.
+- Each role has its own step and wait. A new one gets only the `step` and `prior_service` that the provider gives it.
+
 Waiting and leave
 - A wait ends on the same day of a later month, or on that month's last day if it's too short. Each paused day adds one.
 - A wait counts from the day that the step below began, so a late step delays those after it.
+- Rule 6 is about each step's own wait. A step that leave delays can move later steps by more or less than the leave, and can even bring one a few days forward.
 - Leave records that overlap or touch are one absence. Days before a role starts are no part of an absence from it.
 - Leave never takes away hours. A shift during leave counts, the day is still leave, and a step that's complete is granted.
 
@@ -39,10 +38,12 @@ Hours
 
 Promotion
 - It starts the wait and the hours again, apart from higher duties that were kept. A raise that's due on the same day is granted first.
+- If no step of the new grade pays what the worker already gets, they go on its top step and keep their old rate.
 - It has to be to a higher grade, after the role's first day, and at most once a day. Record a move down as a new role.
 
 Prior service
-- It counts only for its own role's starting grade. It's replayed as the months just before the start, with each month's share of the minutes credited on that month's last day, and carry-over applies as usual.
+- It counts only for its own role's starting grade. It's replayed as the months just before the start, with the minutes spread evenly over them and each month's share credited on that month's last day.
+- Carry-over applies to it as usual. Without carry-over, the rest of the month's share that completes a step is dropped, so more service can give a lower step.
 - Its months, and the waits that begin with one, are counted from the role's first day. With 3 months recognized and a start on 31 May, a 6-month wait ends on 31 August.
 - A step that it earns is paid from the role's first day.
 

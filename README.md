@@ -50,6 +50,10 @@ See [demo/workers.json](demo/workers.json). It's a list of workers, each with an
 
 [NOTES.md](NOTES.md) has the finer rules.
 
+### Two limits
+- **Prior service is credited a month at a time.** Without carry-over, that can cost a worker up to a month's share of hours at each step, so a longer service can give a lower step. With steps of 12 months and 1,000 hours, 2,000 hours in 24 months give step 3, and in 25 months step 2. A provider who knows the right step can give it as the role's `step`. Any `prior_service` then counts toward the steps above it.
+- **A step that leave delays can move later steps by more or less than the leave.** With a 6-month wait, a day's delay from 28 February to 1 March moves the next step from 28 August to 1 September. Without carry-over, the shifts worked during the delay are dropped with the other extra minutes, which can cost months if the worker has few shifts.
+
 ## The library
 It's the folder src/pay, which uses no files and no clock. Build a `Policy` and a `Worker` as values, or read them with `read_policy` and `read_workers`, and call `replay`. From a file in src:
 
@@ -85,7 +89,7 @@ In case those are stated wrongly, [safeguards.stet](src/pay/safeguards.stet) pro
 
 ### Where the proofs stop
 - They say nothing about a replay that refuses the records or panics. That valid records are accepted is only tested, and the program isn't proved free of panics.
-- Number 6 is about one step's wait. A delayed step can hold back later ones by more than the leave, which is an open question in NOTES.md.
+- Number 6 is about one step's wait. It says nothing about how far [later steps move](#two-limits).
 - They begin with a `Policy` and a `Worker`, and end with the statuses. Reading JSON, the command and its output are outside them.
 
 ## What's only tested

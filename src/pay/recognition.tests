@@ -70,7 +70,7 @@ test "the hours beyond a recognized step carry only if the policy allows it" {
   expect without_carry.next?.wait_ends == date("2024-07-01")
 }
 
-// Whether it should is an open question in NOTES.md.
+// README.md gives this as a limit.
 test "without carry-over, one more recognized month can cost a step" {
   expect first_day(recruit(24, 200), false).current.step == 3
   longer = first_day(recruit(25, 200), false)

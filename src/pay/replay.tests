@@ -139,7 +139,7 @@ test "a worker who is paid more than the new grade's top step keeps their rate" 
   expect report.next is none
 }
 
-// The next three show what leave can do to a later step, which is an open question in NOTES.md.
+// The next three show what leave can do to a later step, which is a limit in README.md.
 
 fn with_a_day_off(ann: Worker, on: Str) -> Worker {
   Worker { ..ann, unpaid_leave: [Leave { from: date(on), to: date(on) }] }
