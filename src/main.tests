@@ -144,3 +144,40 @@ test "a bad file or option is named" with scenarios {
     expect run_command("policy ann --on 2025-02-30").exit_code == 2
   })
 }
+
+// The rest are about Kim, whose role Day starts as Support Worker on 2025-01-06.
+
+const demo_policy: [u8] = embed "../demo/policy.json"
+
+// `role` and `lists` are more JSON members, for her role and for her.
+fn with_kim(rules: [u8] = demo_policy, role: [Str] = [], lists: [Str] = [], scene: fn()) {
+  var day: Text = `"name": "Day", "grade": "Support Worker", "starts": "2025-01-06"`
+  for member in role { day.add(", {member}") }
+  var kim = "\"id\": \"kim\", \"roles\": [\{{day}}]"
+  for member in lists { kim.add(", {member}") }
+
+  kim_file = "[\{{kim}}]"
+  files: [(Str, [u8])] = [("policy", rules), ("kim", kim_file)]
+  scenarios.run(main, autostart: false, files: files, scene)
+}
+
+fn kims_report(on: Str) -> Text { run_command("policy kim --on {on}").stdout }
+
+fn policy_with_diploma() -> List<u8> {
+  demo_policy.replace(`"rate": 37.35`, `"qualification": "Diploma", "rate": 37.35`)
+}
+
+const promoted_in_march = `"promotions": [{"grade": "Team Leader", "date": "2025-03-03"}]`
+
+test "a promotion stops below a step whose qualification is lacking" with scenarios {
+  expected = `
+    kim, Day: Team Leader step 1 at 34.80
+      2025-01-06  Support Worker step 2  34.45  start
+      2025-03-03  Team Leader step 1     34.80  promotion
+      Step 2 at 37.35 needs 30h 00m more, and Diploma. Its wait ends on 2025-09-03.
+    `
+
+  with_kim(policy_with_diploma(), role: [`"step": 2`, promoted_in_march], () => {
+    expect kims_report("2025-03-03") == "{expected}\n"
+  })
+}
