@@ -34,7 +34,7 @@ pub fn replay(policy: Policy, worker: Worker, on: time.Date) -> List<RoleStatus>
   }
 
   // No step drops minutes that should carry, has an impossible date, comes before its months were
-  // served or names a shift that didn't happen.
+  // served, skips a qualification or names a shift that didn't happen.
   claim if succeeds {
     every status in result { does_no_harm(policy, worker, on, status) }
   }

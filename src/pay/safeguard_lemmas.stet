@@ -47,6 +47,7 @@ proof fn stint_is_sound(
 
   require today == epoch_day(on), is_career_of(policy, worker, career)
   require position < career.jobs.size, at < job.postings.size, posting.days.first <= today
+  require (old_rate is none) == (at == 0)
   require is_stint_of(policy, career, position, posting, old_rate, today, stint)
 
   claim are_sound(policy, worker, role, on, stint.steps)

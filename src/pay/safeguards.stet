@@ -9,7 +9,7 @@ import ./career_rules { go_upward, is_career_of, is_job_of, is_work_of }
 import ./careers { Career, Job, Posting }
 import ./crediting { is_owed, owed_credits }
 import ./hours { Credit, completed_beforehand }
-import ./policy { Policy, Rate }
+import ./policy { Policy, Raise, Rate }
 import ./progression { Service, Standing }
 import ./records { Role, Worker }
 import ./rules {
@@ -31,6 +31,7 @@ spec fn are_sound(policy: Policy, worker: Worker, role: Role, on: Date, steps: [
     keeps_its_minutes(policy, pay)
       and is_in_time(role, on, pay)
       and has_served_its_months(policy, role, pay)
+      and skips_no_qualification(policy, worker, role, pay)
       and names_real_work(policy, worker, role, pay)
   }
 }
@@ -60,6 +61,24 @@ spec fn months_served(role: Role, by_day: Date) -> Int {
   months = recognized + (by_day.year - role.starts.year) * 12 + by_day.month - role.starts.month
   is_whole = by_day.day >= min(role.starts.day, month_length(by_day.year, by_day.month))
   if is_whole { months } else { months - 1 }
+}
+
+// Nobody is put on or above a step whose qualification they lack that day, unless their role
+// started there or higher.
+spec fn skips_no_qualification(policy: Policy, worker: Worker, role: Role, pay: PayStep) -> Bool {
+  given_step = if pay.grade == role.grade { role.step } else { 1 }
+  any grade in policy.grades {
+    grade.name == pay.grade and every at, raise in grade.raises {
+      if given_step < at + 2 <= pay.step { qualifies(worker, raise, pay.from) }
+    }
+  }
+}
+
+spec fn qualifies(worker: Worker, raise: Raise, by_day: Date) -> Bool {
+  name = raise.qualification else return true
+  any held in worker.qualifications {
+    held.name == name and epoch_day(held.earned) <= epoch_day(by_day)
+  }
 }
 
 // A step is never put down to a shift that wasn't worked before it, or to another role's if the
