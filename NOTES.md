@@ -3,23 +3,24 @@
 ## Open questions
 SPEC.md is a short brief. These are the answers that the program gives until the owner decides otherwise.
 
-- **Can a promotion place a worker on a step whose qualification they lack?** Yes, and so can a role's starting `step`. The alternative is to stop below that step, and keep their old rate if it's higher.
 - **Should a shift of more than a day be refused?** It isn't, so 4560 minutes typed for 456 count in full and can bring a raise early. Accepting it lets a provider enter a pay period's total as one shift.
 - **Should the report say why a raise won't come?** If the role ends or is promoted first, it says only that the step "needs no more hours" and when its wait ends, which a worker could take for a promise. The alternative is a field and a sentence that name the ending or the promotion.
 
 ## Rules that must always hold
 1. I get a raise only when both its waiting time and its hours are complete, and I hold any qualification that it asks for.
 2. I get it on the first day that they are. No raise is late or missed.
-3. A promotion never lowers my hourly rate, and nor does anything else.
+3. My hourly rate never falls, whether by a promotion or when I climb while on a kept rate.
 4. My minutes beyond a step's requirement carry forward if the policy allows it, all of them, and otherwise none do.
 5. My hours count toward the grades that the policy says, and no shift counts twice toward one step.
 6. Unpaid leave lengthens a step's wait by no more than the days in it that the policy doesn't count.
 7. The shift named for my step is the one that completed its hours, and the hours still needed are exact.
+8. No promotion or raise puts me on or above a step of that grade whose qualification I lack, unless my role started there or higher.
 
 ## Other rules
 Steps
 - A step that waits for its hours starts the day after the shift that completes them, so that shift is paid at the old rate and a day has one rate.
 - A step can require a qualification, beside its time and hours. It never replaces them.
+- A role's starting `step` is the provider's own word, and needs no qualification.
 - Each role has its own step and wait. A new one gets only the `step` and `prior_service` that the provider gives it.
 
 Waiting and leave
@@ -38,7 +39,10 @@ Hours
 
 Promotion
 - It starts the wait and the hours again, apart from higher duties that were kept. A raise that's due on the same day is granted first.
-- If no step of the new grade pays what the worker already gets, they go on its top step and keep their old rate.
+- It can reach only the steps below the first one whose qualification the worker lacks on its date. One that's earned that day is held.
+- Of those steps, they land on the lowest that gives the policy's increase, or else on the highest. They keep their old rate if it's more.
+- Each later raise pays the greater of its own rate and the rate that they already get, and the report's next step shows that rate.
+- Earning the qualification later doesn't place them again. The step comes as an ordinary raise, with its wait and hours.
 - It has to be to a higher grade, after the role's first day, and at most once a day. Record a move down as a new role.
 
 Prior service

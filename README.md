@@ -36,7 +36,7 @@ See [demo/policy.json](demo/policy.json). All of these fields are required, and 
 | `roles_share_hours` | Whether a shift also counts for the worker's other roles that are in the same grade that day. |
 | `higher_duties` | Which grade gets a shift that's worked above the role's own: `"own_grade"`, `"higher_grade"` or `"both_grades"`. Hours for a higher grade are kept until the role is promoted to it. |
 | `unpaid_leave` | Whether it `"counts"` as waiting time or `"pauses"` it. With `{"pauses_after": 14}`, the first 14 days of each unbroken absence count. |
-| `promotion_increase` | A promoted worker lands on the lowest step that pays at least this much more an hour. It may be 0. |
+| `promotion_increase` | A promoted worker lands on the lowest step that pays at least this much more an hour, but stays below any step whose qualification they lack. It may be 0. |
 
 ### The workers
 See [demo/workers.json](demo/workers.json). It's a list of workers, each with an `id` and these lists, of which only `roles` is required.
@@ -74,18 +74,18 @@ fn print_steps(rules: Policy, worker: Worker, on: time.Date) {
 ## What's proved
 These hold for every report that `replay` returns, from the policy and the worker's records to each field of the report. [career_rules.stet](src/pay/career_rules.stet) and [rules.stet](src/pay/rules.stet) state them exactly. The first seven are the rules in NOTES.md.
 
-1. A raise is granted only when its waiting time and its hours are complete and any qualification is held. A role's starting step and a promotion's placement aren't raises, and need none of these.
+1. A raise is granted only when its waiting time and its hours are complete and any qualification is held. A role's starting step isn't a raise, and needs none of these. A promotion's placement needs only the qualifications.
 2. It's dated on the first day that begins with them complete, or on the role's first day if prior service earned it. None is missed.
-3. A role's hourly rate never falls, by promotion or otherwise.
+3. A role's hourly rate never falls, by promotion or otherwise. A raise pays the greater of its own rate and the one before it, and the next step shows that rate.
 4. The minutes beyond a step's hours all carry forward if the policy allows it, and otherwise none do. No minute is spent on two steps of one role in one grade.
 5. Each shift counts once, in full and on its own date, for just the roles and grades that the policy says. That includes shared hours, and higher duties that are kept for a promotion.
 6. Unpaid leave lengthens a step's wait by exactly the days in it that the policy doesn't count, however the records overlap. That's never more than the days away.
 7. The shift named for a step is the one that completed its hours, and the hours still needed are exact. So are the end of the next wait and the day that the next raise is due.
-8. A promotion lands on the lowest step that gives the policy's increase, or else on the top step.
+8. A promotion reaches only the steps below the first whose qualification the worker lacks that day. It lands on the lowest of them that gives the policy's increase, or else on the highest, and keeps the old rate if that's more.
 9. Prior service is credited in full before the role starts, spread evenly over its months.
 10. Every role that has started is reported, with each grade that it has been in.
 
-In case those are stated wrongly, [safeguards.stet](src/pay/safeguards.stet) proves some plainer things too. No step is dated outside its role or after the report's day. No raise is paid until the whole months since the role started and those that were recognized add up to its wait. A shift that's named for a step is in the records, was worked before it, and is the role's own unless hours are shared.
+In case those are stated wrongly, [safeguards.stet](src/pay/safeguards.stet) proves some plainer things too. No step is dated outside its role or after the report's day. No raise is paid until the whole months since the role started and those that were recognized add up to its wait. Nobody is on or above a step whose qualification they lack that day, unless their role started there or higher. A shift that's named for a step is in the records, was worked before it, and is the role's own unless hours are shared.
 
 ### Where the proofs stop
 - They say nothing about a replay that refuses the records or panics. That valid records are accepted is only tested, and the program isn't proved free of panics.

@@ -181,3 +181,68 @@ test "a promotion stops below a step whose qualification is lacking" with scenar
     expect kims_report("2025-03-03") == "{expected}\n"
   })
 }
+
+fn last_line(on: Str) -> Text { kims_report(on).lines().last()?.trim() else "" }
+
+fn diploma(earned: Str) -> Text {
+  "\"qualifications\": [\{\"name\": \"Diploma\", \"earned\": \"{earned}\"}]"
+}
+
+// Shifts s1, s2 and so on, one on each date.
+fn shifts(minutes: Int, dates: [Str]) -> Text {
+  var items = List<Text>()
+  for at, on in dates {
+    items.push(
+      "\{\"id\": \"s{at + 1}\", \"role\": \"Day\", \"date\": \"{on}\", \"minutes\": {minutes}}"
+    )
+  }
+
+  "\"shifts\": [{items.join(", ")}]"
+}
+
+test "a qualification that's earned on the day of a promotion is held" with scenarios {
+  role = [`"step": 2`, promoted_in_march]
+  with_kim(policy_with_diploma(), role: role, lists: [diploma("2025-03-03")], () => {
+    expect kims_report("2025-03-03").starts_with("kim, Day: Team Leader step 2 at 37.35\n")
+  })
+}
+
+test "one that's earned later brings the step as an ordinary raise" with scenarios {
+  expected = `
+    kim, Day: Team Leader step 2 at 37.35
+      2025-01-06  Support Worker step 2  34.45  start
+      2025-03-03  Team Leader step 1     34.80  promotion
+      2025-09-03  Team Leader step 2     37.35  raise, earned by shift s4 on 2025-03-13, 0h 24m carried forward
+      Step 3 at 38.40 needs 29h 36m more. Its wait ends on 2026-03-03.
+    `
+
+  worked = shifts(456, ["2025-03-10", "2025-03-11", "2025-03-12", "2025-03-13"])
+  role = [`"step": 2`, promoted_in_march]
+  with_kim(policy_with_diploma(), role: role, lists: [diploma("2025-03-04"), worked], () => {
+    expect kims_report("2025-09-30") == "{expected}\n"
+  })
+}
+
+test "a kept rate is paid until a raise passes it" with scenarios {
+  rules = demo_policy
+    .replace("34.80", "34.00")
+    .replace(
+      `37.35, "months": 6, "hours": 30`,
+      `35, "months": 6, "hours": 0, "qualification": "Diploma"`,
+    )
+    .replace(`38.40, "months": 6, "hours": 30`, `36, "months": 6, "hours": 0`)
+  expected = `
+    kim, Day: Team Leader step 3 at 36.00
+      2025-01-06  Support Worker step 3  35.50  start
+      2025-03-03  Team Leader step 1     35.50  promotion
+      2025-09-03  Team Leader step 2     35.50  raise
+      2026-03-03  Team Leader step 3     36.00  raise
+      This is the top of the grade.
+    `
+
+  with_kim(rules, role: [`"step": 3`, promoted_in_march], lists: [diploma("2025-04-01")], () => {
+    expect kims_report("2025-03-03").starts_with("kim, Day: Team Leader step 1 at 35.50\n")
+    expect last_line("2025-03-03") == "Step 2 at 35.50 needs Diploma. Its wait ends on 2025-09-03."
+    expect kims_report("2026-03-03") == "{expected}\n"
+  })
+}

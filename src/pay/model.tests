@@ -49,6 +49,8 @@ fn Clerk.rates(self) -> List<Rate> {
   [grade.starting_rate] + grade.raises.map(raise => raise.rate)
 }
 
+fn Clerk.rate(self) -> Rate { @history[@history.size - 1].rate }
+
 fn Clerk.next_raise(self) -> Raise? { @rules.grades[@grade].raises.get(@step - 1) }
 
 fn Clerk.is_away(self, today: Date) -> Bool {
@@ -112,7 +114,7 @@ fn Clerk.grant_raises(edit self, today: Date) {
     left_over = @slips.sum(slip => slip.minutes)
     if not @rules.carry_over { @slips.clear() }
     @step += 1
-    @begin_step(today, raise.rate, :raise)
+    @begin_step(today, max(raise.rate, @rate()), :raise)
     edit granted = @history[@history.size - 1]
     granted.earned_by = earned_by
     if @rules.carry_over {
@@ -124,9 +126,13 @@ fn Clerk.grant_raises(edit self, today: Date) {
 }
 
 fn Clerk.promote(edit self, today: Date, grade: Int) {
-  old_rate = @history[@history.size - 1].rate
+  old_rate = @rate()
   @grade = grade
-  rates = @rates()
+  var rates = @rates()
+  if @rules.grades[grade].raises.find_where(raise => @lacks(raise, today) is not none) is some(at) {
+    rates.truncate(at + 1)
+  }
+
   @step =
     1 + (rates.find_where(rate => rate >= old_rate + @rules.promotion_increase) else rates.size - 1)
   @slips = @set_aside.filter(aside => aside.0 == grade).map(aside => aside.1)
@@ -168,7 +174,7 @@ fn Clerk.next_step(self, today: Date) -> NextStep? {
   is_ready = minutes_needed == 0 and missing_qualification is none and not is_overtaken
   NextStep {
     step: @step + 1,
-    rate: raise.rate,
+    rate: max(raise.rate, @rate()),
     minutes_counted,
     minutes_needed,
     wait_ends: @wait_ends,
@@ -237,7 +243,7 @@ fn random_policy(edit rng: random.Rng) -> Policy {
     var raises = List<Raise>(), rate = starting_rate
     for _ in 0..rng.below(5) {
       rate += Rate.units(10_000 * rng.below(3))
-      qualification: Text? = if rng.below(5) == 0 { "Cert" } else { none }
+      qualification: Text? = if rng.below(5) == 0 { pick(edit rng, ["Cert", "CPR"]) } else { none }
       raises.push(Raise {
         rate,
         months: u32(rng.below(3)),

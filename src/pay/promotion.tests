@@ -1,8 +1,8 @@
-import ./fixtures { sample_policy }
+import ./fixtures { day, sample_policy }
 
 // Grade B pays 21, 23, 25 and 27.
 fn in_grade_b(old_rate: Rate, increase: Rate) -> Placement {
-  place(sample_policy().grades[1], old_rate, increase)
+  place(sample_policy().grades[1], old_rate, increase, Map(), day("2025-01-01"))
 }
 
 test "a worker lands on the lowest step that pays enough" {
@@ -15,4 +15,23 @@ test "a worker lands on the lowest step that pays enough" {
 test "where no step pays enough, it's the top one, and never a pay cut" {
   expect in_grade_b(26, 5) == Placement { step: 4, rate: 27 }
   expect in_grade_b(30, 0) == Placement { step: 4, rate: 30 }
+}
+
+// The same, on 2025-01-01, where step 2 asks for Cert and step 4 for Diploma.
+fn with_qualifications(old_rate: Rate, earned: [(Str, Str)]) -> Placement {
+  var grade = copy sample_policy().grades[1], qualified_since = Map<Text, time.DayNumber>()
+  grade.raises[0].qualification = "Cert"
+  grade.raises[2].qualification = "Diploma"
+  for (name, on) in earned { qualified_since[name] = day(on) }
+  place(grade, old_rate, 0, qualified_since, day("2025-01-01"))
+}
+
+test "only the steps below the first lacking qualification can be reached" {
+  cert = ("Cert", "2025-01-01")
+  diploma = ("Diploma", "2020-01-01")
+  expect with_qualifications(26, [cert, diploma]) == Placement { step: 4, rate: 27 }
+  expect with_qualifications(26, [cert]) == Placement { step: 3, rate: 26 }
+  expect with_qualifications(22, [cert]) == Placement { step: 2, rate: 23 }
+  expect with_qualifications(26, [diploma]) == Placement { step: 1, rate: 26 }
+  expect with_qualifications(24, [("Cert", "2025-01-02")]) == Placement { step: 1, rate: 24 }
 }

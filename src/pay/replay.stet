@@ -114,7 +114,10 @@ fn replay_posting(
   grade = policy.grades[posting.rank]
   (entry, reason) = match old_rate {
     none => (Placement { step: job.first_step, rate: grade.rate(job.first_step) }, Reason.start)
-    some(rate) => (place(grade, rate, policy.promotion_increase), Reason.promotion)
+    some(rate) => (
+      place(grade, rate, policy.promotion_increase, career.qualified_since, posting.days.first),
+      Reason.promotion,
+    )
   }
 
   // A raise that's due on the day of a promotion is granted first.
@@ -124,7 +127,8 @@ fn replay_posting(
   start = Standing { step: entry.step, since: posting.recognized?.since else posting.days.first }
   standings = service.climb(grade, policy.carry_over, start, last_day)
   steps = pay_steps(grade, posting, service, entry, reason, standings)
-  next = next_step(grade, service, standings[standings.size - 1], last_chance, today)
+  latest = standings.size - 1
+  next = next_step(grade, service, standings[latest], steps[latest].rate, last_chance, today)
   Stint { service, standings, steps, next }
 }
 
@@ -170,14 +174,14 @@ fn pay_steps(
   claim are_reported(grade, posting, service, standings, result)
 
   standings.map(standing => {
-    is_entry = standing.step == entry.step
     PayStep {
       // A step that prior service earned is paid from the role's first day.
       from: date_of(max(standing.since, posting.days.first)),
       grade: grade.name,
       step: standing.step,
-      rate: if is_entry { entry.rate } else { grade.rate(standing.step) },
-      reason: if is_entry { entered_by } else { :raise },
+      // A rate that was kept on promotion is paid until a step's own passes it.
+      rate: max(entry.rate, grade.rate(standing.step)),
+      reason: if standing.step == entry.step { entered_by } else { :raise },
       earned_by: standing.earned_by.map(at => source_of(service.ledger.credits[at])),
       carried_minutes: standing.carried_minutes,
       dropped_minutes: standing.dropped_minutes,
@@ -195,6 +199,7 @@ fn next_step(
   grade: Grade,
   service: Service,
   standing: Standing,
+  current_rate: Rate,
   last_chance: time.DayNumber,
   today: time.DayNumber,
 ) -> NextStep? {
@@ -205,7 +210,7 @@ fn next_step(
   }
 
   claim (result is none) == (standing.step >= grade.top_step())
-  claim is_next_step(grade, service, standing, last_chance, today, result)
+  claim is_next_step(grade, service, standing, current_rate, last_chance, today, result)
 
   raise = try grade.raise_from(standing.step)
   minutes_counted = service.ledger.minutes_before(today + 1) - standing.used_minutes
@@ -213,7 +218,7 @@ fn next_step(
   due = service.due_day(standing, raise)
   NextStep {
     step: standing.step + 1,
-    rate: raise.rate,
+    rate: max(current_rate, raise.rate),
     minutes_counted,
     minutes_needed: max(0, raise.minutes() - minutes_counted),
     wait_ends: wait_ends.map(date_of),

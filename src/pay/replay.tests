@@ -139,6 +139,14 @@ test "a worker who is paid more than the new grade's top step keeps their rate" 
   expect report.next is none
 }
 
+test "a role's starting step needs no qualification, then or for the raises after it" {
+  var rules = sample_policy(), ann = steady_worker()
+  rules.grades[0].raises[0].qualification = "Cert"
+  ann.roles[0].step = 2
+  expect steps_of(status_on("2025-01-01", ann, rules))
+    == ["2024-01-01 A2 start", "2025-01-01 A3 raise"]
+}
+
 // The next three show what leave can do to a later step, which is a limit in README.md.
 
 fn with_a_day_off(ann: Worker, on: Str) -> Worker {

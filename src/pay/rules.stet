@@ -96,6 +96,7 @@ pub spec fn is_stint_of(
   grade = policy.grades.get(posting.rank) else return false
   entry = stint.steps.first() else return false
   latest = stint.standings.last() else return false
+  current = stint.steps.last() else return false
 
   // A raise can still come on the day of a promotion, but not after the role's last day.
   last_chance = min(job.days.last, posting.days.last + 1)
@@ -104,10 +105,10 @@ pub spec fn is_stint_of(
   start = Standing { step: entry.step, since }
 
   is_service_of(policy, career, position, posting, last_day, stint.service)
-    and is_entry(policy, job, grade, old_rate, entry)
+    and is_entry(policy, career, job, posting, old_rate, entry)
     and is_climb(grade, policy.carry_over, stint.service, start, last_day, stint.standings)
     and are_reported(grade, posting, stint.service, stint.standings, stint.steps)
-    and is_next_step(grade, stint.service, latest, last_chance, today, stint.next)
+    and is_next_step(grade, stint.service, latest, current.rate, last_chance, today, stint.next)
 }
 
 // Whether `service` is all that counts toward a posting by the end of `last_day`, and nothing else.
@@ -136,11 +137,21 @@ pub spec fn is_service_of(
 }
 
 // Whether a stint begins on the role's starting step, or else where its promotion places it.
-spec fn is_entry(policy: Policy, job: Job, grade: Grade, old_rate: Rate?, entry: PayStep) -> Bool {
+spec fn is_entry(
+  policy: Policy,
+  career: Career,
+  job: Job,
+  posting: Posting,
+  old_rate: Rate?,
+  entry: PayStep,
+) -> Bool {
+  grade = policy.grades.get(posting.rank) else return false
   placement = Placement { step: entry.step, rate: entry.rate }
   if old_rate is some(rate) {
     entry.reason is :promotion
-      and placement.is_promotion_from(rate, grade, policy.promotion_increase)
+      and placement.is_promotion_from(
+        rate, grade, policy.promotion_increase, career.qualified_since, posting.days.first,
+      )
   } else {
     entry.reason is :start
       and entry.step == job.first_step <= grade.top_step()
@@ -170,7 +181,8 @@ spec fn is_climb(
   standings[0] == start and are_granted and not is_one_missed
 }
 
-// Whether each step has its standing's day, earning shift and minutes, and each raise its rate.
+// Whether each step has its standing's day, earning shift and minutes, and each raise pays the
+// greater of its own rate and the one before it.
 pub spec fn are_reported(
   grade: Grade,
   posting: Posting,
@@ -180,9 +192,10 @@ pub spec fn are_reported(
 ) -> Bool {
   steps.size == standings.size and every at, pay in steps {
     standing = standings[at]
-    is_raise = pay.reason is :raise
+    is_raise = at > 0
+      and pay.reason is :raise
       and grade.raises.get(pay.step - 2) is some(raise)
-      and pay.rate == raise.rate
+      and pay.rate == max(raise.rate, steps[at - 1].rate)
 
     (at == 0 or is_raise)
       and pay.grade == grade.name
@@ -209,6 +222,7 @@ pub spec fn is_next_step(
   grade: Grade,
   service: Service,
   standing: Standing,
+  current_rate: Rate,
   last_chance: time.DayNumber,
   today: time.DayNumber,
   next: NextStep?,
@@ -229,7 +243,7 @@ pub spec fn is_next_step(
   }
 
   step.step == standing.step + 1
-    and step.rate == raise.rate
+    and step.rate == max(raise.rate, current_rate)
     and step.minutes_counted == counted
     and step.minutes_needed == max(0, Int(raise.hours) * 60 - counted)
     and step.missing_qualification == (if is_held { none } else { raise.qualification })

@@ -74,6 +74,25 @@ proof fn stint_is_sound(
     }
   }
 
+  // The entry skips no qualification, and each raise needs that of the one step that it climbs.
+  given_step = if at == 0 { role.step } else { 1 }
+  prove qualifies_above(worker, grade, given_step, stint.steps[0])
+  prove every n in 1..stint.steps.size {
+    is_qualified_raise(worker, grade, stint.steps[n - 1], stint.steps[n])
+  } by {
+    before = stint.standings[n - 1]
+    raise = grade.raises[before.step - 1]
+    prove stint.service.is_complete(before, raise, stint.standings[n].since)
+    if raise.qualification is some(name) {
+      prove career.qualified_since.get(name) is some(since) and since <= stint.standings[n].since
+      qualification_is_real(worker, career.qualified_since, raise, stint.steps[n].from)
+    }
+  }
+
+  prove every n, pay in stint.steps { skips_no_qualification(policy, worker, role, pay) } by {
+    qualifications_add_up(worker, grade, given_step, stint.steps, n)
+  }
+
   prove every n, pay in stint.steps { names_real_work(policy, worker, role, pay) } by {
     standing = stint.standings[n]
     if standing.earned_by is some(earning) {
@@ -100,6 +119,43 @@ proof fn wait_is_served(role: Role, since: time.DayNumber, months: u32, from: Da
   require months_served(role, date_of_epoch_day(since)) >= 0
   require anniversary(since, months, epoch_day(role.starts)) is some(due) and due <= epoch_day(from)
   claim months_served(role, from) >= months
+}
+
+spec fn is_qualified_raise(worker: Worker, grade: Grade, before: PayStep, after: PayStep) -> Bool {
+  after.step == before.step + 1
+    and epoch_day(before.from) <= epoch_day(after.from)
+    and grade.raises.get(after.step - 2) is some(raise)
+    and qualifies(worker, raise, after.from)
+}
+
+proof fn qualification_is_real(
+  worker: Worker,
+  qualified_since: Map<Text, time.DayNumber>,
+  raise: Raise,
+  from: Date,
+) {
+  require are_first_earned(worker.qualifications, qualified_since)
+  require raise.qualification is some(name)
+    and qualified_since.get(name) is some(since)
+    and since <= epoch_day(from)
+  claim qualifies(worker, raise, from)
+}
+
+proof fn qualifications_add_up(
+  worker: Worker,
+  grade: Grade,
+  given_step: Int,
+  steps: [PayStep],
+  to: Size,
+) {
+  require to < steps.size, qualifies_above(worker, grade, given_step, steps[0])
+  require every at in 1..steps.size { is_qualified_raise(worker, grade, steps[at - 1], steps[at]) }
+  claim qualifies_above(worker, grade, given_step, steps[to])
+  decreases to
+
+  if to > 0 {
+    qualifications_add_up(worker, grade, given_step, steps, to - 1)
+  }
 }
 
 proof fn posting_fits_its_role(policy: Policy, role: Role, job: Job, at: Size) {

@@ -5,11 +5,11 @@
 part safeguard_lemmas
 
 import time { Date, date_of_epoch_day, epoch_day, month_length }
-import ./career_rules { go_upward, is_career_of, is_job_of, is_work_of }
+import ./career_rules { are_first_earned, go_upward, is_career_of, is_job_of, is_work_of }
 import ./careers { Career, Job, Posting }
 import ./crediting { is_owed, owed_credits }
 import ./hours { Credit, completed_beforehand }
-import ./policy { Policy, Raise, Rate }
+import ./policy { Grade, Policy, Raise, Rate }
 import ./progression { Service, Standing }
 import ./records { Role, Worker }
 import ./rules {
@@ -68,9 +68,13 @@ spec fn months_served(role: Role, by_day: Date) -> Int {
 spec fn skips_no_qualification(policy: Policy, worker: Worker, role: Role, pay: PayStep) -> Bool {
   given_step = if pay.grade == role.grade { role.step } else { 1 }
   any grade in policy.grades {
-    grade.name == pay.grade and every at, raise in grade.raises {
-      if given_step < at + 2 <= pay.step { qualifies(worker, raise, pay.from) }
-    }
+    grade.name == pay.grade and qualifies_above(worker, grade, given_step, pay)
+  }
+}
+
+spec fn qualifies_above(worker: Worker, grade: Grade, given_step: Int, pay: PayStep) -> Bool {
+  every at, raise in grade.raises {
+    if given_step < at + 2 <= pay.step { qualifies(worker, raise, pay.from) }
   }
 }
 

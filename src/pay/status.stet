@@ -35,7 +35,7 @@ pub data EarningShift { id: Text, date: time.Date }
 
 pub data NextStep {
   step: Step,
-  rate: Rate,
+  rate: Rate,  // the step's own, or the current one if that's more
   minutes_counted: Size,
   minutes_needed: Size,
   wait_ends: time.Date?,  // allows for booked leave, and is none if it's after the year 9999
