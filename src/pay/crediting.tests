@@ -1,4 +1,4 @@
-import ./fixtures { date, promotion, role, sample_policy, shift, worker }
+import ./fixtures { date, long_work, promotion, role, sample_policy, shift, worker }
 import ./policy { HigherDutiesRule }
 import ./records { Shift, Worker }
 import ./replay { replay }
@@ -38,13 +38,13 @@ test "roles share the hours worked while both are in the same grade" {
 test "a shift in one role can earn the step in another" {
   ann = worker(
     [role("day"), role("night")],
-    [shift("d", "day", "2024-02-01", 60), shift("n", "night", "2025-02-01", 40)],
+    long_work("d", "day", "2024-02-01", 60) + long_work("n", "night", "2025-02-01", 40),
   )
 
   day_role = replay(sharing(), ann, date("2025-02-02"))[0]
   expect day_role.current.step == 2
     and day_role.current.earned_by is some(:shift(by))
-    and by.id == "n"
+    and by.id == "n 2"
 }
 
 // Ann works 1 ordinary hour in grade A, 2 in B and 4 in C.
@@ -86,12 +86,12 @@ test "higher duties count for another role only if it shares hours and has start
 }
 
 test "higher duties can complete a step's hours, but not its wait" {
-  var ann =
-    worker([role("day")], [Shift { ..shift("acting", "day", "2024-02-01", 100), grade: "B" }])
+  var ann = worker([role("day")], long_work("acting", "day", "2024-02-01", 100))
+  for edit worked in ann.shifts { worked.grade = "B" }
   ann.roles[0].promotions = [promotion("B", "2024-06-01")]
   expect replay(sample_policy(), ann, date("2025-05-31"))[0].current.step == 1
   current = replay(sample_policy(), ann, date("2025-06-01"))[0].current
-  expect current.step == 2 and current.earned_by is some(:shift(by)) and by.id == "acting"
+  expect current.step == 2 and current.earned_by is some(:shift(by)) and by.id == "acting 5"
 }
 
 test "a shift at or below the role's grade is ordinary work" {

@@ -37,6 +37,13 @@ pub fn shift(id: Str, role_name: Str, on: Str, hours: u32) -> Shift {
   Shift { id, role: role_name, date: date(on), minutes: hours * 60 }
 }
 
+// Work of any length on one date, entered as shifts of up to 24 hours named "ID 1", "ID 2" and on.
+pub fn long_work(id: Str, role_name: Str, on: Str, hours: Int) -> List<Shift> {
+  List.filled_by(hours.ceil_div(24), at => {
+    shift("{id} {at + 1}", role_name, on, u32(min(24, hours - 24 * at)))
+  })
+}
+
 pub fn worker(take roles: List<Role>, take shifts: List<Shift> = []) -> Worker {
   Worker { id: "Ann", roles, shifts }
 }

@@ -1,4 +1,4 @@
-import ./fixtures { date, promotion, role, sample_policy, shift, worker }
+import ./fixtures { date, long_work, promotion, role, sample_policy, shift, worker }
 import ./policy { LeaveRule }
 import ./records { Leave, PriorService, Qualification, Role, Shift }
 
@@ -9,11 +9,9 @@ fn status_on(on: Str, ann: Worker, rules: Policy = sample_policy()) -> RoleStatu
 fn steady_worker() -> Worker {
   worker(
     [role("day")],
-    [
-      shift("third", "day", "2024-11-01", 30),
-      shift("first", "day", "2024-02-01", 60),
-      shift("second", "day", "2024-06-01", 50),
-    ],
+    long_work("third", "day", "2024-11-01", 30)
+      + long_work("first", "day", "2024-02-01", 60)
+      + long_work("second", "day", "2024-06-01", 50),
   )
 }
 
@@ -25,7 +23,7 @@ test "a role reports its step, the shift that earned it and the hours still need
     step: 2,
     rate: 22,
     reason: :raise,
-    earned_by: :shift(EarningShift { id: "second", date: date("2024-06-01") }),
+    earned_by: :shift(EarningShift { id: "second 2", date: date("2024-06-01") }),
     carried_minutes: 40 * 60,
   }
 
@@ -156,7 +154,7 @@ fn with_a_day_off(ann: Worker, on: Str) -> Worker {
 test "a step that leave moves into the next month can move the one after it further" {
   var rules = sample_policy()
   rules.grades[0].raises[1].months = 6
-  ann = worker([role("day", starts: "2022-02-28")], [shift("s", "day", "2022-03-01", 200)])
+  ann = worker([role("day", starts: "2022-02-28")], long_work("s", "day", "2022-03-01", 200))
   expect steps_of(status_on("2024-01-01", ann, rules))[1..]
     == ["2023-02-28 A2 raise", "2023-08-28 A3 raise"]
   expect steps_of(status_on("2024-01-01", with_a_day_off(ann, "2022-06-01"), rules))[1..]
@@ -166,7 +164,7 @@ test "a step that leave moves into the next month can move the one after it furt
 test "a step that leave moves into the next month can bring the one after it forward" {
   var rules = sample_policy()
   for edit raise in rules.grades[0].raises { raise.months = 6 }
-  var ann = worker([role("day", starts: "2025-02-28")], [shift("s", "day", "2025-03-01", 200)])
+  var ann = worker([role("day", starts: "2025-02-28")], long_work("s", "day", "2025-03-01", 200))
   ann.unpaid_leave = [Leave { from: date("2025-08-28"), to: date("2025-08-30") }]
   expect steps_of(status_on("2027-01-01", ann, rules))[1..]
     == ["2025-08-28 A2 raise", "2026-03-03 A3 raise"]
@@ -180,12 +178,10 @@ test "without carry-over, the shifts worked while leave holds a step back are dr
   rules = Policy { ..sample_policy(), carry_over: false }
   ann = worker(
     [role("day")],
-    [
-      shift("first year", "day", "2024-02-01", 100),
-      shift("anniversary", "day", "2025-01-01", 8),
-      shift("second year", "day", "2025-02-01", 92),
-      shift("much later", "day", "2026-06-30", 8),
-    ],
+    long_work("first year", "day", "2024-02-01", 100)
+      + [shift("anniversary", "day", "2025-01-01", 8)]
+      + long_work("second year", "day", "2025-02-01", 92)
+      + [shift("much later", "day", "2026-06-30", 8)],
   )
 
   expect steps_of(status_on("2027-01-01", ann, rules))[1..]
