@@ -246,3 +246,18 @@ test "a kept rate is paid until a raise passes it" with scenarios {
     expect kims_report("2026-03-03") == "{expected}\n"
   })
 }
+
+test "a shift of a whole day counts" with scenarios {
+  with_kim(lists: [shifts(1440, ["2025-01-10"])], () => {
+    expect last_line("2025-07-31") == "Step 2 at 34.45 needs 6h 00m more. Its wait is over."
+  })
+}
+
+test "a longer shift is refused, even after the report's day" with scenarios {
+  with_kim(lists: [shifts(each(4560, 1441), [each("2025-01-10", "2025-12-01")])], () => {
+    expect run_command("policy kim --on 2025-07-31") == CommandResult {
+      exit_code: 1,
+      stderr: "paysteps: kim: shift \"s1\" is longer than the limit of 1440 minutes\n",
+    }
+  })
+}
