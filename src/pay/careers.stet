@@ -36,6 +36,9 @@ pub data Work {
   minutes: u32,
 } where higher_rank is not some(higher) or higher > rank
 
+// Longer work is entered as several shifts.
+const max_shift_minutes = 1440
+
 pub type Problem =
   | repeated_role(role: Text)
   | repeated_shift(shift_id: Text)
@@ -47,6 +50,7 @@ pub type Problem =
   | misdated_promotion(role: Text, date: time.Date)
   | not_a_promotion(role: Text, grade: Text)
   | shift_outside_role(shift_id: Text, role: Text)
+  | shift_too_long(shift_id: Text)
   | backward_leave(from: time.Date)
 
 pub Problem is Shown {
@@ -63,6 +67,8 @@ pub Problem is Shown {
         "the promotion on {date} needs a day of its own in role \"{role}\", after its first"
       :not_a_promotion(role, grade) => "role \"{role}\" is already at or above grade \"{grade}\""
       :shift_outside_role(id, role) => "shift \"{id}\" is outside the dates of role \"{role}\""
+      :shift_too_long(id) =>
+        "shift \"{id}\" is longer than the limit of {max_shift_minutes} minutes"
       :backward_leave(from) => "the leave from {from} ends before it starts"
     }
   }

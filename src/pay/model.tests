@@ -353,3 +353,20 @@ fn compare(seed: u64) {
 test "a replay agrees with a clerk who goes day by day" (seed: u64) { compare(seed) }
 
 test "the same, on a fixed set of cases" { compare(u64(each(0..5000))) }
+
+test "any shift is refused if it's longer than a day, and otherwise counts" (seed: u64) {
+  var rng = random.new(seed)
+  rules = random_policy(edit rng)
+  var worker = random_worker(edit rng, rules)
+  on = report_day(edit rng, worker)
+  if worker.shifts.is_empty() { return }
+
+  at = rng.below(worker.shifts.size)
+  minutes = u32(each(1440, 1441, rng.below(3000), Int(u32.max_value())))
+  worker.shifts[at].minutes = minutes
+  if minutes > 24 * 60 {
+    expect replay(rules, worker, on) fails :shift_too_long(id) and id == worker.shifts[at].id
+  } else {
+    expect replay(rules, worker, on) == clerks_report(rules, worker, on)
+  }
+}

@@ -39,6 +39,11 @@ pub fn replay(policy: Policy, worker: Worker, on: time.Date) -> List<RoleStatus>
     every status in result { does_no_harm(policy, worker, on, status) }
   }
 
+  // No report rests on a shift that's longer than a day.
+  claim if succeeds {
+    every shift in worker.shifts { shift.minutes <= 24 * 60 }
+  }
+
   career = Career(policy, worker)
   today = on.day_number()
   var statuses = List<RoleStatus>()
