@@ -3,7 +3,6 @@
 ## Open questions
 SPEC.md is a short brief. These are the answers that the program gives until the owner decides otherwise.
 
-- **Should a shift of more than a day be refused?** It isn't, so 4560 minutes typed for 456 count in full and can bring a raise early. Accepting it lets a provider enter a pay period's total as one shift.
 - **Should the report say why a raise won't come?** If the role ends or is promoted first, it says only that the step "needs no more hours" and when its wait ends, which a worker could take for a promise. The alternative is a field and a sentence that name the ending or the promotion.
 
 ## Rules that must always hold
@@ -32,6 +31,7 @@ Waiting and leave
 
 Hours
 - A shift counts in full on its `date`, even overnight. Shifts on one day count in the order that they're listed.
+- A shift of more than 1,440 minutes is refused, even one dated after the report's day. A day's total and prior service's minutes have no limit.
 - Without carry-over, all the minutes beyond a step's hours are dropped, up to the day before it starts.
 - A shift at or below the role's grade is ordinary work.
 - Higher duties add hours but no waiting time to the higher grade. They count for just the grade that was worked, and not for one in between.

@@ -48,7 +48,7 @@ See [demo/workers.json](demo/workers.json). It's a list of workers, each with an
 | `qualifications` | `name`, the date `earned` | |
 | `unpaid_leave` | `from`, `to`, both days of leave | the one `role` that it's from |
 
-[NOTES.md](NOTES.md) has the finer rules.
+A shift of more than 1,440 minutes is refused, so enter longer work as several shifts. [NOTES.md](NOTES.md) has the finer rules.
 
 ### Two limits
 - **Prior service is credited a month at a time.** Without carry-over, that can cost a worker up to a month's share of hours at each step, so a longer service can give a lower step. With steps of 12 months and 1,000 hours, 2,000 hours in 24 months give step 3, and in 25 months step 2. A provider who knows the right step can give it as the role's `step`. Any `prior_service` then counts toward the steps above it.
@@ -84,6 +84,7 @@ These hold for every report that `replay` returns, from the policy and the worke
 8. A promotion reaches only the steps below the first whose qualification the worker lacks that day. It lands on the lowest of them that gives the policy's increase, or else on the highest, and keeps the old rate if that's more.
 9. Prior service is credited in full before the role starts, spread evenly over its months.
 10. Every role that has started is reported, with each grade that it has been in.
+11. No shift in the records is longer than 1,440 minutes, even one after the report's day.
 
 In case those are stated wrongly, [safeguards.stet](src/pay/safeguards.stet) proves some plainer things too. No step is dated outside its role or after the report's day. No raise is paid until the whole months since the role started and those that were recognized add up to its wait. Nobody is on or above a step whose qualification they lack that day, unless their role started there or higher. A shift that's named for a step is in the records, was worked before it, and is the role's own unless hours are shared.
 

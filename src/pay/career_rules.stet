@@ -92,7 +92,8 @@ pub spec fn is_work_of(policy: Policy, shifts: [Shift], jobs: [Job], work: [Work
   }
 }
 
-// Whether it has the shift's own id, day, minutes and role, and that role's grade on the day.
+// Whether it has the shift's own id, day, minutes and role, and that role's grade on the day. It
+// can't be longer than a day.
 pub spec fn is_shift(policy: Policy, shift: Shift, jobs: [Job], work: Work) -> Bool {
   job = jobs.get(work.job) else return false
   has_its_grade = any posting in job.postings {
@@ -107,7 +108,7 @@ pub spec fn is_shift(policy: Policy, shift: Shift, jobs: [Job], work: Work) -> B
 
   work.shift_id == shift.id
     and work.day == epoch_day(shift.date)
-    and work.minutes == shift.minutes
+    and work.minutes == shift.minutes <= 24 * 60
     and job.name == shift.role
     and has_its_grade
     and has_its_duties

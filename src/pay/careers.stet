@@ -244,6 +244,8 @@ fn check_shift(policy: Policy, shift: Shift, jobs: [Job], job: Size) -> Work {
 
   rank = posting.rank
   worked_rank = if shift.grade is some(grade) { find_rank(policy, grade) } else { rank }
+  if shift.minutes > max_shift_minutes { fail Problem.shift_too_long(shift.id) }
+
   higher_rank: Rank? = if worked_rank > rank { worked_rank } else { none }
   Work { shift_id: shift.id, job, rank, higher_rank, day, minutes: shift.minutes }
 }

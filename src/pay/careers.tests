@@ -1,5 +1,5 @@
 import ./fixtures { date, day, promotion, role, sample_policy, shift, worker }
-import ./records { Leave, Promotion, Qualification }
+import ./records { Leave, PriorService, Promotion, Qualification }
 
 fn career(records: Worker) -> Career { Career(sample_policy(), records) }
 
@@ -24,6 +24,13 @@ test "a shift is listed once, within the dates of its role" {
   expect career(
     worker([one_day], [shift("s", "day", each("2023-12-31", "2024-01-02"), 1)])
   ) fails :shift_outside_role("s", "day")
+}
+
+test "the limit is on each shift, and not on a day's total or prior service" {
+  veteran = Role { ..role("day"), prior_service: PriorService { months: 0, minutes: 100_000 } }
+  whole_days = [shift("s", "day", "2024-01-01", 24), shift("t", "day", "2024-01-01", 24)]
+  expect career(worker([veteran], whole_days)).work.sum(work => work.minutes) == 2880
+  expect career(worker([veteran], [shift("s", "day", "2024-01-01", 25)])) fails :shift_too_long("s")
 }
 
 test "leave is from the role that it names, or else from every role that has started" {

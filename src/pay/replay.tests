@@ -100,7 +100,7 @@ test "the largest and smallest dates and amounts are replayed" {
   if each(true, false) { ann.roles[0].promotions = [promotion("B", "9999-12-31")] }
   ann.unpaid_leave = [Leave { from: date("0000-01-01"), to: date("9999-12-31") }]
   for on in [starts, "9999-12-31"] {
-    ann.shifts.push(Shift { id: on, role: "day", date: date(on), minutes: most })
+    ann.shifts.push(Shift { id: on, role: "day", date: date(on), minutes: 1440 })
   }
 
   report = status_on("9999-12-31", ann, rules)
