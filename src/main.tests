@@ -261,3 +261,13 @@ test "a longer shift is refused, even after the report's day" with scenarios {
     }
   })
 }
+
+fn thirty_hours() -> Text {
+  shifts(456, ["2025-01-10", "2025-01-11", "2025-01-12", "2025-01-13"])
+}
+
+test "a raise won't come if the role ends before its wait does" with scenarios {
+  with_kim(role: [`"ends": "2025-07-05"`], lists: [thirty_hours()], () => {
+    expect last_line("2025-06-01") == "Step 2 at 34.45 won't come: the role ends on 2025-07-05."
+  })
+}
