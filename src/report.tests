@@ -16,6 +16,7 @@ test "the next step says all that it's waiting for" {
     wait_ends: today,
     missing_qualification: "Cert IV",
     due: none,
+    ruled_out_by: none,
   }
 
   expect describe_next(next, today)

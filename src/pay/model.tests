@@ -180,6 +180,7 @@ fn Clerk.next_step(self, today: Date) -> NextStep? {
     wait_ends: @wait_ends,
     missing_qualification,
     due: if is_ready { due } else { none },
+    ruled_out_by: none,
   }
 }
 
@@ -236,7 +237,7 @@ pub fn pick<T: Copy + Owned>(edit rng: random.Rng, choices: [T]) -> T {
   choices[rng.below(choices.size)]
 }
 
-fn random_policy(edit rng: random.Rng) -> Policy {
+pub fn random_policy(edit rng: random.Rng) -> Policy {
   var grades = List<Grade>()
   for name in ["A", "B", "C"] {
     starting_rate = Rate.units(10_000 * (20 + rng.below(4)))
@@ -294,7 +295,7 @@ fn random_role(edit rng: random.Rng, rules: Policy, name: Str) -> Role {
   role
 }
 
-fn random_worker(edit rng: random.Rng, rules: Policy) -> Worker {
+pub fn random_worker(edit rng: random.Rng, rules: Policy) -> Worker {
   var worker = Worker { id: "Ann", roles: [] }
   for number in 0..1 + rng.below(3) { worker.roles.push(random_role(edit rng, rules, "r{number}")) }
 
@@ -330,7 +331,7 @@ fn random_worker(edit rng: random.Rng, rules: Policy) -> Worker {
 }
 
 // Half of the reports are for a day when something happens, or the day on either side of it.
-fn report_day(edit rng: random.Rng, worker: Worker) -> Date {
+pub fn report_day(edit rng: random.Rng, worker: Worker) -> Date {
   if rng.below(2) == 0 { return random_day(edit rng, date("2024-01-01"), 280) }
 
   var days = worker.qualifications.map(held => held.earned)

@@ -34,7 +34,8 @@ pub fn replay(policy: Policy, worker: Worker, on: time.Date) -> List<RoleStatus>
   }
 
   // No step drops minutes that should carry, has an impossible date, comes before its months were
-  // served, skips a qualification or names a shift that didn't happen.
+  // served, skips a qualification or names a shift that didn't happen. No raise is held out that
+  // won't come.
   claim if succeeds {
     every status in result { does_no_harm(policy, worker, on, status) }
   }
@@ -229,6 +230,7 @@ fn next_step(
     wait_ends: wait_ends.map(date_of),
     missing_qualification: missing_qualification(service, raise),
     due: if due is some(day) and day <= last_chance { date_of(day) } else { none },
+    ruled_out_by: none,
   }
 }
 

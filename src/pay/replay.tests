@@ -35,6 +35,7 @@ test "a role reports its step, the shift that earned it and the hours still need
     wait_ends: date("2026-01-01"),
     missing_qualification: none,
     due: none,
+    ruled_out_by: none,
   }
 
   expect report.history.map(pay => pay.reason) == [:start, :raise]

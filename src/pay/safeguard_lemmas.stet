@@ -16,6 +16,7 @@ proof fn status_is_sound(
     is_status_of(policy, career, position, today, status)
   claim status.role == worker.roles[position].name
   claim are_sound(policy, worker, worker.roles[position], on, status.history)
+  claim if status.next is some(next) { is_honest(worker.roles[position], on, next) }
 
   role = worker.roles[position]
   prove every stints: List<Stint> {

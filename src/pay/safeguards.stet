@@ -16,13 +16,16 @@ import ./rules {
   Stint, are_stints_of, is_report_of, is_service_of, is_status_of, is_stint_of, started_jobs,
   sums_up,
 }
-import ./status { PayStep, RoleStatus }
+import ./status { NextStep, PayStep, RoleStatus }
 import ./waiting { anniversary }
 
-// Whether the status is for one of the worker's roles, and none of its steps does them any harm.
+// Whether the status is for one of the worker's roles, and neither its steps nor its outlook does
+// them any harm.
 pub spec fn does_no_harm(policy: Policy, worker: Worker, on: Date, status: RoleStatus) -> Bool {
   any role in worker.roles {
-    role.name == status.role and are_sound(policy, worker, role, on, status.history)
+    role.name == status.role
+      and are_sound(policy, worker, role, on, status.history)
+      and (status.next is not some(next) or is_honest(role, on, next))
   }
 }
 
@@ -98,6 +101,41 @@ spec fn names_real_work(policy: Policy, worker: Worker, role: Role, pay: PayStep
         and (shift.role == role.name or policy.roles_share_hours)
     }
   }
+}
+
+// A raise is never held out when the role ends or is promoted too soon for it. Nor is one written
+// off for anything but the role's next promotion, or else its last day.
+spec fn is_honest(role: Role, on: Date, next: NextStep) -> Bool {
+  is_promoted_first = any promotion in role.promotions {
+    epoch_day(promotion.date) > epoch_day(on) and is_too_soon(promotion.date, on, next)
+  }
+
+  cutoff = next.ruled_out_by
+    else return not is_promoted_first
+      and not (role.ends is some(last) and is_too_soon(last, on, next))
+
+  is_real = match cutoff.kind {
+    :promotion => is_next_promotion(role, on, cutoff.date)
+    :role_end => not is_promoted_first
+      and role.ends is some(last)
+      and epoch_day(last) == epoch_day(cutoff.date)
+  }
+
+  is_real and is_too_soon(cutoff.date, on, next) and next.due is none
+}
+
+// Whether the day is over by the time of the report, or comes before the wait ends.
+spec fn is_too_soon(day: Date, on: Date, next: NextStep) -> Bool {
+  wait_ends = next.wait_ends else return true
+  epoch_day(day) <= epoch_day(on) or epoch_day(day) < epoch_day(wait_ends)
+}
+
+spec fn is_next_promotion(role: Role, on: Date, day: Date) -> Bool {
+  epoch_day(day) > epoch_day(on)
+    and (any promotion in role.promotions { epoch_day(promotion.date) == epoch_day(day) })
+    and every promotion in role.promotions {
+      not epoch_day(on) < epoch_day(promotion.date) < epoch_day(day)
+    }
 }
 
 pub proof fn reports_do_no_harm(

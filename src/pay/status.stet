@@ -40,5 +40,12 @@ pub data NextStep {
   minutes_needed: Size,
   wait_ends: time.Date?,  // allows for booked leave, and is none if it's after the year 9999
   missing_qualification: Text?,
-  due: time.Date?,  // the day that it starts, once no more hours or qualification are needed
+  due: time.Date?,        // the day that it starts, once no more hours or qualification are needed
+  ruled_out_by: Cutoff?,  // why it won't come, whatever hours or qualification are still needed
 }
+
+// What ends a role's time in its grade: the role's last day, or the day of its next promotion. A
+// raise can come on that day, but no later.
+pub data Cutoff { kind: CutoffKind, date: time.Date }
+
+pub type CutoffKind = role_end | promotion
