@@ -1,9 +1,7 @@
 # Notes
 
 ## Open questions
-SPEC.md is a short brief. These are the answers that the program gives until the owner decides otherwise.
-
-- **Should the report say why a raise won't come?** If the role ends or is promoted first, it says only that the step "needs no more hours" and when its wait ends, which a worker could take for a promise. The alternative is a field and a sentence that name the ending or the promotion.
+None.
 
 ## Rules that must always hold
 1. I get a raise only when both its waiting time and its hours are complete, and I hold any qualification that it asks for.
@@ -14,6 +12,7 @@ SPEC.md is a short brief. These are the answers that the program gives until the
 6. Unpaid leave lengthens a step's wait by no more than the days in it that the policy doesn't count.
 7. The shift named for my step is the one that completed its hours, and the hours still needed are exact.
 8. No promotion or raise puts me on or above a step of that grade whose qualification I lack, unless my role started there or higher.
+9. If my report says that a raise won't come, no further shift or qualification could bring it.
 
 ## Other rules
 Steps
@@ -53,7 +52,10 @@ Prior service
 
 Reports
 - Shifts and qualifications after the report's day are checked, but not counted. Booked leave moves the end of a wait.
-- A raise isn't shown as due if the role will have ended or been promoted before it.
+- A raise's earliest day is the later of its wait's end and the day after the report. It's ruled out if the role's next promotion or its last day comes before that, and the report then says that it won't come, and why. Where both rule it out, the promotion is named.
+- A wait with no end is later than both. A role with no `ends` has no last day.
+- Hours or a qualification that are still needed make no difference to that, so a raise can be left open when there's no time to work its hours.
+- In rule 9, "further" means dated after the report's day. Entering an earlier shift or qualification late, or changing booked leave, can change the answer.
 - A role that hasn't started is left out. One that has ended keeps the step of its last day.
 - The policy has one table of rates, so past steps are shown at those rates.
 - Names match exactly. Workers' ids, and one worker's role names and shift ids, can't repeat. A shift outside its role's dates is refused.

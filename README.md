@@ -24,6 +24,8 @@ ben, Group home: Team Leader step 2 at 37.35
   Step 3 at 38.40 needs 14h 30m more. Its wait ends on 2025-11-05.
 ```
 
+If the role ends or is promoted too soon for the next step, the last line reads `Step 2 at 34.45 won't come: the role ends on 2025-07-05.` or `… the role is promoted on 2025-07-05.` In JSON, the next step then has `ruled_out_by`, such as `{"kind": "role_end", "date": "2025-07-05"}`. The other kind is `"promotion"`.
+
 The report is for the end of the day given by `--on`. `--json` prints the fields in [status.stet](src/pay/status.stet), leaving out those that are none. The exit code is 1 if the input is refused, 2 for a wrong option or a file that can't be read, and 3 if output is lost. A closed pipe ends it quietly with 141. If any worker is refused, it names each one and reports nobody.
 
 ### The policy
@@ -72,7 +74,7 @@ fn print_steps(rules: Policy, worker: Worker, on: time.Date) {
 ```
 
 ## What's proved
-These hold for every report that `replay` returns, from the policy and the worker's records to each field of the report. [career_rules.stet](src/pay/career_rules.stet) and [rules.stet](src/pay/rules.stet) state them exactly. The first seven are the rules in NOTES.md.
+These hold for every report that `replay` returns, from the policy and the worker's records to each field of the report. [career_rules.stet](src/pay/career_rules.stet) and [rules.stet](src/pay/rules.stet) state them exactly. The first seven are rules 1 to 7 in NOTES.md.
 
 1. A raise is granted only when its waiting time and its hours are complete and any qualification is held. A role's starting step isn't a raise, and needs none of these. A promotion's placement needs only the qualifications.
 2. It's dated on the first day that begins with them complete, or on the role's first day if prior service earned it. None is missed.
@@ -85,16 +87,19 @@ These hold for every report that `replay` returns, from the policy and the worke
 9. Prior service is credited in full before the role starts, spread evenly over its months.
 10. Every role that has started is reported, with each grade that it has been in.
 11. No shift in the records is longer than 1,440 minutes, even one after the report's day.
+12. The next raise is ruled out just when the role's next promotion or its last day comes before the wait ends, or is the report's own day. The report names the promotion if there is one, and otherwise the last day. A raise that's ruled out is never shown as due.
 
 In case those are stated wrongly, [safeguards.stet](src/pay/safeguards.stet) proves some plainer things too. No step is dated outside its role or after the report's day. No raise is paid until the whole months since the role started and those that were recognized add up to its wait. Nobody is on or above a step whose qualification they lack that day, unless their role started there or higher. A shift that's named for a step is in the records, was worked before it, and is the role's own unless hours are shared.
 
 ### Where the proofs stop
 - They say nothing about a replay that refuses the records or panics. That valid records are accepted is only tested, and the program isn't proved free of panics.
 - Number 6 is about one step's wait. It says nothing about how far [later steps move](#two-limits).
+- A raise that's ruled out is proved to be incomplete on each day that's left, whatever the shifts and qualifications, if the current step keeps its date. That a later replay with further records keeps that date, and so never grants the raise, is only tested.
 - They begin with a `Policy` and a `Worker`, and end with the statuses. Reading JSON, the command and its output are outside them.
 
 ## What's only tested
 - **Whole replays** are compared with a separate model that goes day by day, which also shows that valid records are accepted. It runs thousands of short careers whose events often share a day, and hundreds of up to 13 years, with weekly rosters, steps of about 12 months and 1,000 hours, and up to 15 years of prior service.
+- **Raises that won't come** are tried on thousands of careers, in which the worker then gets ample shifts and every qualification. A later replay has the raise just when it wasn't ruled out.
 - **Prior service** takes exactly its months off the waits, for every start in two years. Only the safeguard above, that no raise is paid too soon, is proved from the records alone.
 - **Examples** cover reading the files, refusing bad input, the largest and smallest dates and amounts, and the command's text, JSON and exit codes.
 - **Size.** A million shifts take about a second and 300 MB. The time to replay a worker grows with their roles times their shifts, which shows only with hundreds of roles.

@@ -262,6 +262,11 @@ test "a longer shift is refused, even after the report's day" with scenarios {
   })
 }
 
+fn next_as_json(on: Str) -> Text {
+  output = json.parse(run_command("policy kim --on {on} --json").stdout)
+  json.encode(output.root().item(0).at("roles").item(0).at("next").raw())
+}
+
 fn thirty_hours() -> Text {
   shifts(456, ["2025-01-10", "2025-01-11", "2025-01-12", "2025-01-13"])
 }
@@ -269,5 +274,46 @@ fn thirty_hours() -> Text {
 test "a raise won't come if the role ends before its wait does" with scenarios {
   with_kim(role: [`"ends": "2025-07-05"`], lists: [thirty_hours()], () => {
     expect last_line("2025-06-01") == "Step 2 at 34.45 won't come: the role ends on 2025-07-05."
+    expect json.equals(next_as_json("2025-06-01"), `
+      {"step": 2, "rate": 34.4500, "minutes_counted": 1824, "minutes_needed": 0,
+       "wait_ends": "2025-07-06", "ruled_out_by": {"kind": "role_end", "date": "2025-07-05"}}
+      `)
+  })
+}
+
+test "it comes if the wait ends on the role's last day" with scenarios {
+  with_kim(role: [`"ends": "2025-07-06"`], lists: [thirty_hours()], () => {
+    expect last_line("2025-06-01") == "Step 2 at 34.45 is due on 2025-07-06."
+    expect not next_as_json("2025-06-01").contains("ruled_out_by")
+  })
+}
+
+fn promoted_on_last_day(on: Str) -> Text {
+  "\"ends\": \"{on}\", \"promotions\": [\{\"grade\": \"Team Leader\", \"date\": \"{on}\"}]"
+}
+
+test "where a promotion and the role's end both rule it out, the promotion is named"
+    with scenarios {
+  with_kim(role: [promoted_on_last_day("2025-07-05")], () => {
+    expect last_line("2025-06-01")
+      == "Step 2 at 34.45 won't come: the role is promoted on 2025-07-05."
+    expect json.equals(next_as_json("2025-06-01"), `
+      {"step": 2, "rate": 34.4500, "minutes_counted": 0, "minutes_needed": 1800,
+       "wait_ends": "2025-07-06", "ruled_out_by": {"kind": "promotion", "date": "2025-07-05"}}
+      `)
+  })
+}
+
+test "a promotion on the day that the wait ends leaves the raise open" with scenarios {
+  with_kim(role: [promoted_on_last_day("2025-07-06")], () => {
+    expect last_line("2025-06-01")
+      == "Step 2 at 34.45 needs 30h 00m more. Its wait ends on 2025-07-06."
+  })
+}
+
+test "by the end of the role's last day, it's too late for a raise" with scenarios {
+  with_kim(role: [`"ends": "2025-08-31"`], () => {
+    expect last_line("2025-08-31") == "Step 2 at 34.45 won't come: the role ends on 2025-08-31."
+    expect last_line("2025-09-01") == "The role ended on 2025-08-31."
   })
 }

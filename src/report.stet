@@ -57,6 +57,14 @@ fn history_row(pay: PayStep) -> List<Text> {
 fn describe_next(next: NextStep, on: time.Date) -> Text {
   step = "Step {next.step} at {money(next.rate)}"
   if next.due is some(due) { return "{step} is due on {due}." }
+  if next.ruled_out_by is some(cutoff) {
+    happens = match cutoff.kind {
+      :role_end => "ends"
+      :promotion => "is promoted"
+    }
+
+    return "{step} won't come: the role {happens} on {cutoff.date}."
+  }
 
   var needs = List<Text>()
   if next.minutes_needed > 0 { needs.push("{hours(next.minutes_needed)} more") }

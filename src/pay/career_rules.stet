@@ -34,6 +34,7 @@ pub spec fn is_job_of(policy: Policy, role: Role, job: Job) -> Bool {
 
   job.name == role.name
     and job.first_step == role.step
+    and job.has_end == (role.ends is not none)
     and first.days.first == job.days.first == epoch_day(role.starts)
     and latest.days.last == job.days.last == epoch_day(last_day)
     and is_named(policy, first.rank, role.grade)

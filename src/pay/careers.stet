@@ -19,6 +19,7 @@ pub data Career {
 pub data Job {
   name: Text,
   days: Span,
+  has_end: Bool,  // if it has none, its days run to the end of the calendar
   first_step: Step,
   postings: List<Posting>,  // in order, and together they cover its days
   leave: List<Span> = [],
@@ -155,7 +156,7 @@ fn check_role(policy: Policy, role: Role) -> Job {
   }
 
   postings = split_at_promotions(policy, role, whole)
-  Job { name: role.name, days, first_step: role.step, postings }
+  Job { name: role.name, days, has_end: role.ends is not none, first_step: role.step, postings }
 }
 
 // Whether the postings begin and end as `whole` does.

@@ -7,7 +7,7 @@ import ./fixtures { date }
 import ./policy { Grade, HigherDutiesRule, LeaveRule, Policy, Raise, Rate }
 import ./records { Leave, PriorService, Promotion, Qualification, Role, Shift, Worker }
 import ./replay { replay }
-import ./status { EarningShift, NextStep, PayStep, Reason, RoleStatus, Source }
+import ./status { Cutoff, EarningShift, NextStep, PayStep, Reason, RoleStatus, Source }
 
 pub fn days_after(from: Date, days: Int) -> Date {
   from.plus_days(days) else panic("it's in range")
@@ -163,15 +163,21 @@ fn Clerk.file_shift(edit self, shift: Shift) {
   }
 }
 
+fn Clerk.cutoff_between(self, today: Date, due: Date) -> Cutoff? {
+  promotions = @role.promotions.map(promotion => promotion.date).filter(day => today < day < due)
+  if promotions.min() is some(first) { return Cutoff { kind: :promotion, date: first } }
+  last_day = try @role.ends
+  if last_day < due { Cutoff { kind: :role_end, date: last_day } } else { none }
+}
+
 fn Clerk.next_step(self, today: Date) -> NextStep? {
   raise = try @next_raise()
   minutes_counted = @slips.sum(slip => slip.minutes)
   minutes_needed = max(0, Int(raise.hours) * 60 - minutes_counted)
   missing_qualification = @lacks(raise, today)
   due = if @wait_ends > today { @wait_ends } else { days_after(today, 1) }
-  is_overtaken = (@role.ends is some(last_day) and last_day < due)
-    or @role.promotions.any(promotion => today < promotion.date < due)
-  is_ready = minutes_needed == 0 and missing_qualification is none and not is_overtaken
+  ruled_out_by = @cutoff_between(today, due)
+  is_ready = minutes_needed == 0 and missing_qualification is none and ruled_out_by is none
   NextStep {
     step: @step + 1,
     rate: max(raise.rate, @rate()),
@@ -180,7 +186,7 @@ fn Clerk.next_step(self, today: Date) -> NextStep? {
     wait_ends: @wait_ends,
     missing_qualification,
     due: if is_ready { due } else { none },
-    ruled_out_by: none,
+    ruled_out_by,
   }
 }
 

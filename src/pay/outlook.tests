@@ -45,7 +45,7 @@ test "a raise is ruled out just when no shift or qualification can bring it" (se
 
 test "the same, on a fixed set that has each outcome" {
   var outcomes = List<Text>()
-  for seed in 0..3000 { outcomes.append(try_for_each_raise(u64(seed))) }
+  for seed in 0..5000 { outcomes.append(try_for_each_raise(u64(seed))) }
   for kind in ["nothing", "role_end", "promotion"] {
     expect outcomes.count(outcome => outcome == kind) > 100
   }

@@ -2,7 +2,7 @@
 
 import time
 import ./career_rules { is_career_of }
-import ./careers { Career, Posting }
+import ./careers { Career, Job, Posting }
 import ./crediting { shift_credits }
 import ./hours { Credit, Ledger }
 import ./policy { Grade, Policy, Raise, Rate }
@@ -10,11 +10,11 @@ import ./progression { Service, Standing }
 import ./promotion { Placement, place }
 import ./records { Worker }
 import ./rules {
-  Stint, are_reported, are_stints_of, is_next_step, is_report_of, is_service_of, is_status_of,
-  is_stint_of, started_jobs, sums_up,
+  Stint, are_reported, are_stints_of, is_next_step, is_report_of, is_ruled_out_rightly,
+  is_service_of, is_status_of, is_stint_of, started_jobs, sums_up,
 }
 import ./safeguards { does_no_harm, reports_do_no_harm }
-import ./status { EarningShift, NextStep, PayStep, Reason, RoleStatus, Source }
+import ./status { Cutoff, CutoffKind, EarningShift, NextStep, PayStep, Reason, RoleStatus, Source }
 import ./waiting { Pauses }
 
 // Returns the status of each role that has started, at the end of the day `on`. Fails with a
@@ -134,7 +134,9 @@ fn replay_posting(
   standings = service.climb(grade, policy.carry_over, start, last_day)
   steps = pay_steps(grade, posting, service, entry, reason, standings)
   latest = standings.size - 1
-  next = next_step(grade, service, standings[latest], steps[latest].rate, last_chance, today)
+  cutoff = cutoff_of(job, posting)
+  next =
+    next_step(grade, service, standings[latest], steps[latest].rate, last_chance, cutoff, today)
   Stint { service, standings, steps, next }
 }
 
@@ -200,13 +202,20 @@ fn source_of(credit: Credit) -> Source {
   :shift(EarningShift { id, date: date_of(credit.day) })
 }
 
-// A raise is only due if it comes by `last_chance`, before the role ends or leaves the grade.
+// Returns none if the role stays in the posting's grade for good.
+fn cutoff_of(job: Job, posting: Posting) -> CutoffKind? {
+  if posting.days.last < job.days.last { return :promotion }
+  if job.has_end { :role_end } else { none }
+}
+
+// A raise is only due if it comes by `last_chance`, which is the day of any `cutoff`.
 fn next_step(
   grade: Grade,
   service: Service,
   standing: Standing,
   current_rate: Rate,
   last_chance: time.DayNumber,
+  cutoff: CutoffKind?,
   today: time.DayNumber,
 ) -> NextStep? {
   // The hours still needed are the fewest that would complete the step's hours.
@@ -217,11 +226,22 @@ fn next_step(
 
   claim (result is none) == (standing.step >= grade.top_step())
   claim is_next_step(grade, service, standing, current_rate, last_chance, today, result)
+  claim if result is some(next) { is_ruled_out_rightly(cutoff, last_chance, today, next) }
+
+  // With any other shifts and qualifications, a raise that's ruled out still isn't complete on any
+  // of the days that are left.
+  claim if result?.ruled_out_by is not none and grade.raise_from(standing.step) is some(raise) {
+    every other: Service {
+      keener = Service { ..service, ledger: other.ledger, qualified_since: other.qualified_since }
+      every day in today + 1..last_chance + 1 { not keener.is_complete(standing, raise, day) }
+    }
+  }
 
   raise = try grade.raise_from(standing.step)
   minutes_counted = service.ledger.minutes_before(today + 1) - standing.used_minutes
   wait_ends = service.pauses.wait_end(standing.since, raise.months, service.role_starts)
   due = service.due_day(standing, raise)
+  has_time = wait_ends is some(end) and max(end, today + 1) <= last_chance
   NextStep {
     step: standing.step + 1,
     rate: max(current_rate, raise.rate),
@@ -230,7 +250,11 @@ fn next_step(
     wait_ends: wait_ends.map(date_of),
     missing_qualification: missing_qualification(service, raise),
     due: if due is some(day) and day <= last_chance { date_of(day) } else { none },
-    ruled_out_by: none,
+    ruled_out_by: if has_time {
+      none
+    } else {
+      cutoff.map(kind => Cutoff { kind, date: date_of(last_chance) })
+    },
   }
 }
 

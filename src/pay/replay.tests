@@ -75,6 +75,26 @@ test "a role earns nothing after its last day" {
   expect later.ended == date("2024-12-31") and later.current.step == 1 and later.next is none
 }
 
+test "the end of the calendar rules out a raise only for a role that ends" {
+  var rules = sample_policy(), ann = worker([role("day")])
+  has_endless_wait = each(true, false)
+  if has_endless_wait { rules.grades[0].raises[0].months = 100_000 }
+  on = if has_endless_wait { "2024-06-01" } else { "9999-12-31" }
+  expect status_on(on, ann, rules).next is some(next) and next.ruled_out_by is none
+
+  ann.roles[0].ends = date("9999-12-31")
+  expect status_on(on, ann, rules).next?.ruled_out_by
+    == Cutoff { kind: :role_end, date: date("9999-12-31") }
+}
+
+test "a wait with no end is later than any promotion" {
+  var rules = sample_policy(), ann = worker([role("day")])
+  rules.grades[0].raises[0].months = 100_000
+  ann.roles[0].promotions = [promotion("B", "9999-12-31")]
+  expect status_on("2024-06-01", ann, rules).next?.ruled_out_by
+    == Cutoff { kind: :promotion, date: date("9999-12-31") }
+}
+
 test "the top of a grade has no next step, even on the calendar's last day" {
   report = status_on("9999-12-31", worker([Role { ..role("day"), step: 3 }]))
   expect report.current.rate == 24 and report.next is none and report.ended is none

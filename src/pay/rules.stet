@@ -7,7 +7,7 @@ import ./crediting { owed_credits }
 import ./policy { Grade, Policy, Rate }
 import ./progression { Service, Standing }
 import ./promotion { Placement }
-import ./status { NextStep, PayStep, RoleStatus }
+import ./status { CutoffKind, NextStep, PayStep, RoleStatus }
 
 // A role's time in one grade: what counted, how far it climbed, and how that's reported.
 pub data Stint {
@@ -103,12 +103,15 @@ pub spec fn is_stint_of(
   last_day = min(today, last_chance)
   since = if posting.recognized is some(prior) { prior.since } else { posting.days.first }
   start = Standing { step: entry.step, since }
+  ending: CutoffKind? = if job.has_end { :role_end } else { none }
+  cutoff: CutoffKind? = if posting.days.last < job.days.last { :promotion } else { ending }
 
   is_service_of(policy, career, position, posting, last_day, stint.service)
     and is_entry(policy, career, job, posting, old_rate, entry)
     and is_climb(grade, policy.carry_over, stint.service, start, last_day, stint.standings)
     and are_reported(grade, posting, stint.service, stint.standings, stint.steps)
     and is_next_step(grade, stint.service, latest, current.rate, last_chance, today, stint.next)
+    and (stint.next is not some(next) or is_ruled_out_rightly(cutoff, last_chance, today, next))
 }
 
 // Whether `service` is all that counts toward a posting by the end of `last_day`, and nothing else.
@@ -249,4 +252,17 @@ pub spec fn is_next_step(
     and step.missing_qualification == (if is_held { none } else { raise.qualification })
     and dates_its_wait
     and dates_the_raise
+}
+
+// Whether `next` is ruled out just when there's a cutoff and it comes before the raise's earliest
+// day, which is the later of its wait's end and the day after `today`.
+pub spec fn is_ruled_out_rightly(
+  cutoff: CutoffKind?,
+  last_chance: time.DayNumber,
+  today: time.DayNumber,
+  next: NextStep,
+) -> Bool {
+  is_too_late = next.wait_ends is not some(end) or last_chance < max(epoch_day(end), today + 1)
+  named = next.ruled_out_by else return cutoff is none or not is_too_late
+  is_too_late and cutoff == named.kind and epoch_day(named.date) == last_chance
 }

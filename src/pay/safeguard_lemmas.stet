@@ -29,6 +29,95 @@ proof fn status_is_sound(
       stint_is_sound(policy, worker, career, position, at, old_rate, on, today, stint)
     }
   }
+
+  job = career.jobs[position]
+  prove every stints: List<Stint> {
+    if are_stints_of(policy, career, position, today, stints)
+        and sums_up(job, stints, today, status)
+        and status.next is some(next) {
+      is_honest(role, on, next)
+    }
+  } by {
+    at = stints.size - 1
+    old_rate = if at == 0 { none } else { stints[at - 1].steps.last()?.rate }
+    outlook_is_honest(policy, role, career, position, at, old_rate, on, today, stints[at])
+  }
+}
+
+// `at` is the posting that the job is in at the end of `today`.
+proof fn outlook_is_honest(
+  policy: Policy,
+  role: Role,
+  career: Career,
+  position: Size,
+  at: Size,
+  old_rate: Rate?,
+  on: Date,
+  today: time.DayNumber,
+  stint: Stint,
+) {
+  spec job = career.jobs[position]
+  spec posting = job.postings[at]
+
+  require today == epoch_day(on), position < career.jobs.size, is_job_of(policy, role, job)
+  require at < job.postings.size, posting.days.first <= today <= job.days.last
+  require job.postings.get(at + 1) is not some(following) or following.days.first > today
+  require is_stint_of(policy, career, position, posting, old_rate, today, stint)
+
+  claim if stint.next is some(next) { is_honest(role, on, next) }
+
+  // The promotions up to this posting's have passed, and none of the rest comes before its end.
+  prove every other in 0..at + 1 { job.postings[other].days.first <= today } by {
+    go_forward(job.postings, other, at)
+  }
+
+  prove every other in at + 1..job.postings.size {
+    posting.days.last < job.postings[other].days.first <= job.days.last
+  } by {
+    go_forward(job.postings, at + 1, other)
+    posting_fits_its_role(policy, role, job, other)
+  }
+
+  if job.postings.get(at + 1) is some(following) {
+    prove any promotion in role.promotions { epoch_day(promotion.date) == following.days.first }
+    prove every promotion in role.promotions {
+      not today < epoch_day(promotion.date) < following.days.first
+    }
+  }
+
+  if stint.next is some(next) {
+    grade = policy.grades[posting.rank]
+    latest = stint.standings[stint.standings.size - 1]
+    rate = stint.steps[stint.steps.size - 1].rate
+    last_chance = min(job.days.last, posting.days.last + 1)
+    due_raise_has_time(grade, stint.service, latest, rate, last_chance, today, next)
+  }
+}
+
+proof fn due_raise_has_time(
+  grade: Grade,
+  service: Service,
+  standing: Standing,
+  rate: Rate,
+  last_chance: time.DayNumber,
+  today: time.DayNumber,
+  next: NextStep,
+) {
+  require is_next_step(grade, service, standing, rate, last_chance, today, next)
+  require not service.is_complete(
+    standing,
+    grade.raises[standing.step - 1],
+    min(today, last_chance),
+  )
+  claim if next.due is not none {
+    today < last_chance and next.wait_ends is some(end) and epoch_day(end) <= last_chance
+  }
+
+  if next.due is some(due) {
+    raise = grade.raises[standing.step - 1]
+    day: time.DayNumber = max(epoch_day(due), last_chance)
+    prove service.is_complete(standing, raise, min(day, last_chance))
+  }
 }
 
 proof fn stint_is_sound(

@@ -13,8 +13,8 @@ import ./policy { Grade, Policy, Raise, Rate }
 import ./progression { Service, Standing }
 import ./records { Role, Worker }
 import ./rules {
-  Stint, are_stints_of, is_report_of, is_service_of, is_status_of, is_stint_of, started_jobs,
-  sums_up,
+  Stint, are_stints_of, is_next_step, is_report_of, is_service_of, is_status_of, is_stint_of,
+  started_jobs, sums_up,
 }
 import ./status { NextStep, PayStep, RoleStatus }
 import ./waiting { anniversary }
