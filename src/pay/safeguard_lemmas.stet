@@ -73,11 +73,9 @@ proof fn outlook_is_honest(
 
   prove every other in at + 1..job.postings.size {
     posting.days.last < job.postings[other].days.first <= job.days.last
-  } by {
-    go_forward(job.postings, at + 1, other)
-    posting_fits_its_role(policy, role, job, other)
   }
 
+  // So the following posting begins with the role's next promotion.
   if job.postings.get(at + 1) is some(following) {
     prove any promotion in role.promotions { epoch_day(promotion.date) == following.days.first }
     prove every promotion in role.promotions {
@@ -113,10 +111,12 @@ proof fn due_raise_has_time(
     today < last_chance and next.wait_ends is some(end) and epoch_day(end) <= last_chance
   }
 
+  // A raise that's due is complete by the last chance, so that isn't today.
   if next.due is some(due) {
     raise = grade.raises[standing.step - 1]
     day: time.DayNumber = max(epoch_day(due), last_chance)
     prove service.is_complete(standing, raise, min(day, last_chance))
+    prove min(day, last_chance) != min(today, last_chance)
   }
 }
 
@@ -149,9 +149,6 @@ proof fn stint_is_sound(
   // A wait can't be over before it begins, so no step is older than the one below it.
   prove every n in 1..stint.standings.size {
     stint.standings[n - 1].since <= stint.standings[n].since
-  } by {
-    before = stint.standings[n - 1]
-    prove stint.service.is_complete(before, grade.raises[before.step - 1], stint.standings[n].since)
   }
 
   prove every n, pay in stint.steps { has_served_its_months(policy, role, pay) } by {
@@ -173,8 +170,7 @@ proof fn stint_is_sound(
     before = stint.standings[n - 1]
     raise = grade.raises[before.step - 1]
     prove stint.service.is_complete(before, raise, stint.standings[n].since)
-    if raise.qualification is some(name) {
-      prove career.qualified_since.get(name) is some(since) and since <= stint.standings[n].since
+    if raise.qualification is not none {
       qualification_is_real(worker, career.qualified_since, raise, stint.steps[n].from)
     }
   }
