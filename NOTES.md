@@ -13,6 +13,9 @@ None.
 7. The shift named for my step is the one that completed its hours, and the hours still needed are exact.
 8. No promotion or raise puts me on or above a step of that grade whose qualification I lack, unless my role started there or higher.
 9. If my report says that a raise won't come, no further shift or qualification could bring it.
+10. If I work just what's booked and rostered, I get exactly the steps that were forecast, on those days and at those rates.
+11. A raise that my report shows as due is in any forecast that reaches its day, on that day. One that won't come is never forecast.
+12. A roster never earns real pay. My report is the same with it as without.
 
 ## Other rules
 Steps
@@ -59,3 +62,14 @@ Reports
 - A role that hasn't started is left out. One that has ended keeps the step of its last day.
 - The policy has one table of rates, so past steps are shown at those rates.
 - Names match exactly. Workers' ids, and one worker's role names and shift ids, can't repeat. A shift outside its role's dates is refused.
+
+Rosters
+- A line gives a shift on `from` and every `every` days after it, up to any `to`. Only those after the report's day count, and only in a forecast.
+- One is skipped outside its role's dates, on any day of unpaid leave from that role whatever the policy says of leave, and on a day when that role has a recorded shift, even of 0 minutes. Skipping one doesn't move the rest.
+- The rest count as recorded shifts do. Within a day they follow the recorded ones, in the order of their lines, and two lines for one role both count.
+- A line is refused for an unknown role or grade, minutes outside 0 to 1,440, an `every` below 1, or a `to` before `from`. That's so without a forecast, and for a line that gives no shift. A worker's first such line is named, counting from 1.
+
+Forecasts
+- A forecast ends 1 to 3,660 days after the report's day. It assumes that every later record happens, and that the roster is worked.
+- It lists each start, raise and promotion after the report's day, up to and including its last day. They're in order of date, then of the workers and their roles as listed, then of a role's history.
+- A role is held back if its report for the last day would, on those assumptions, say "Its wait is over." So one whose raise is due or won't come isn't.
