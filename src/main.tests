@@ -317,3 +317,31 @@ test "by the end of the role's last day, it's too late for a raise" with scenari
     expect last_line("2025-09-01") == "The role ended on 2025-08-31."
   })
 }
+
+const fortnightly = `{"role": "Day", "from": "2025-01-06", "every": 14, "minutes": 120}`
+
+fn roster(lines: [Str]) -> Text { "\"roster\": [{lines.join(", ")}]" }
+
+fn two_shifts() -> Text { shifts(456, ["2025-01-10", "2025-01-11"]) }
+
+test "a roster earns nothing in a report" with scenarios {
+  with_kim(lists: [two_shifts(), roster([fortnightly])], () => {
+    expect last_line("2025-12-31") == "Step 2 at 34.45 needs 14h 48m more. Its wait is over."
+  })
+}
+
+test "a bad roster line is named, with its worker" with scenarios {
+  (good, bad, reason) = each(
+    ("Day", "Night", `no role is named "Night"`),
+    ("120", `120, "grade": "Chief"`, `the policy has no grade named "Chief"`),
+    ("120", "1441", `"minutes" must be 0 to 1440`),
+    ("120", "5000000000", `"minutes" must be 0 to 1440`),
+    ("14", "0", `"every" must be at least 1`),
+    ("120", `120, "to": "2025-01-05"`, `"to" is before "from"`),
+  )
+
+  with_kim(lists: [two_shifts(), roster([fortnightly, fortnightly.replace(good, bad)])], () => {
+    expect run_command("policy kim --on 2025-05-31")
+      == CommandResult { exit_code: 1, stderr: "paysteps: kim: roster line 2: {reason}\n" }
+  })
+}

@@ -8,6 +8,7 @@ import ./career_rules {
 import ./policy { Policy, Rank, Step }
 import ./recognition { Recognition, recognize }
 import ./records { Leave, Role, Shift, Worker }
+import ./roster { LineFault }
 import ./waiting { Day, Span, covers }
 
 pub data Career {
@@ -38,7 +39,7 @@ pub data Work {
 } where higher_rank is not some(higher) or higher > rank
 
 // Longer work is entered as several shifts.
-const max_shift_minutes = 1440
+pub const max_shift_minutes = 1440
 
 pub type Problem =
   | repeated_role(role: Text)
@@ -53,6 +54,7 @@ pub type Problem =
   | shift_outside_role(shift_id: Text, role: Text)
   | shift_too_long(shift_id: Text)
   | backward_leave(from: time.Date)
+  | bad_roster_line(number: Int, fault: LineFault)  // the first line is number 1
 
 pub Problem is Shown {
   fn text(self) -> Text {
@@ -71,11 +73,12 @@ pub Problem is Shown {
       :shift_too_long(id) =>
         "shift \"{id}\" is longer than the limit of {max_shift_minutes} minutes"
       :backward_leave(from) => "the leave from {from} ends before it starts"
+      :bad_roster_line(number, fault) => "roster line {number}: {fault}"
     }
   }
 }
 
-const end_of_calendar = time.Date { year: 9999, month: 12, day: 31 }
+pub const end_of_calendar = time.Date { year: 9999, month: 12, day: 31 }
 
 pub fn Career.new(policy: Policy, worker: Worker) -> Career {
   claim if succeeds { is_career_of(policy, worker, result) }

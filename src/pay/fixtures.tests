@@ -2,7 +2,7 @@
 
 import time
 import ./policy { Grade, Policy, Raise, Rate }
-import ./records { Promotion, Role, Shift, Worker }
+import ./records { Promotion, Role, RosterLine, Shift, Worker }
 
 pub fn date(text: Str) -> time.Date { time.Date.read(text) else panic("a test's date is valid") }
 
@@ -42,6 +42,10 @@ pub fn long_work(id: Str, role_name: Str, on: Str, hours: Int) -> List<Shift> {
   List.filled_by(hours.ceil_div(24), at => {
     shift("{id} {at + 1}", role_name, on, u32(min(24, hours - 24 * at)))
   })
+}
+
+pub fn roster_line(role_name: Str, from: Str, interval: Int, minutes: Int) -> RosterLine {
+  RosterLine { role: role_name, from: date(from), every: interval, minutes }
 }
 
 pub fn worker(take roles: List<Role>, take shifts: List<Shift> = []) -> Worker {

@@ -10,6 +10,7 @@ pub data Worker {
   shifts: List<Shift> = [],
   qualifications: List<Qualification> = [],
   unpaid_leave: List<Leave> = [],
+  roster: List<RosterLine> = [],
 }
 
 pub Worker is Json
@@ -42,6 +43,17 @@ pub data Qualification { name: Name, earned: time.Date }
 
 // Both dates are days of leave. With no role, it's leave from all of them.
 pub data Leave { from: time.Date, to: time.Date, role: Name? = none }
+
+// A shift on `from` and every `every` days after it, which only a forecast counts. The numbers have
+// no range here, so that a bad one is refused with its worker and its line.
+pub data RosterLine {
+  role: Name,
+  from: time.Date,
+  to: time.Date? = none,  // its last possible day
+  every: Int,
+  minutes: Int,
+  grade: Name? = none,  // the grade that it's worked at, for higher duties
+}
 
 // A misspelled field is refused, since skipping it could change a worker's pay.
 pub fn read_workers(source: [u8]) -> List<Worker> { json.decode_strict<List<Worker>>(source) }

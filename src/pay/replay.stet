@@ -9,6 +9,7 @@ import ./policy { Grade, Policy, Raise, Rate }
 import ./progression { Service, Standing }
 import ./promotion { Placement, place }
 import ./records { Worker }
+import ./roster { check_roster }
 import ./rules {
   Stint, are_reported, are_stints_of, is_next_step, is_report_of, is_ruled_out_rightly,
   is_service_of, is_status_of, is_stint_of, started_jobs, sums_up,
@@ -46,6 +47,7 @@ pub fn replay(policy: Policy, worker: Worker, on: time.Date) -> List<RoleStatus>
   }
 
   career = Career(policy, worker)
+  _ = check_roster(policy, career.jobs, worker.roster)  // Only a forecast uses it.
   today = on.day_number()
   var statuses = List<RoleStatus>()
   for position, job in career.jobs {

@@ -1,0 +1,66 @@
+// The shifts that a worker expects to work. They're no part of a Career's records, so that they
+// can't earn real pay.
+
+import ./careers { Job, Problem, end_of_calendar, max_shift_minutes }
+import ./policy { Policy, Rank }
+import ./records { RosterLine }
+import ./waiting { Span }
+
+// A roster's line that has been checked, with its names resolved.
+pub data Pattern {
+  job: Size,           // a position in the career's jobs
+  worked_rank: Rank?,  // the grade that it's worked at, if the line names one
+  days: Span,
+  interval: Int,  // the days from one shift to the next
+  minutes: u32,
+} where interval >= 1
+
+pub type LineFault =
+  | unknown_role(role: Text)
+  | unknown_grade(grade: Text)
+  | impossible_minutes
+  | impossible_interval
+  | ends_before_start
+
+pub LineFault is Shown {
+  fn text(self) -> Text {
+    match self {
+      :unknown_role(role) => Problem.unknown_role(role).text()
+      :unknown_grade(grade) => Problem.unknown_grade(grade).text()
+      :impossible_minutes => "\"minutes\" must be 0 to {max_shift_minutes}"
+      :impossible_interval => "\"every\" must be at least 1"
+      :ends_before_start => "\"to\" is before \"from\""
+    }
+  }
+}
+
+pub fn check_roster(policy: Policy, jobs: [Job], lines: [RosterLine]) -> List<Pattern> {
+  var patterns = List<Pattern>()
+  for at, line in lines {
+    pattern = check_line(policy, jobs, line) catch fault {
+      fail Problem.bad_roster_line(at + 1, fault)
+    }
+
+    patterns.push(pattern)
+  }
+
+  patterns
+}
+
+fn check_line(policy: Policy, jobs: [Job], line: RosterLine) -> Pattern {
+  job = jobs.find_where(job => job.name == line.role) else fail LineFault.unknown_role(line.role)
+  var worked_rank: Rank? = none
+  if line.grade is some(grade) {
+    worked_rank = policy.rank_of(grade) else fail LineFault.unknown_grade(grade)
+  }
+
+  if not 0 <= line.minutes <= max_shift_minutes { fail LineFault.impossible_minutes }
+  if line.every < 1 { fail LineFault.impossible_interval }
+
+  first = line.from.day_number()
+  last = (line.to else end_of_calendar).day_number()
+  if last < first { fail LineFault.ends_before_start }
+
+  days = Span { first, last }
+  Pattern { job, worked_rank, days, interval: line.every, minutes: u32(line.minutes) }
+}
