@@ -45,6 +45,7 @@ fn history_row(pay: PayStep) -> List<Text> {
   var why: Text = pay.reason.name
   match pay.earned_by {
     some(:shift(shift)) => why.add(", earned by shift {shift.id} on {shift.date}")
+    some(:roster(shift)) => why.add(", earned by the {shift.role} roster on {shift.date}")
     some(:prior_service) => why.add(", earned by prior service")
     none => {}
   }

@@ -107,7 +107,7 @@ pub spec fn is_shift(policy: Policy, shift: Shift, jobs: [Job], work: Work) -> B
     (none, higher) => higher is none
   }
 
-  work.shift_id == shift.id
+  work.origin == :shift(shift.id)
     and work.day == epoch_day(shift.date)
     and work.minutes == shift.minutes <= 24 * 60
     and job.name == shift.role

@@ -5,6 +5,7 @@ import ./career_rules {
   are_first_earned, are_jobs_of, are_promotions, begins, go_upward, has_its_leave, is_absence,
   is_career_of, is_job_of, is_shift, is_work_of,
 }
+import ./hours { Origin }
 import ./policy { Policy, Rank, Step }
 import ./recognition { Recognition, recognize }
 import ./records { Leave, Role, Shift, Worker }
@@ -30,7 +31,7 @@ pub data Job {
 pub data Posting { rank: Rank, days: Span, recognized: Recognition? = none }
 
 pub data Work {
-  shift_id: Text,
+  origin: Origin,
   job: Size,           // a position in the career's jobs
   rank: Rank,          // the job's grade on that day
   higher_rank: Rank?,  // the grade that it was worked at, if that's higher
@@ -251,5 +252,5 @@ fn check_shift(policy: Policy, shift: Shift, jobs: [Job], job: Size) -> Work {
   if shift.minutes > max_shift_minutes { fail Problem.shift_too_long(shift.id) }
 
   higher_rank: Rank? = if worked_rank > rank { worked_rank } else { none }
-  Work { shift_id: shift.id, job, rank, higher_rank, day, minutes: shift.minutes }
+  Work { origin: :shift(shift.id), job, rank, higher_rank, day, minutes: shift.minutes }
 }

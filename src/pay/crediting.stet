@@ -65,7 +65,7 @@ fn counts_toward(policy: Policy, work: Work, job: Size, posting: Posting) -> Boo
 }
 
 // One credit for each shift up to `last_day` that's owed, with that shift's own day, minutes and
-// id, in the order that the shifts are listed.
+// origin, in the order that the shifts are listed.
 pub spec fn owed_credits(
   policy: Policy,
   shifts: [Work],
@@ -75,7 +75,7 @@ pub spec fn owed_credits(
 ) -> [Credit] {
   shifts
     .filter(work => work.day <= last_day and is_owed(policy, work, job, posting))
-    .map(work => Credit { day: work.day, minutes: work.minutes, shift_id: work.shift_id })
+    .map(work => Credit { day: work.day, minutes: work.minutes, origin: work.origin })
 }
 
 // Returns a credit for each shift up to `last_day` that counts toward the posting.
@@ -99,5 +99,5 @@ pub fn shift_credits(
 
   shifts
     .filter(work => work.day <= last_day and counts_toward(policy, work, job, posting))
-    .map(work => Credit { day: work.day, minutes: work.minutes, shift_id: work.shift_id })
+    .map(work => Credit { day: work.day, minutes: work.minutes, origin: work.origin })
 }

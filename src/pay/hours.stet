@@ -3,8 +3,10 @@
 import time
 import ./waiting { Day }
 
-// A credit with no shift is recognized earlier service.
-pub data Credit { day: time.DayNumber, minutes: u32, shift_id: Text? }
+pub data Credit { day: time.DayNumber, minutes: u32, origin: Origin }
+
+// Where some minutes came from. Only a forecast has rostered ones.
+pub type Origin = shift(id: Text) | roster(role: Text) | prior_service
 
 pub type Ledger { pub readonly credits: List<Credit> }
   claim is_in_order(@credits)

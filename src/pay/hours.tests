@@ -1,14 +1,15 @@
 fn ledger() -> Ledger {
   Ledger([
-    Credit { day: 5, minutes: 30, shift_id: "afternoon" },
-    Credit { day: 2, minutes: 60, shift_id: "first" },
-    Credit { day: 5, minutes: 10, shift_id: "evening" },
+    Credit { day: 5, minutes: 30, origin: :shift("afternoon") },
+    Credit { day: 2, minutes: 60, origin: :shift("first") },
+    Credit { day: 5, minutes: 10, origin: :shift("evening") },
   ])
 }
 
 fn completing(target: Int) -> Text? {
   hours = ledger()
-  hours.credits[try hours.find_completing(target)].shift_id
+  :shift(id) = hours.credits[try hours.find_completing(target)].origin else panic("all are shifts")
+  id
 }
 
 test "a day's minutes count from the next day" {

@@ -15,7 +15,7 @@ fn grade() -> Grade {
 }
 
 fn service(shifts: [(Str, u32)]) -> Service {
-  credits = shifts.map(((on, minutes)) => Credit { day: day(on), minutes, shift_id: on })
+  credits = shifts.map(((on, minutes)) => Credit { day: day(on), minutes, origin: :shift(on) })
   Service {
     role_starts: day("2025-01-01"),
     ledger: Ledger(credits),

@@ -16,7 +16,7 @@ pub spec fn Recognition.spreads(self, prior: PriorService, starts: time.Date) ->
   began = starts.plus_months(-Int(prior.months)) else return false
   shares = max(Int(prior.months), 1)
   @since == time.epoch_day(began) and @credits.size == shares and every at, credit in @credits {
-    credit.shift_id is none
+    credit.origin is :prior_service
       and credit.minutes == prior.minutes * (at + 1) / shares - prior.minutes * at / shares
       and starts.plus_months(min(at + 1 - prior.months, 0)) is some(following)
       and credit.day == time.epoch_day(following) - 1
@@ -55,7 +55,12 @@ pub fn recognize(prior: PriorService, starts: time.Date) -> Recognition? {
     following = starts.plus_months(min(month - prior.months, 0)) else panic("it's after `since`")
     through_month = Int(prior.minutes) * month / shares
     last_day = try time.DayNumber.of(following.day_number() - 1)
-    credits.push(Credit { day: last_day, minutes: u32(through_month - credited), shift_id: none })
+    credits.push(Credit {
+      day: last_day,
+      minutes: u32(through_month - credited),
+      origin: :prior_service,
+    })
+
     credited = through_month
   }
 

@@ -15,7 +15,9 @@ import ./rules {
   is_service_of, is_status_of, is_stint_of, started_jobs, sums_up,
 }
 import ./safeguards { does_no_harm, reports_do_no_harm }
-import ./status { Cutoff, CutoffKind, EarningShift, NextStep, PayStep, Reason, RoleStatus, Source }
+import ./status {
+  Cutoff, CutoffKind, EarningShift, NextStep, PayStep, Reason, RoleStatus, RosteredShift, Source,
+}
 import ./waiting { Pauses }
 
 // Returns the status of each role that has started, at the end of the day `on`. Fails with a
@@ -49,6 +51,21 @@ pub fn replay(policy: Policy, worker: Worker, on: time.Date) -> List<RoleStatus>
   career = Career(policy, worker)
   _ = check_roster(policy, career.jobs, worker.roster)  // Only a forecast uses it.
   today = on.day_number()
+  statuses = replay_career(policy, career, today)
+  proof reports_do_no_harm(policy, worker, career, on, today, statuses)
+  statuses
+}
+
+internal fn replay_career(
+  policy: Policy,
+  career: Career,
+  today: time.DayNumber,
+) -> List<RoleStatus> {
+  claim is_report_of(policy, career, today, result)
+  claim every role in result {
+    never_falls(role.history) and role.history.last() == role.current
+  }
+
   var statuses = List<RoleStatus>()
   for position, job in career.jobs {
     // Each job so far that has started has its true status.
@@ -60,7 +77,6 @@ pub fn replay(policy: Policy, worker: Worker, on: time.Date) -> List<RoleStatus>
     if job.days.first <= today { statuses.push(replay_job(policy, career, position, today)) }
   }
 
-  proof reports_do_no_harm(policy, worker, career, on, today, statuses)
   statuses
 }
 
@@ -200,8 +216,11 @@ fn pay_steps(
 }
 
 fn source_of(credit: Credit) -> Source {
-  id = credit.shift_id else return :prior_service
-  :shift(EarningShift { id, date: date_of(credit.day) })
+  match credit.origin {
+    :shift(id) => :shift(EarningShift { id, date: date_of(credit.day) })
+    :roster(role) => :roster(RosteredShift { role, date: date_of(credit.day) })
+    :prior_service => :prior_service
+  }
 }
 
 // Returns none if the role stays in the posting's grade for good.

@@ -214,8 +214,10 @@ spec fn names_its_credit(service: Service, standing: Standing, pay: PayStep) -> 
   at = standing.earned_by else return pay.earned_by is none
   credit = service.ledger.credits.get(at) else return false
   match pay.earned_by {
-    some(:shift(shift)) => credit.shift_id == shift.id and credit.day == epoch_day(shift.date)
-    some(:prior_service) => credit.shift_id is none
+    some(:shift(shift)) => credit.origin == :shift(shift.id) and credit.day == epoch_day(shift.date)
+    some(:roster(shift)) =>
+      credit.origin == :roster(shift.role) and credit.day == epoch_day(shift.date)
+    some(:prior_service) => credit.origin is :prior_service
     none => false
   }
 }

@@ -250,7 +250,7 @@ proof fn posting_fits_its_role(policy: Policy, role: Role, job: Job, at: Size) {
   claim if job.postings[at].recognized is some(prior) {
     role.prior_service is not none
       and prior.since <= job.days.first
-      and every credit in prior.credits { credit.shift_id is none }
+      and every credit in prior.credits { credit.origin is :prior_service }
   }
 
   go_forward(job.postings, 0, at)
@@ -279,7 +279,7 @@ proof fn credit_is_real(
   require service.ledger.credits.has(credit)
   claim (posting.recognized is some(prior) and prior.credits.has(credit))
     or any shift in worker.shifts {
-      credit.shift_id == shift.id
+      credit.origin == :shift(shift.id)
         and credit.day == epoch_day(shift.date)
         and credit.minutes == shift.minutes
         and (shift.role == career.jobs[position].name or policy.roles_share_hours)

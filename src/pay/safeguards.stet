@@ -89,10 +89,11 @@ spec fn qualifies(worker: Worker, raise: Raise, by_day: Date) -> Bool {
 }
 
 // A step is never put down to a shift that wasn't worked before it, or to another role's if the
-// policy keeps them apart, or to prior service that the role doesn't have.
+// policy keeps them apart, or to prior service that the role doesn't have, or to a roster.
 spec fn names_real_work(policy: Policy, worker: Worker, role: Role, pay: PayStep) -> Bool {
   match pay.earned_by {
     none => true
+    some(:roster(_)) => false
     some(:prior_service) => role.prior_service is not none
     some(:shift(named)) => any shift in worker.shifts {
       shift.id == named.id

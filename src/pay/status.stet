@@ -27,11 +27,15 @@ pub data PayStep {
 
 pub type Reason = start | raise | promotion
 
-pub type Source = shift(EarningShift) | prior_service
+// Only a forecast names a roster.
+pub type Source = shift(EarningShift) | roster(RosteredShift) | prior_service
 
 pub Source is Json { tag = :member("kind") }
 
 pub data EarningShift { id: Text, date: time.Date }
+
+// Its role is the one that works it, which needn't be the one that gets the step.
+pub data RosteredShift { role: Text, date: time.Date }
 
 pub data NextStep {
   step: Step,
