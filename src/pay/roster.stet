@@ -1,7 +1,8 @@
 // The shifts that a worker expects to work. They're no part of a Career's records, so that they
 // can't earn real pay.
 
-import ./careers { Job, Problem, end_of_calendar, max_shift_minutes }
+import time
+import ./careers { Career, Job, Problem, Work, end_of_calendar, max_shift_minutes }
 import ./policy { Policy, Rank }
 import ./records { RosterLine }
 import ./waiting { Span }
@@ -63,4 +64,48 @@ fn check_line(policy: Policy, jobs: [Job], line: RosterLine) -> Pattern {
 
   days = Span { first, last }
   Pattern { job, worked_rank, days, interval: line.every, minutes: u32(line.minutes) }
+}
+
+// Returns the shifts that the patterns give after `today`, up to and including `last_day`, with
+// each pattern's after those of the one before.
+pub fn rostered_work(
+  career: Career,
+  patterns: [Pattern],
+  today: time.DayNumber,
+  last_day: time.DayNumber,
+) -> List<Work> {
+  var booked = Set<(Size, time.DayNumber)>()
+  for work in career.work {
+    if today < work.day <= last_day { booked.add((work.job, work.day)) }
+  }
+
+  patterns.flat_map(pattern => pattern.work(career.jobs[pattern.job], booked, today, last_day))
+}
+
+// `booked` has the job and the day of each recorded shift in that time.
+fn Pattern.work(
+  self,
+  job: Job,
+  booked: Set<(Size, time.DayNumber)>,
+  today: time.DayNumber,
+  last_day: time.DayNumber,
+) -> List<Work> {
+  var work = List<Work>()
+  for day in max(@days.first, today + 1)..min(@days.last, last_day) + 1 {
+    if (day - @days.first) % @interval != 0 { continue }
+    if booked.has((@job, day)) or job.leave.any(leave => leave.has(day)) { continue }
+
+    // There's none outside the role's dates.
+    posting = job.postings.first_where(posting => posting.days.has(day)) else continue
+    work.push(Work {
+      origin: :roster(job.name),
+      job: @job,
+      rank: posting.rank,
+      higher_rank: if @worked_rank is some(rank) and rank > posting.rank { rank } else { none },
+      day,
+      minutes: @minutes,
+    })
+  }
+
+  work
 }
