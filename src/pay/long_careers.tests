@@ -4,9 +4,10 @@
 import random
 import time { Date }
 import ./fixtures { date }
-import ./model { clerks_report, days_after, months_after, pick }
+import ./forecast { forecast }
+import ./model { clerks_forecast, clerks_report, days_after, months_after, pick }
 import ./policy { Grade, HigherDutiesRule, LeaveRule, Policy, Raise, Rate }
-import ./records { Leave, PriorService, Promotion, Qualification, Role, Shift, Worker }
+import ./records { Leave, PriorService, Promotion, Qualification, Role, RosterLine, Shift, Worker }
 import ./replay { replay }
 import ./status { PayStep }
 
@@ -165,4 +166,25 @@ test "the same, on a fixed set that has the cases which need years" {
       and days_after(last.date, 1) == pay.from
       and pay.carried_minutes + pay.dropped_minutes == 0
   })
+}
+
+// The records stop on the report's day, and weekly and fortnightly lines take over.
+test "a forecast of 3,660 days agrees with the clerk" {
+  set_time_limit(120s)
+  var rng = random.new(u64(each(0..40)))
+  rules = award(edit rng)
+  var worker = long_worker(edit rng, rules)
+  on = days_after(last_day, -3660)
+  worker.shifts.retain(shift => shift.date <= on)
+  for _ in 0..3 + rng.below(8) {
+    worker.roster.push(RosterLine {
+      role: pick(edit rng, worker.roles).name,
+      from: day_within(edit rng, first_day, 4),
+      every: pick(edit rng, [7, 14]),
+      minutes: pick(edit rng, [240, 456, 480, 600]),
+      grade: if rng.below(8) == 0 { "B" } else { none },
+    })
+  }
+
+  expect forecast(rules, worker, on, last_day) == clerks_forecast(rules, worker, on, last_day)
 }

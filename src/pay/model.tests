@@ -1,13 +1,17 @@
-// Compares `replay` with a payroll clerk who goes through the calendar one day at a time. The clerk
-// shares only the input and output types with the library, and has to stay that way.
+// Compares `replay` and `forecast` with a payroll clerk who goes through the calendar one day at a
+// time. The clerk shares only the input and output types with the library, and has to stay that
+// way.
 
 import random
 import time { Date }
 import ./fixtures { date }
+import ./forecast { ExpectedStep, Forecast, HeldBack, forecast }
 import ./policy { Grade, HigherDutiesRule, LeaveRule, Policy, Raise, Rate }
-import ./records { Leave, PriorService, Promotion, Qualification, Role, Shift, Worker }
+import ./records { Leave, PriorService, Promotion, Qualification, Role, RosterLine, Shift, Worker }
 import ./replay { replay }
-import ./status { Cutoff, EarningShift, NextStep, PayStep, Reason, RoleStatus, Source }
+import ./status {
+  Cutoff, EarningShift, NextStep, PayStep, Reason, RoleStatus, RosteredShift, Source,
+}
 
 pub fn days_after(from: Date, days: Int) -> Date {
   from.plus_days(days) else panic("it's in range")
@@ -237,6 +241,78 @@ pub fn clerks_report(rules: Policy, worker: Worker, on: Date) -> List<RoleStatus
   worker.roles.filter(role => role.starts <= on).map(role => clerks_status(rules, worker, role, on))
 }
 
+// The records as they'll be if the roster is worked after `on`, up to and including `until`.
+pub fn with_roster_worked(worker: Worker, on: Date, until: Date) -> Worker {
+  var worked = copy worker
+  timesheets = worker.shifts.group_by(shift => shift.date)
+  var turns = worker.roster.map(line => line.from)
+  for today in days_after(on, 1).through(until) {
+    for at, line in worker.roster {
+      while turns[at] < today { turns[at] = days_after(turns[at], line.every) }
+      if turns[at] != today or today > (line.to else today) { continue }
+
+      role = worker.roles.first_where(role => role.name == line.role) else panic("the role exists")
+      is_away = worker.unpaid_leave.any(leave => {
+        leave.from <= today <= leave.to and (leave.role else role.name) == role.name
+      })
+
+      is_booked =
+        timesheets.get(today) is some(shifts) and shifts.any(shift => shift.role == role.name)
+      if is_away or is_booked or not role.starts <= today <= (role.ends else today) { continue }
+
+      id = "line {at} on {today}/{role.name}"
+      worked.shifts.push(Shift {
+        id,
+        role: role.name,
+        date: today,
+        minutes: u32(line.minutes),
+        grade: line.grade,
+      })
+    }
+  }
+
+  worked
+}
+
+// Names the roster in place of a shift that `with_roster_worked` wrote down.
+pub fn as_forecast(pay: PayStep) -> PayStep {
+  some(:shift(shift)) = pay.earned_by else return pay
+  role = shift.id.cut('/').1 else return pay
+  PayStep { ..pay, earned_by: :roster(RosteredShift { role, date: shift.date }) }
+}
+
+pub fn clerks_forecast(rules: Policy, worker: Worker, on: Date, until: Date) -> Forecast {
+  report = clerks_report(rules, with_roster_worked(worker, on, until), until)
+  var outlook = Forecast { expected: [], held_back: [] }
+  for today in days_after(on, 1).through(until) {
+    for status in report {
+      for pay in status.history {
+        if pay.from != today { continue }
+        outlook.expected.push(ExpectedStep {
+          worker: worker.id,
+          role: status.role,
+          pay: as_forecast(pay),
+        })
+      }
+    }
+  }
+
+  for status in report {
+    next = status.next else continue
+    is_lacking = next.minutes_needed > 0 or next.missing_qualification is not none
+    if is_lacking and next.ruled_out_by is none and next.wait_ends is some(end) and end <= until {
+      outlook.held_back.push(HeldBack {
+        worker: worker.id,
+        role: status.role,
+        grade: status.current.grade,
+        next,
+      })
+    }
+  }
+
+  outlook
+}
+
 // The random cases have short steps and few dates, so that events often fall on the same day.
 
 pub fn pick<T: Copy + Owned>(edit rng: random.Rng, choices: [T]) -> T {
@@ -349,6 +425,32 @@ pub fn report_day(edit rng: random.Rng, worker: Worker) -> Date {
   days_after(pick(edit rng, days), rng.below(3) - 1)
 }
 
+pub data ForecastCase { rules: Policy, worker: Worker, on: Date, until: Date }
+
+pub fn random_forecast_case(seed: u64) -> ForecastCase {
+  var rng = random.new(seed)
+  rules = random_policy(edit rng)
+  var worker = random_worker(edit rng, rules)
+
+  // With fewer recorded shifts, more is left to the roster.
+  if rng.below(2) == 0 { worker.shifts.truncate(rng.below(8)) }
+  for _ in 0..rng.below(5) {
+    from = random_day(edit rng, date("2023-12-01"), 200)
+    worker.roster.push(RosterLine {
+      role: pick(edit rng, worker.roles).name,
+      from,
+      to: if rng.below(3) == 0 { random_day(edit rng, from, 150) } else { none },
+      every: pick(edit rng, [1, 2, 7, 14, 30, 30]),
+      minutes: pick(edit rng, [0, 1, 20, 59, 60, 120]),
+      grade: if rng.below(3) == 0 { pick(edit rng, rules.grades).name } else { none },
+    })
+  }
+
+  days = [report_day(edit rng, worker), report_day(edit rng, worker)].sorted()
+  until = if days[0] < days[1] { days[1] } else { days_after(days[0], 1) }
+  ForecastCase { rules, worker, on: days[0], until }
+}
+
 fn compare(seed: u64) {
   var rng = random.new(seed)
   rules = random_policy(edit rng)
@@ -376,4 +478,26 @@ test "any shift is refused if it's longer than a day, and otherwise counts" (see
   } else {
     expect replay(rules, worker, on) == clerks_report(rules, worker, on)
   }
+}
+
+fn compare_forecasts(seed: u64) -> Forecast {
+  ForecastCase { rules, worker, on, until } = random_forecast_case(seed)
+  expected = clerks_forecast(rules, worker, on, until)
+  expect forecast(rules, worker, on, until) == expected
+  expected
+}
+
+test "a forecast agrees with the clerk" (seed: u64) { _ = compare_forecasts(seed) }
+
+test "the same, on a fixed set that has each kind of line" {
+  set_time_limit(120s)
+  forecasts = List.filled_by(5000, seed => compare_forecasts(u64(seed)))
+  steps = forecasts.flat_map(outlook => outlook.expected)
+  for reason in Reason.all { expect steps.count(step => step.pay.reason == reason) > 100 }
+  expect steps.count(step => step.pay.earned_by is some(:roster(by)) and by.role == step.role) > 100
+  expect steps.count(step => step.pay.earned_by is some(:roster(by)) and by.role != step.role) > 100
+
+  held_back = forecasts.flat_map(outlook => outlook.held_back)
+  expect held_back.count(held => held.next.minutes_needed > 0) > 100
+  expect held_back.count(held => held.next.minutes_needed == 0) > 100
 }
