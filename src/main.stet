@@ -1,9 +1,10 @@
-// paysteps POLICY WORKERS --on DATE [--json]
+// paysteps POLICY WORKERS --on DATE [--until DATE] [--json]
 
 import cli
 import io
 import system
 import time
+import ./pay/forecast { combine, forecast, is_in_range }
 import ./pay/policy { Policy }
 import ./pay/records { Worker }
 import ./pay/replay { replay }
@@ -12,12 +13,17 @@ import ./report { WorkerStatus }
 // Reports each role's pay step, the shift that earned it and the hours still needed.
 data Options {
   policy: cli.File,   // the pay grades and progression rules, in JSON
-  workers: cli.File,  // the workers' roles, shifts, qualifications and leave, in JSON
+  workers: cli.File,  // the workers' roles, shifts, qualifications, leave and rosters, in JSON
   on: time.Date,      // the day to report on, such as 2026-06-30
+  until: time.Date?,  // forecast the steps up to this day, in place of the report
   json: Bool,         // print JSON
 }
+  where until is not some(last_day) or is_in_range(on, last_day),
+    "--until must be 1 to 3,660 days after --on"
 
-Options is cli.Cli { policy as "POLICY", workers as "WORKERS", on as "--on DATE" }
+Options is cli.Cli {
+  policy as "POLICY", workers as "WORKERS", on as "--on DATE", until as "--until DATE"
+}
 
 // Why a run failed. The details have already been logged.
 table Failure | exit_code: u8 {
@@ -38,8 +44,11 @@ fn refuse(subject: Str, reason: Str) {
 }
 
 // Logs every worker who is refused, so that they can all be corrected before the next run.
-fn replay_all(rules: Policy, workers: [Worker], on: time.Date) -> List<WorkerStatus> {
-  var statuses = List<WorkerStatus>(), ids = Set<Text>()
+fn for_each_worker<T: Owned, E: Shown>(
+  workers: [Worker],
+  work_out: fn(Worker) -> T fails E,
+) -> List<T> {
+  var answers = List<T>(), ids = Set<Text>()
   for worker in workers {
     // Two records for one person would split their hours.
     if ids.has(worker.id) {
@@ -48,16 +57,29 @@ fn replay_all(rules: Policy, workers: [Worker], on: time.Date) -> List<WorkerSta
     }
 
     ids.add(worker.id)
-    roles = replay(rules, worker, on) catch problem {
+    answer = work_out(worker) catch problem {
       refuse(worker.id, "{problem}")
       continue
     }
 
-    statuses.push(WorkerStatus { worker: worker.id, roles })
+    answers.push(answer)
   }
 
-  if statuses.size < workers.size { fail Failure.refused }
-  statuses
+  if answers.size < workers.size { fail Failure.refused }
+  answers
+}
+
+fn write_report(rules: Policy, workers: [Worker], options: Options) -> Text {
+  statuses = for_each_worker(workers, worker => {
+    WorkerStatus { worker: worker.id, roles: replay(rules, worker, options.on) }
+  })
+
+  if options.json { report.as_json(statuses) } else { report.as_text(statuses, options.on) }
+}
+
+fn write_forecast(rules: Policy, workers: [Worker], options: Options, until: time.Date) -> Text {
+  all = combine(for_each_worker(workers, worker => forecast(rules, worker, options.on, until)))
+  if options.json { report.forecast_as_json(all) } else { report.forecast_as_text(all, until) }
 }
 
 fn run(options: Options) {
@@ -73,11 +95,10 @@ fn run(options: Options) {
     fail Failure.refused
   }
 
-  statuses = replay_all(rules, workers, options.on)
-  output = if options.json {
-    report.as_json(statuses)
+  output = if options.until is some(until) {
+    write_forecast(rules, workers, options, until)
   } else {
-    report.as_text(statuses, options.on)
+    write_report(rules, workers, options)
   }
 
   io.with_stdout(add => add(output)) catch e {

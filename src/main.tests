@@ -341,7 +341,99 @@ test "a bad roster line is named, with its worker" with scenarios {
   )
 
   with_kim(lists: [two_shifts(), roster([fortnightly, fortnightly.replace(good, bad)])], () => {
-    expect run_command("policy kim --on 2025-05-31")
+    expect run_command("policy kim --on 2025-05-31" + each("", " --until 2025-12-31"))
       == CommandResult { exit_code: 1, stderr: "paysteps: kim: roster line 2: {reason}\n" }
+  })
+}
+
+// These are her forecasts from 2025-05-31.
+
+fn run_forecast(until: Str = "2025-12-31", flags: Str = "") -> CommandResult {
+  run_command("policy kim --on 2025-05-31 --until {until}{flags}")
+}
+
+fn prints(lines: [Str]) -> CommandResult { CommandResult { stdout: lines.join("\n") + "\n" } }
+
+const september_raise = "2025-09-16  kim, Day: Support Worker step 2 at 34.45, raise, "
+  + "earned by the Day roster on 2025-09-15, 1h 12m carried forward"
+
+test "--until forecasts the raise that a roster will earn" with scenarios {
+  expected = `
+    {"expected": [{"worker": "kim", "role": "Day", "pay": {
+      "from": "2025-09-16", "grade": "Support Worker", "step": 2, "rate": 34.4500,
+      "reason": "raise", "earned_by": {"kind": "roster", "role": "Day", "date": "2025-09-15"},
+      "carried_minutes": 72, "dropped_minutes": 0}}],
+     "held_back": []}
+    `
+
+  with_kim(lists: [two_shifts(), roster([fortnightly])], () => {
+    expect run_forecast() == prints([september_raise])
+    expect run_forecast("2025-09-16") == prints([september_raise])
+    expect json.equals(run_forecast(flags: " --json").stdout, expected)
+  })
+}
+
+test "a role is held back while it lacks hours, but not once its raise is due" with scenarios {
+  expected = `
+    {"expected": [],
+     "held_back": [{"worker": "kim", "role": "Day", "grade": "Support Worker", "next": {
+       "step": 2, "rate": 34.4500, "minutes_counted": 1752, "minutes_needed": 48,
+       "wait_ends": "2025-07-06"}}]}
+    `
+
+  with_kim(lists: [two_shifts(), roster([fortnightly])], () => {
+    expect run_forecast("2025-09-15") == prints(["No step is expected by 2025-09-15."])
+    expect run_forecast("2025-09-14") == prints([
+      "No step is expected by 2025-09-14.",
+      "Held back: kim, Day: Support Worker step 2 at 34.45 needs 0h 48m more.",
+    ])
+    expect json.equals(run_forecast("2025-09-14", " --json").stdout, expected)
+  })
+}
+
+test "with no roster, she's held back from the day that her wait ends" with scenarios {
+  held_back = "Held back: kim, Day: Support Worker step 2 at 34.45 needs 14h 48m more."
+  with_kim(lists: [two_shifts()], () => {
+    expect run_forecast("2025-07-05") == prints(["No step is expected by 2025-07-05."])
+    for until in ["2025-07-06", "2025-12-31"] {
+      expect run_forecast(until) == prints(["No step is expected by {until}.", held_back])
+    }
+  })
+}
+
+test "a role that ends too soon gets no step, and isn't held back" with scenarios {
+  with_kim(role: [`"ends": "2025-09-15"`], lists: [two_shifts(), roster([fortnightly])], () => {
+    until = each("2025-09-15", "2025-12-31")
+    expect run_forecast(until) == prints(["No step is expected by {until}."])
+  })
+}
+
+test "--until is 1 to 3,660 days after --on" with scenarios {
+  with_kim(lists: [two_shifts(), roster([fortnightly])], () => {
+    for until in ["2025-05-30", "2025-05-31", "2035-06-09"] {
+      expect run_forecast(until) == CommandResult {
+        exit_code: 2,
+        stderr: "paysteps: --until must be 1 to 3,660 days after --on (see --help)\n",
+      }
+    }
+
+    for until in ["2025-06-01", "2035-06-08"] { expect run_forecast(until).exit_code == 0 }
+  })
+}
+
+test "a forecast checks its dates and its workers, even with nothing to list" with scenarios {
+  with_files(() => {
+    expect run_command("policy nobody --on 2025-07-01 --until 2025-07-01").exit_code == 2
+    empty = run_command("policy nobody --on 2025-07-01 --until 2025-07-02 --json")
+    expect json.equals(empty.stdout, `{"expected": [], "held_back": []}`)
+    expect run_command("policy mistakes --on 2025-07-01 --until 2025-07-02")
+      == run_command("policy mistakes --on 2025-07-01")
+  })
+}
+
+test "a shift's id can't add a step to the forecast" with scenarios {
+  with_files(() => {
+    output = run_command("policy forged --on 2025-06-01 --until 2025-07-01").stdout
+    expect output.lines().size == 1 and output.contains("s1\u{FFFD}  2025-07-01")
   })
 }

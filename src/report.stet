@@ -1,10 +1,11 @@
-// Writes the status of workers' roles, for people or for programs.
+// Writes the status of workers' roles, or a forecast, for people or for programs.
 
 import json { Json }
 import printf
 import time
 import unicode
-import ./pay/policy { Rate }
+import ./pay/forecast { Forecast }
+import ./pay/policy { Rate, Step }
 import ./pay/status { NextStep, PayStep, RoleStatus }
 
 pub data WorkerStatus { worker: Text, roles: List<RoleStatus> }
@@ -23,9 +24,32 @@ pub fn as_text(workers: [WorkerStatus], on: time.Date) -> Text {
   sections.join("\n")
 }
 
+pub fn forecast_as_json(forecast: Forecast) -> Text { json.pretty(json.encode(forecast)) + "\n" }
+
+pub fn forecast_as_text(forecast: Forecast, until: time.Date) -> Text {
+  var text = ""
+  if forecast.expected.is_empty() { text.add(line("No step is expected by {until}.")) }
+  for step in forecast.expected {
+    pay = step.pay
+    heading = role_on_step(step.worker, step.role, pay.grade, pay.step, pay.rate)
+    text.add(line("{pay.from}  {heading}, {describe_reason(pay)}"))
+  }
+
+  for held in forecast.held_back {
+    heading = role_on_step(held.worker, held.role, held.grade, held.next.step, held.next.rate)
+    text.add(line("Held back: {heading} {describe_need(held.next)}."))
+  }
+
+  text
+}
+
+fn role_on_step(worker: Str, role: Str, grade: Str, step: Step, rate: Rate) -> Text {
+  "{worker}, {role}: {grade} step {step} at {money(rate)}"
+}
+
 fn role_section(worker: Str, role: RoleStatus, on: time.Date) -> Text {
   pay = role.current
-  var section = line("{worker}, {role.role}: {pay.grade} step {pay.step} at {money(pay.rate)}")
+  var section = line(role_on_step(worker, role.role, pay.grade, pay.step, pay.rate))
   for row in unicode.format_table(role.history.map(history_row), []).lines() {
     section.add(line("  {row}"))
   }
@@ -42,6 +66,10 @@ fn role_section(worker: Str, role: RoleStatus, on: time.Date) -> Text {
 }
 
 fn history_row(pay: PayStep) -> List<Text> {
+  ["{pay.from}", "{pay.grade} step {pay.step}", money(pay.rate), describe_reason(pay)]
+}
+
+fn describe_reason(pay: PayStep) -> Text {
   var why: Text = pay.reason.name
   match pay.earned_by {
     some(:shift(shift)) => why.add(", earned by shift {shift.id} on {shift.date}")
@@ -52,7 +80,7 @@ fn history_row(pay: PayStep) -> List<Text> {
 
   if pay.carried_minutes > 0 { why.add(", {hours(pay.carried_minutes)} carried forward") }
   if pay.dropped_minutes > 0 { why.add(", {hours(pay.dropped_minutes)} not carried") }
-  ["{pay.from}", "{pay.grade} step {pay.step}", money(pay.rate), why]
+  why
 }
 
 fn describe_next(next: NextStep, on: time.Date) -> Text {
@@ -67,17 +95,20 @@ fn describe_next(next: NextStep, on: time.Date) -> Text {
     return "{step} won't come: the role {happens} on {cutoff.date}."
   }
 
-  var needs = List<Text>()
-  if next.minutes_needed > 0 { needs.push("{hours(next.minutes_needed)} more") }
-  if next.missing_qualification is some(name) { needs.push(name) }
   wait = match next.wait_ends {
     some(end) if end <= on => "Its wait is over."
     some(end) => "Its wait ends on {end}."
     none => "Its wait has no end date."
   }
 
-  need = if needs.is_empty() { "needs no more hours" } else { "needs " + needs.join(", and ") }
-  "{step} {need}. {wait}"
+  "{step} {describe_need(next)}. {wait}"
+}
+
+fn describe_need(next: NextStep) -> Text {
+  var needs = List<Text>()
+  if next.minutes_needed > 0 { needs.push("{hours(next.minutes_needed)} more") }
+  if next.missing_qualification is some(name) { needs.push(name) }
+  if needs.is_empty() { "needs no more hours" } else { "needs " + needs.join(", and ") }
 }
 
 // Names come from the input, so they mustn't be able to forge a line or drive the terminal.

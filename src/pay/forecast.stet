@@ -56,6 +56,14 @@ pub fn forecast(policy: Policy, worker: Worker, on: time.Date, until: time.Date)
   }
 }
 
+// Joins several workers' forecasts. Within a day, and among those held back, they keep their order.
+pub fn combine(forecasts: [Forecast]) -> Forecast {
+  Forecast {
+    expected: forecasts.flat_map(one => one.expected).sorted_by(step => step.pay.from),
+    held_back: forecasts.flat_map(one => one.held_back),
+  }
+}
+
 fn steps_after(worker: Text, statuses: [RoleStatus], on: time.Date) -> List<ExpectedStep> {
   steps = statuses.flat_map(status => {
     status.history
