@@ -150,15 +150,24 @@ test "a bad file or option is named" with scenarios {
 const demo_policy: [u8] = embed "../demo/policy.json"
 
 // `role` and `lists` are more JSON members, for her role and for her.
-fn with_kim(rules: [u8] = demo_policy, role: [Str] = [], lists: [Str] = [], scene: fn()) {
+fn kim(role: [Str] = [], lists: [Str] = [], other_roles: [Str] = []) -> Text {
   var day: Text = `"name": "Day", "grade": "Support Worker", "starts": "2025-01-06"`
   for member in role { day.add(", {member}") }
-  var kim = "\"id\": \"kim\", \"roles\": [\{{day}}]"
-  for member in lists { kim.add(", {member}") }
+  var roles = "\{{day}}"
+  for other in other_roles { roles.add(", {other}") }
+  var members = "\"id\": \"kim\", \"roles\": [{roles}]"
+  for member in lists { members.add(", {member}") }
+  "\{{members}}"
+}
 
-  kim_file = "[\{{kim}}]"
+fn with_workers(rules: [u8], workers: [Text], scene: fn()) {
+  kim_file = "[{workers.join(", ")}]"
   files: [(Str, [u8])] = [("policy", rules), ("kim", kim_file)]
   scenarios.run(main, autostart: false, files: files, scene)
+}
+
+fn with_kim(rules: [u8] = demo_policy, role: [Str] = [], lists: [Str] = [], scene: fn()) {
+  with_workers(rules, [kim(role, lists)], scene)
 }
 
 fn kims_report(on: Str) -> Text { run_command("policy kim --on {on}").stdout }
@@ -435,5 +444,104 @@ test "a shift's id can't add a step to the forecast" with scenarios {
   with_files(() => {
     output = run_command("policy forged --on 2025-06-01 --until 2025-07-01").stdout
     expect output.lines().size == 1 and output.contains("s1\u{FFFD}  2025-07-01")
+  })
+}
+
+// Her two shifts, and then b1 on a rostered day.
+fn booked(minutes: Int) -> Text {
+  b1 = "\{\"id\": \"b1\", \"role\": \"Day\", \"date\": \"2025-06-09\", \"minutes\": {minutes}}"
+  two_shifts().replace("]", ", {b1}]")
+}
+
+test "a day of leave or a recorded shift of no minutes costs her a rostered one" with scenarios {
+  expected = "2025-09-30  kim, Day: Support Worker step 2 at 34.45, raise, "
+    + "earned by the Day roster on 2025-09-29, 1h 12m carried forward"
+  day_off = `"unpaid_leave": [{"from": "2025-07-07", "to": "2025-07-07"}]`
+  with_kim(lists: [each("{two_shifts()}, {day_off}", booked(0)), roster([fortnightly])], () => {
+    expect run_forecast() == prints([expected])
+  })
+}
+
+test "a booked shift can earn the raise" with scenarios {
+  expected = "2025-07-06  kim, Day: Support Worker step 2 at 34.45, raise, "
+    + "earned by shift b1 on 2025-06-09, 2h 12m carried forward"
+  with_kim(lists: [booked(900), roster([fortnightly])], () => {
+    expect run_forecast() == prints([expected])
+  })
+}
+
+fn kim_with_respite() -> Text {
+  respite = `{"name": "Respite", "grade": "Support Worker", "starts": "2025-06-08"}`
+  weekly =
+    `{"role": "Respite", "from": "2025-05-03", "to": "2025-06-28", "every": 7, "minutes": 300}`
+  kim(lists: [two_shifts(), roster([fortnightly, weekly])], other_roles: [respite])
+}
+
+const respite_starts = "2025-06-08  kim, Respite: Support Worker step 1 at 33.40, start"
+
+test "one role's roster can earn another's raise" with scenarios {
+  raises = `
+    2025-07-06  kim, Day: Support Worker step 2 at 34.45, raise, earned by the Respite roster on 2025-06-28, 4h 12m carried forward
+    2025-12-08  kim, Respite: Support Worker step 2 at 34.45, raise, earned by the Day roster on 2025-09-15, 11h 00m carried forward
+    `
+
+  with_workers(demo_policy, [kim_with_respite()], () => {
+    expect run_forecast() == prints([respite_starts, raises])
+  })
+}
+
+test "but not if roles don't share hours" with scenarios {
+  rules = demo_policy.replace(`"roles_share_hours": true`, `"roles_share_hours": false`)
+  held_back = "Held back: kim, Respite: Support Worker step 2 at 34.45 needs 15h 00m more."
+  with_workers(rules, [kim_with_respite()], () => {
+    expect run_forecast() == prints([respite_starts, september_raise, held_back])
+  })
+}
+
+test "a role can be held back by a qualification" with scenarios {
+  held_back = "Held back: kim, Day: Support Worker step 3 at 35.50 needs"
+  with_kim(lists: [two_shifts(), roster([fortnightly])], () => {
+    expect run_forecast("2026-06-30") == prints([september_raise, "{held_back} Certificate IV."])
+    expect run_forecast("2026-03-31")
+      == prints([september_raise, "{held_back} 0h 48m more, and Certificate IV."])
+  })
+}
+
+test "a qualification that's still to be earned brings its step" with scenarios {
+  certificate = `"qualifications": [{"name": "Certificate IV", "earned": "2026-05-01"}]`
+  expected = "2026-05-01  kim, Day: Support Worker step 3 at 35.50, raise, "
+    + "earned by the Day roster on 2026-04-13, 3h 12m carried forward"
+  with_kim(lists: [two_shifts(), roster([fortnightly]), certificate], () => {
+    expect run_forecast("2026-06-30") == prints([september_raise, expected])
+  })
+}
+
+test "rostered higher duties are kept for a promotion" with scenarios {
+  promoted = `"promotions": [{"grade": "Team Leader", "date": "2025-09-16"}]`
+  acting = fortnightly.replace("120", `120, "grade": "Team Leader"`)
+  expected = `
+    2025-09-16  kim, Day: Team Leader step 2 at 37.35, promotion
+    2026-03-16  kim, Day: Team Leader step 3 at 38.40, raise, earned by the Day roster on 2025-12-22, 10h 00m carried forward
+    `
+
+  with_kim(role: [promoted], lists: [two_shifts(), roster([acting])], () => {
+    expect run_forecast("2026-06-30") == prints([september_raise, expected])
+  })
+}
+
+test "lines are in order of date, and then as the workers are listed" with scenarios {
+  first = kim(lists: [two_shifts(), roster([fortnightly])])
+  ann = first.replace("kim", "ann")
+  zoe = first.replace("kim", "zoe").replace(`"every": 14`, `"every": 7`)
+  zoes_raise = "2025-07-22  zoe, Day: Support Worker step 2 at 34.45, raise, "
+    + "earned by the Day roster on 2025-07-21, 1h 12m carried forward"
+  with_workers(demo_policy, [first, ann, zoe], () => {
+    expect run_forecast()
+      == prints([zoes_raise, september_raise, september_raise.replace("kim", "ann")])
+    expect run_forecast("2025-09-14") == prints([
+      zoes_raise,
+      "Held back: kim, Day: Support Worker step 2 at 34.45 needs 0h 48m more.",
+      "Held back: ann, Day: Support Worker step 2 at 34.45 needs 0h 48m more.",
+    ])
   })
 }

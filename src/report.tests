@@ -1,4 +1,7 @@
 import ./pay/fixtures { date }
+import ./pay/forecast { forecast }
+import ./pay/model { ForecastCase, random_forecast_case, with_roster_worked }
+import ./pay/replay { replay }
 
 test "amounts are shown exactly" {
   expect money(30) == "30.00" and money(30.5) == "30.50" and money(30.125) == "30.125"
@@ -31,4 +34,12 @@ test "the next step says all that it's waiting for" {
 test "a name can't add a line to the report" {
   text = as_text([WorkerStatus { worker: "a\nb", roles: [] }], date("2025-01-01"))
   expect text == "a\u{FFFD}b: no role has started\n"
+}
+
+test "the roles that are held back are those whose report will say that the wait is over" {
+  ForecastCase { rules, worker, on, until } = random_forecast_case(u64(each(0..1000)))
+  overdue = replay(rules, with_roster_worked(worker, on, until), until)
+    .filter(role => role_section(worker.id, role, until).ends_with("Its wait is over.\n"))
+  expect forecast(rules, worker, on, until).held_back.map(held => held.role)
+    == overdue.map(role => role.role)
 }
