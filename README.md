@@ -1,6 +1,6 @@
 # Climbing the Pay Steps
 
-A library, with a small command, that replays support workers' shifts, higher duties, leave and prior service into their pay steps. For each role it reports the current step, the shift that earned it and the hours still needed.
+A library, with a small command, that replays support workers' shifts, higher duties, leave and prior service into their pay steps. For each role it reports the current step, the shift that earned it and the hours still needed. From their rosters, it forecasts the steps to come.
 
 ## The command
 Build it with `stet build`, and run the demo, whose steps are short enough to check by hand:
@@ -28,6 +28,21 @@ If the role ends or is promoted too soon for the next step, the last line reads 
 
 The report is for the end of the day given by `--on`. `--json` prints the fields in [status.stet](src/pay/status.stet), leaving out those that are none. The exit code is 1 if the input is refused, 2 for a wrong option or a file that can't be read, and 3 if output is lost. A closed pipe ends it quietly with 141. If any worker is refused, it names each one and reports nobody.
 
+### A forecast
+`--until` prints a forecast in place of the report. Its date has to be 1 to 3,660 days after `--on`, or the exit code is 2.
+
+    tmp/main demo/policy.json demo/workers.json --on 2025-08-31 --until 2026-02-28
+
+```text
+2025-09-17  amara, Respite: Support Worker step 2 at 34.45, raise, earned by the Day program roster on 2025-09-15, 1h 36m carried forward
+2025-11-30  ben, Group home: Team Leader step 3 at 38.40, raise, earned by the Group home roster on 2025-11-29, 1h 30m carried forward
+Held back: amara, Day program: Support Worker step 3 at 35.50 needs Certificate IV.
+```
+
+It assumes that the shifts, qualifications, leave, promotions and roles dated after `--on` all happen, and that each roster is worked. It lists every start, raise and promotion after `--on`, up to and including `--until`, or else says `No step is expected by 2026-02-28.` Then come the roles that are held back, whose report for that day would say "Its wait is over." Those are the workers to offer shifts or training.
+
+With `--json` it prints `{"expected": […], "held_back": […]}`, with the fields in [forecast.stet](src/pay/forecast.stet). A step that a rostered shift earns has an `earned_by` such as `{"kind": "roster", "role": "Day program", "date": "2025-09-15"}`, which names the role that works the shift.
+
 ### The policy
 See [demo/policy.json](demo/policy.json). All of these fields are required, and an unknown one is refused.
 
@@ -49,8 +64,11 @@ See [demo/workers.json](demo/workers.json). It's a list of workers, each with an
 | `shifts` | `id`, `role`, `date`, `minutes` | the `grade` that it was worked at |
 | `qualifications` | `name`, the date `earned` | |
 | `unpaid_leave` | `from`, `to`, both days of leave | the one `role` that it's from |
+| `roster` | `role`, `from`, `every`, `minutes` | its last possible day as `to`, and the `grade` that it's worked at |
 
-A shift of more than 1,440 minutes is refused, so enter longer work as several shifts. [NOTES.md](NOTES.md) has the finer rules.
+A shift of more than 1,440 minutes is refused, so enter longer work as several shifts.
+
+A roster's line gives a shift on `from` and every `every` days after it. One is skipped outside its role's dates, during unpaid leave from that role, and on a day when that role has a recorded shift. So to cancel one, record a shift of 0 minutes. Only a forecast counts them, but a report refuses a bad line too. [NOTES.md](NOTES.md) has the finer rules.
 
 ### Two limits
 - **Prior service is credited a month at a time.** Without carry-over, that can cost a worker up to a month's share of hours at each step, so a longer service can give a lower step. With steps of 12 months and 1,000 hours, 2,000 hours in 24 months give step 3, and in 25 months step 2. A provider who knows the right step can give it as the role's `step`. Any `prior_service` then counts toward the steps above it.
@@ -72,6 +90,8 @@ fn print_steps(rules: Policy, worker: Worker, on: time.Date) {
   }
 }
 ```
+
+For one worker's forecast, `import ./pay/forecast { forecast }` and call `forecast(rules, worker, on, until)`. It refuses the same records, and fails with `OutOfRange` unless `until` is 1 to 3,660 days after `on`. `combine` joins several workers' forecasts in the command's order.
 
 ## What's proved
 These hold for every report that `replay` returns, from the policy and the worker's records to each field of the report. [career_rules.stet](src/pay/career_rules.stet) and [rules.stet](src/pay/rules.stet) state them exactly. The first seven are rules 1 to 7 in NOTES.md.
@@ -102,7 +122,7 @@ In case those are stated wrongly, [safeguards.stet](src/pay/safeguards.stet) pro
 - **Raises that won't come** are tried on thousands of careers, in which the worker then gets ample shifts and every qualification. A later replay has the raise just when it wasn't ruled out.
 - **Prior service** takes exactly its months off the waits, for every start in two years. Only the safeguard above, that no raise is paid too soon, is proved from the records alone.
 - **Examples** cover reading the files, refusing bad input, the largest and smallest dates and amounts, and the command's text, JSON and exit codes.
-- **Size.** A million shifts take about a second and 300 MB. The time to replay a worker grows with their roles times their shifts, which shows only with hundreds of roles.
+- **Size.** A million shifts take about a second and 300 MB. The time to replay a worker grows with their roles times their shifts, which shows only with hundreds of roles. A year's forecast for 2,000 workers with those shifts takes about a second too, and one of 3,660 days takes 3 to 7 seconds with one to three rostered shifts a day each.
 
 ## What's checked at run time
 The proofs rely on a policy's own rules, which are that no raise is a pay cut, no rate is negative and no two grades have the same name. JSON that breaks one is refused, and code that builds such a value panics.

@@ -11,7 +11,8 @@
       {"id": "a3", "role": "Respite", "date": "2025-04-12", "minutes": 600},
       {"id": "a4", "role": "Respite", "date": "2025-08-16", "minutes": 600}
     ],
-    "unpaid_leave": [{"from": "2025-05-01", "to": "2025-05-28"}]
+    "unpaid_leave": [{"from": "2025-05-01", "to": "2025-05-28"}],
+    "roster": [{"role": "Day program", "from": "2025-01-06", "every": 14, "minutes": 120}]
   },
   {
     "id": "ben",
@@ -24,6 +25,7 @@
       {"id": "b1", "role": "Group home", "date": "2025-03-15", "minutes": 480, "grade": "Team Leader"},
       {"id": "b2", "role": "Group home", "date": "2025-05-05", "minutes": 450}
     ],
-    "qualifications": [{"name": "Certificate IV", "earned": "2023-11-20"}]
+    "qualifications": [{"name": "Certificate IV", "earned": "2023-11-20"}],
+    "roster": [{"role": "Group home", "from": "2025-09-06", "every": 28, "minutes": 240}]
   }
 ]

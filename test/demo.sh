@@ -1,5 +1,5 @@
 #!/bin/sh
-# Runs the built program on the demo, which is the example in README.md.
+# Runs the built program on the demo, which has the examples in README.md.
 set -eu
 demo=$(dirname "$0")/../demo
 
@@ -9,6 +9,9 @@ diff "$demo/report.txt" report
 "$PROGRAM" "$demo/policy.json" "$demo/workers.json" --on 2025-08-31 --json > report.json
 grep -qF '"kind": "shift"' report.json
 grep -qF '"kind": "prior_service"' report.json
+
+"$PROGRAM" "$demo/policy.json" "$demo/workers.json" --on 2025-08-31 --until 2026-02-28 > forecast
+diff "$demo/forecast.txt" forecast
 
 # A report that can't be written is a failure.
 if [ -c /dev/full ]; then

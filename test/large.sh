@@ -1,9 +1,10 @@
 #!/bin/sh
-# Replays a million shifts: first among a thousand workers, and then all by one.
+# Replays and forecasts a million shifts: among a thousand workers, two thousand, and all by one.
 set -eu
 demo=$(dirname "$0")/../demo
 
 # Each worker has three roles. Their shifts are spread over ten years, and aren't in order.
+# A fourth role starts after the report's day, and has a line for each day of a fortnight.
 write_workers() {
   awk -v workers="$1" -v shifts="$2" 'BEGIN {
     print "["
@@ -13,6 +14,12 @@ write_workers() {
         printf "%s{\"name\": \"r%d\", \"grade\": \"Support Worker\", ", (r ? "," : ""), r
         printf "\"starts\": \"2015-01-01\", "
         printf "\"promotions\": [{\"grade\": \"Team Leader\", \"date\": \"2020-01-01\"}]}"
+      }
+      printf ", {\"name\": \"new\", \"grade\": \"Team Leader\", \"starts\": \"2025-02-01\"}"
+      print "], \"roster\": ["
+      for (d = 1; d <= 14; d++) {
+        printf "%s{\"role\": \"new\", \"from\": \"2015-01-%02d\", ", (d > 1 ? "," : ""), d
+        print "\"every\": 14, \"minutes\": 10}"
       }
       print "], \"shifts\": ["
       for (s = 0; s < shifts; s++) {
@@ -25,10 +32,20 @@ write_workers() {
   }' > workers.json
 }
 
-for workers in 1000 1; do
+for workers in 1000 2000 1; do
   write_workers "$workers" $((1000000 / workers))
   start=$(date +%s)
   "$PROGRAM" "$demo/policy.json" workers.json --on 2025-01-01 > report
   echo "a million shifts by $workers took $(($(date +%s) - start)) s"
   [ "$(grep -c ': Team Leader step 3 at 38.40$' report)" = $((workers * 3)) ]
+
+  # A year brings the new role's start and one raise, and the longest forecast brings both raises.
+  for until_and_steps in 2026-01-01:2 2035-01-09:3; do
+    until=${until_and_steps%:*}
+    start=$(date +%s)
+    "$PROGRAM" "$demo/policy.json" workers.json --on 2025-01-01 --until "$until" > forecast
+    echo "their forecast until $until took $(($(date +%s) - start)) s"
+    [ "$(wc -l < forecast)" -eq $((workers * ${until_and_steps#*:})) ]
+    [ "$(grep -c '^2025-08-01 .* the new roster on 2025-07-30, 0h 10m carried' forecast)" = "$workers" ]
+  done
 done
