@@ -127,3 +127,33 @@ pub spec fn are_first_earned(
       any held in qualifications { held.name == name and epoch_day(held.earned) == since }
     }
 }
+
+// Whether its postings cover just its days.
+pub spec fn has_no_gaps(job: Job) -> Bool {
+  every day: Day {
+    (job.days.first <= day <= job.days.last)
+      == any posting in job.postings { posting.days.first <= day <= posting.days.last }
+  }
+}
+
+pub proof fn jobs_have_no_gaps(policy: Policy, roles: [Role], jobs: [Job]) {
+  require are_jobs_of(policy, roles, jobs)
+  claim every job in jobs { has_no_gaps(job) }
+
+  prove every job in jobs { has_no_gaps(job) } by {
+    postings_join_up(job.postings, job.postings.size - 1)
+  }
+}
+
+proof fn postings_join_up(postings: [Posting], to: Size) {
+  require go_upward(postings), to < postings.size
+  claim postings[0].days.first <= postings[to].days.first
+  claim every day: Day {
+    (postings[0].days.first <= day <= postings[to].days.last)
+      == any at in 0..to + 1 { postings[at].days.first <= day <= postings[at].days.last }
+  }
+
+  decreases to
+
+  if to > 0 { postings_join_up(postings, to - 1) }
+}

@@ -3,6 +3,7 @@
 
 import json { Json }
 import time
+import ./career_rules { jobs_have_no_gaps }
 import ./careers { Career }
 import ./policy { Policy }
 import ./records { Worker }
@@ -46,6 +47,7 @@ pub fn forecast(policy: Policy, worker: Worker, on: time.Date, until: time.Date)
   var career = Career(policy, worker)
   patterns = check_roster(policy, career.jobs, worker.roster)
   last_day = until.day_number()
+  proof jobs_have_no_gaps(policy, worker.roles, career.jobs)
 
   // Shifts on one day count in the order that they're listed, so the recorded ones go first.
   career.work.append(rostered_work(career, patterns, on.day_number(), last_day))

@@ -8,8 +8,9 @@ import ./hours { Credit, Ledger }
 import ./policy { Grade, Policy, Raise, Rate }
 import ./progression { Service, Standing }
 import ./promotion { Placement, place }
-import ./records { Worker }
+import ./records { RosterLine, Worker }
 import ./roster { check_roster }
+import ./roster_rules { is_valid_line }
 import ./rules {
   Stint, are_reported, are_stints_of, is_next_step, is_report_of, is_ruled_out_rightly,
   is_service_of, is_status_of, is_stint_of, started_jobs, sums_up,
@@ -48,12 +49,36 @@ pub fn replay(policy: Policy, worker: Worker, on: time.Date) -> List<RoleStatus>
     every shift in worker.shifts { shift.minutes <= 24 * 60 }
   }
 
+  // It's made from the career alone, which has no roster.
+  claim if succeeds {
+    Career(policy, worker) returns checked
+      and replay_career(policy, checked, on.day_number()) == result
+  }
+
+  // No report is given while a roster's line is bad.
+  claim if succeeds {
+    every line in worker.roster { is_valid_line(policy, worker, line) }
+  }
+
   career = Career(policy, worker)
   _ = check_roster(policy, career.jobs, worker.roster)  // Only a forecast uses it.
   today = on.day_number()
   statuses = replay_career(policy, career, today)
   proof reports_do_no_harm(policy, worker, career, on, today, statuses)
   statuses
+}
+
+// Rule 12: a roster never earns real pay.
+pub proof fn reports_ignore_rosters(
+  policy: Policy,
+  worker: Worker,
+  other: List<RosterLine>,
+  on: time.Date,
+) {
+  claim if replay(policy, worker, on) returns report
+      and replay(policy, Worker { ..worker, roster: other }, on) returns other_report {
+    report == other_report
+  }
 }
 
 internal fn replay_career(

@@ -2,10 +2,12 @@
 // can't earn real pay.
 
 import time
+import ./career_rules { has_no_gaps }
 import ./careers { Career, Job, Problem, Work, end_of_calendar, max_shift_minutes }
 import ./policy { Policy, Rank }
 import ./records { RosterLine }
-import ./waiting { Span }
+import ./roster_rules { are_patterns_of, is_pattern_of, is_pattern_work, is_roster_work }
+import ./waiting { Day, Span }
 
 // A roster's line that has been checked, with its names resolved.
 pub data Pattern {
@@ -36,8 +38,12 @@ pub LineFault is Shown {
 }
 
 pub fn check_roster(policy: Policy, jobs: [Job], lines: [RosterLine]) -> List<Pattern> {
+  claim if succeeds { are_patterns_of(policy, lines, jobs, result) }
+
   var patterns = List<Pattern>()
   for at, line in lines {
+    invariant are_patterns_of(policy, lines[..at], jobs, patterns)
+
     pattern = check_line(policy, jobs, line) catch fault {
       fail Problem.bad_roster_line(at + 1, fault)
     }
@@ -49,6 +55,8 @@ pub fn check_roster(policy: Policy, jobs: [Job], lines: [RosterLine]) -> List<Pa
 }
 
 fn check_line(policy: Policy, jobs: [Job], line: RosterLine) -> Pattern {
+  claim if succeeds { is_pattern_of(policy, line, jobs, result) }
+
   job = jobs.find_where(job => job.name == line.role) else fail LineFault.unknown_role(line.role)
   var worked_rank: Rank? = none
   if line.grade is some(grade) {
@@ -74,24 +82,66 @@ pub fn rostered_work(
   today: time.DayNumber,
   last_day: time.DayNumber,
 ) -> List<Work> {
+  proved require every job in career.jobs { has_no_gaps(job) }
+
+  claim is_roster_work(career, patterns, today, last_day, result)
+
   var booked = Set<(Size, time.DayNumber)>()
-  for work in career.work {
+  for at, work in career.work {
+    invariant are_booked(career.work[..at], today, last_day, booked)
+
     if today < work.day <= last_day { booked.add((work.job, work.day)) }
   }
 
-  patterns.flat_map(pattern => pattern.work(career.jobs[pattern.job], booked, today, last_day))
+  var work = List<Work>()
+  spec var parts: List<List<Work>> = []
+  for at, pattern in patterns {
+    invariant parts.size == at and work == parts.flat_map(part => part)
+    invariant every done, part in parts {
+      is_pattern_work(career, patterns[done], today, last_day, part)
+    }
+
+    part = pattern.work(career, booked, today, last_day)
+    spec parts = parts + [part]
+    work.append(part)
+  }
+
+  work
+}
+
+spec fn are_booked(
+  recorded: [Work],
+  today: Day,
+  last_day: Day,
+  booked: Set<(Size, time.DayNumber)>,
+) -> Bool {
+  every job: Size {
+    every day: time.DayNumber {
+      booked.has((job, day))
+        == (today < day <= last_day
+          and any work in recorded { work.job == job and work.day == day })
+    }
+  }
 }
 
 // `booked` has the job and the day of each recorded shift in that time.
 fn Pattern.work(
   self,
-  job: Job,
+  career: Career,
   booked: Set<(Size, time.DayNumber)>,
   today: time.DayNumber,
   last_day: time.DayNumber,
 ) -> List<Work> {
+  proved require every job in career.jobs { has_no_gaps(job) }
+  proved require are_booked(career.work, today, last_day, booked)
+
+  claim is_pattern_work(career, self, today, last_day, result)
+
+  job = career.jobs[@job]
   var work = List<Work>()
   for day in max(@days.first, today + 1)..min(@days.last, last_day) + 1 {
+    invariant is_pattern_work(career, self, today, day - 1, work)
+
     if (day - @days.first) % @interval != 0 { continue }
     if booked.has((@job, day)) or job.leave.any(leave => leave.has(day)) { continue }
 
