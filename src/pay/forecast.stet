@@ -2,13 +2,17 @@
 // and their roster is worked.
 
 import json { Json }
-import time
-import ./career_rules { jobs_have_no_gaps }
+import time { epoch_day }
+import ./career_rules { is_career_of, jobs_have_no_gaps }
 import ./careers { Career }
+import ./forecast_rules {
+  are_held_back, coming_steps, has_worked_roster, is_by_date, is_forecast_of,
+}
 import ./policy { Policy }
 import ./records { Worker }
 import ./replay { replay_career }
 import ./roster { check_roster, rostered_work }
+import ./roster_rules { is_valid_line }
 import ./status { NextStep, PayStep, RoleStatus }
 
 pub data Forecast {
@@ -42,6 +46,17 @@ pub fn is_in_range(on: time.Date, until: time.Date) -> Bool {
 // back then. Fails with OutOfRange, or with a careers.Problem as `replay` does.
 pub fn forecast(policy: Policy, worker: Worker, on: time.Date, until: time.Date) -> Forecast
     uses nothing {
+  claim (fails OutOfRange) == not 1 <= epoch_day(until) - epoch_day(on) <= 3660
+  claim if succeeds {
+    every line in worker.roster { is_valid_line(policy, worker, line) }
+  }
+
+  // It follows the same rules as a report, with the rostered shifts worked.
+  claim if succeeds and Career(policy, worker) returns checked {
+    is_career_of(policy, worker, checked)
+      and is_forecast_of(policy, worker, checked, on, until, result)
+  }
+
   if not is_in_range(on, until) { fail OutOfRange {} }
 
   var career = Career(policy, worker)
@@ -50,16 +65,23 @@ pub fn forecast(policy: Policy, worker: Worker, on: time.Date, until: time.Date)
   proof jobs_have_no_gaps(policy, worker.roles, career.jobs)
 
   // Shifts on one day count in the order that they're listed, so the recorded ones go first.
-  career.work.append(rostered_work(career, patterns, on.day_number(), last_day))
+  spec recorded = career
+  rostered = rostered_work(career, patterns, on.day_number(), last_day)
+  spec added = rostered
+  career.work.append(rostered)
+  prove career.work[recorded.work.size..] == added
+  prove has_worked_roster(policy, worker, recorded, on, until, career)
   statuses = replay_career(policy, career, last_day)
   Forecast {
     expected: steps_after(worker.id, statuses, on),
-    held_back: statuses.filter_map(status => held_back(worker.id, status, until)),
+    held_back: held_back(worker.id, statuses, until),
   }
 }
 
 // Joins several workers' forecasts. Within a day, and among those held back, they keep their order.
 pub fn combine(forecasts: [Forecast]) -> Forecast {
+  claim is_by_date(result.expected, forecasts.flat_map(one => one.expected))
+
   Forecast {
     expected: forecasts.flat_map(one => one.expected).sorted_by(step => step.pay.from),
     held_back: forecasts.flat_map(one => one.held_back),
@@ -67,6 +89,8 @@ pub fn combine(forecasts: [Forecast]) -> Forecast {
 }
 
 fn steps_after(worker: Text, statuses: [RoleStatus], on: time.Date) -> List<ExpectedStep> {
+  claim is_by_date(result, coming_steps(worker, statuses, on))
+
   steps = statuses.flat_map(status => {
     status.history
       .filter(pay => pay.from > on)
@@ -76,9 +100,19 @@ fn steps_after(worker: Text, statuses: [RoleStatus], on: time.Date) -> List<Expe
   steps.sorted_by(step => step.pay.from)
 }
 
-fn held_back(worker: Text, status: RoleStatus, until: time.Date) -> HeldBack? {
-  next = try status.next
-  if next.due is not none or next.ruled_out_by is not none { return none }
-  if (try next.wait_ends) > until { return none }
-  HeldBack { worker, role: status.role, grade: status.current.grade, next }
+fn held_back(worker: Text, statuses: [RoleStatus], until: time.Date) -> List<HeldBack> {
+  claim are_held_back(worker, statuses, until, result)
+
+  var held = List<HeldBack>()
+  for at, status in statuses {
+    invariant are_held_back(worker, statuses[..at], until, held)
+
+    next = status.next else continue
+    is_open = next.due is none and next.ruled_out_by is none
+    if is_open and next.wait_ends is some(end) and end <= until {
+      held.push(HeldBack { worker, role: status.role, grade: status.current.grade, next })
+    }
+  }
+
+  held
 }
