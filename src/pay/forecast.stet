@@ -13,6 +13,7 @@ import ./records { Worker }
 import ./replay { replay_career }
 import ./roster { check_roster, rostered_work }
 import ./roster_rules { is_valid_line }
+import ./safeguards { forecast_does_no_harm, forecasts_do_no_harm }
 import ./status { NextStep, PayStep, RoleStatus }
 
 pub data Forecast {
@@ -57,6 +58,9 @@ pub fn forecast(policy: Policy, worker: Worker, on: time.Date, until: time.Date)
       and is_forecast_of(policy, worker, checked, on, until, result)
   }
 
+  // No step is one that a report couldn't hold, or is put down to a shift that won't be worked.
+  claim if succeeds { forecast_does_no_harm(policy, worker, on, until, result) }
+
   if not is_in_range(on, until) { fail OutOfRange {} }
 
   var career = Career(policy, worker)
@@ -72,10 +76,15 @@ pub fn forecast(policy: Policy, worker: Worker, on: time.Date, until: time.Date)
   prove career.work[recorded.work.size..] == added
   prove has_worked_roster(policy, worker, recorded, on, until, career)
   statuses = replay_career(policy, career, last_day)
-  Forecast {
+  outlook = Forecast {
     expected: steps_after(worker.id, statuses, on),
     held_back: held_back(worker.id, statuses, until),
   }
+
+  proof forecasts_do_no_harm(
+    policy, worker, recorded, career, on, until, last_day, statuses, outlook,
+  )
+  outlook
 }
 
 // Joins several workers' forecasts. Within a day, and among those held back, they keep their order.

@@ -2,31 +2,67 @@
 
 part of safeguards
 
+// Whether the career has the worker's roles and qualifications, and no work but their recorded
+// shifts and those that they're rostered for after `asked`.
+spec fn is_grounded(policy: Policy, worker: Worker, asked: Date, career: Career) -> Bool {
+  are_jobs_of(policy, worker.roles, career.jobs)
+    and are_first_earned(worker.qualifications, career.qualified_since)
+    and every work in career.work { is_real_work(worker, asked, career.jobs, work) }
+}
+
+spec fn is_real_work(worker: Worker, asked: Date, jobs: [Job], work: Work) -> Bool {
+  job = jobs.get(work.job) else return false
+  match work.origin {
+    :shift(id) => any shift in worker.shifts {
+      shift.id == id
+        and shift.role == job.name
+        and epoch_day(shift.date) == work.day
+        and shift.minutes == work.minutes
+    }
+    :roster(role) => any line in worker.roster {
+      line.role == role == job.name
+        and will_be_worked(worker, line, asked, work.day)
+        and line.minutes == work.minutes
+    }
+    :prior_service => false
+  }
+}
+
+proof fn records_are_grounded(policy: Policy, worker: Worker, asked: Date, career: Career) {
+  require is_career_of(policy, worker, career)
+  claim is_grounded(policy, worker, asked, career)
+
+  prove every at, work in career.work { is_real_work(worker, asked, career.jobs, work) } by {
+    prove work.origin == :shift(worker.shifts[at].id)
+  }
+}
+
 proof fn status_is_sound(
   policy: Policy,
   worker: Worker,
   career: Career,
   position: Size,
+  asked: Date,
   on: Date,
   today: time.DayNumber,
   status: RoleStatus,
 ) {
   require today == epoch_day(on), position < worker.roles.size
-  require is_career_of(policy, worker, career),
+  require is_grounded(policy, worker, asked, career),
     is_status_of(policy, career, position, today, status)
   claim status.role == worker.roles[position].name
-  claim are_sound(policy, worker, worker.roles[position], on, status.history)
+  claim are_sound(policy, worker, worker.roles[position], asked, on, status.history)
   claim if status.next is some(next) { is_honest(worker.roles[position], on, next) }
 
   role = worker.roles[position]
   prove every stints: List<Stint> {
     if are_stints_of(policy, career, position, today, stints) {
-      are_sound(policy, worker, role, on, stints.flat_map(stint => stint.steps))
+      are_sound(policy, worker, role, asked, on, stints.flat_map(stint => stint.steps))
     }
   } by {
-    prove every at, stint in stints { are_sound(policy, worker, role, on, stint.steps) } by {
+    prove every at, stint in stints { are_sound(policy, worker, role, asked, on, stint.steps) } by {
       old_rate = if at == 0 { none } else { stints[at - 1].steps.last()?.rate }
-      stint_is_sound(policy, worker, career, position, at, old_rate, on, today, stint)
+      stint_is_sound(policy, worker, career, position, at, old_rate, asked, on, today, stint)
     }
   }
 
@@ -127,6 +163,7 @@ proof fn stint_is_sound(
   position: Size,
   at: Size,
   old_rate: Rate?,
+  asked: Date,
   on: Date,
   today: time.DayNumber,
   stint: Stint,
@@ -135,12 +172,12 @@ proof fn stint_is_sound(
   spec posting = job.postings[at]
   spec role = worker.roles[position]
 
-  require today == epoch_day(on), is_career_of(policy, worker, career)
+  require today == epoch_day(on), is_grounded(policy, worker, asked, career)
   require position < career.jobs.size, at < job.postings.size, posting.days.first <= today
   require (old_rate is none) == (at == 0)
   require is_stint_of(policy, career, position, posting, old_rate, today, stint)
 
-  claim are_sound(policy, worker, role, on, stint.steps)
+  claim are_sound(policy, worker, role, asked, on, stint.steps)
 
   posting_fits_its_role(policy, role, job, at)
   last_day = min(today, min(job.days.last, posting.days.last + 1))
@@ -179,14 +216,14 @@ proof fn stint_is_sound(
     qualifications_add_up(worker, grade, given_step, stint.steps, n)
   }
 
-  prove every n, pay in stint.steps { names_real_work(policy, worker, role, pay) } by {
+  prove every n, pay in stint.steps { names_real_work(policy, worker, role, asked, pay) } by {
     standing = stint.standings[n]
     if standing.earned_by is some(earning) {
       before = stint.standings[n - 1]
       target = before.used_minutes + grade.raises[before.step - 1].hours * 60
       completed_beforehand(stint.service.ledger, target, earning, standing.since)
       credit = stint.service.ledger.credits[earning]
-      credit_is_real(policy, worker, career, position, posting, last_day, stint.service, credit)
+      credit_is_owed(policy, career, position, posting, last_day, stint.service, credit)
     }
   }
 }
@@ -264,9 +301,8 @@ proof fn go_forward(postings: [Posting], from: Size, to: Size) {
   if from < to { go_forward(postings, from, to - 1) }
 }
 
-proof fn credit_is_real(
+proof fn credit_is_owed(
   policy: Policy,
-  worker: Worker,
   career: Career,
   position: Size,
   posting: Posting,
@@ -274,14 +310,13 @@ proof fn credit_is_real(
   service: Service,
   credit: Credit,
 ) {
-  require is_work_of(policy, worker.shifts, career.jobs, career.work)
   require is_service_of(policy, career, position, posting, last_day, service)
   require service.ledger.credits.has(credit)
   claim (posting.recognized is some(prior) and prior.credits.has(credit))
-    or any shift in worker.shifts {
-      credit.origin == :shift(shift.id)
-        and credit.day == epoch_day(shift.date)
-        and credit.minutes == shift.minutes
-        and (shift.role == career.jobs[position].name or policy.roles_share_hours)
+    or any work in career.work {
+      credit.origin == work.origin
+        and credit.day == work.day
+        and credit.minutes == work.minutes
+        and (work.job == position or policy.roles_share_hours)
     }
 }

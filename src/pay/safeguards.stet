@@ -1,17 +1,21 @@
-// Things that a worker must never find in their report. They're worded from the records and the
-// report alone, and are proved from the definitions in rules.stet and career_rules.stet. So a
-// mistake that got into both those and the code would still have to get past these.
+// Things that a worker must never find in their report or their forecast. They're worded from the
+// records and the answer alone, and are proved from the definitions in rules.stet and the files
+// like it. So a mistake that got into both those and the code would still have to get past these.
 
-part safeguard_lemmas
+part forecast_lemmas, safeguard_lemmas
 
 import time { Date, date_of_epoch_day, epoch_day, month_length }
-import ./career_rules { are_first_earned, go_upward, is_career_of, is_job_of, is_work_of }
-import ./careers { Career, Job, Posting }
+import ./career_rules { are_first_earned, are_jobs_of, go_upward, is_career_of, is_job_of }
+import ./careers { Career, Job, Posting, Work }
 import ./crediting { is_owed, owed_credits }
+import ./forecast { Forecast }
+import ./forecast_rules { are_held_back, coming_steps, has_worked_roster, is_by_date }
 import ./hours { Credit, completed_beforehand }
 import ./policy { Grade, Policy, Raise, Rate }
 import ./progression { Service, Standing }
-import ./records { Role, Worker }
+import ./records { Role, RosterLine, Worker }
+import ./roster { Pattern }
+import ./roster_rules { are_patterns_of, is_pattern_of, is_pattern_work, is_roster_work, is_worked }
 import ./rules {
   Stint, are_stints_of, is_next_step, is_report_of, is_service_of, is_status_of, is_stint_of,
   started_jobs, sums_up,
@@ -24,18 +28,48 @@ import ./waiting { anniversary }
 pub spec fn does_no_harm(policy: Policy, worker: Worker, on: Date, status: RoleStatus) -> Bool {
   any role in worker.roles {
     role.name == status.role
-      and are_sound(policy, worker, role, on, status.history)
+      and are_sound(policy, worker, role, on, on, status.history)
       and (status.next is not some(next) or is_honest(role, on, next))
   }
 }
 
-spec fn are_sound(policy: Policy, worker: Worker, role: Role, on: Date, steps: [PayStep]) -> Bool {
+// Whether each step of a forecast is still to come, and is as sound as one in a report. Nobody is
+// held back for a raise that their role's end or promotion rules out.
+pub spec fn forecast_does_no_harm(
+  policy: Policy,
+  worker: Worker,
+  on: Date,
+  until: Date,
+  forecast: Forecast,
+) -> Bool {
+  (every step in forecast.expected {
+    epoch_day(step.pay.from) > epoch_day(on) and any role in worker.roles {
+      role.name == step.role and are_sound(policy, worker, role, on, until, [step.pay])
+    }
+  })
+    and every held in forecast.held_back {
+      held.next.ruled_out_by is none and any role in worker.roles {
+        role.name == held.role and is_honest(role, until, held.next)
+      }
+    }
+}
+
+// The steps are those up to `on`, with the roster worked after `asked`. A report has the same day
+// for both, so none of its steps can be put down to a roster.
+spec fn are_sound(
+  policy: Policy,
+  worker: Worker,
+  role: Role,
+  asked: Date,
+  on: Date,
+  steps: [PayStep],
+) -> Bool {
   every pay in steps {
     keeps_its_minutes(policy, pay)
       and is_in_time(role, on, pay)
       and has_served_its_months(policy, role, pay)
       and skips_no_qualification(policy, worker, role, pay)
-      and names_real_work(policy, worker, role, pay)
+      and names_real_work(policy, worker, role, asked, pay)
   }
 }
 
@@ -89,11 +123,23 @@ spec fn qualifies(worker: Worker, raise: Raise, by_day: Date) -> Bool {
 }
 
 // A step is never put down to a shift that wasn't worked before it, or to another role's if the
-// policy keeps them apart, or to prior service that the role doesn't have, or to a roster.
-spec fn names_real_work(policy: Policy, worker: Worker, role: Role, pay: PayStep) -> Bool {
+// policy keeps them apart, or to prior service that the role doesn't have.
+spec fn names_real_work(
+  policy: Policy,
+  worker: Worker,
+  role: Role,
+  asked: Date,
+  pay: PayStep,
+) -> Bool {
   match pay.earned_by {
     none => true
-    some(:roster(_)) => false
+    some(:roster(named)) => any line in worker.roster {
+      line.role == named.role
+        and will_be_worked(worker, line, asked, epoch_day(named.date))
+        and epoch_day(named.date) < epoch_day(pay.from)
+        and line.minutes > 0
+        and (line.role == role.name or policy.roles_share_hours)
+    }
     some(:prior_service) => role.prior_service is not none
     some(:shift(named)) => any shift in worker.shifts {
       shift.id == named.id
@@ -102,6 +148,35 @@ spec fn names_real_work(policy: Policy, worker: Worker, role: Role, pay: PayStep
         and (shift.role == role.name or policy.roles_share_hours)
     }
   }
+}
+
+// A forecast never counts on a day that has passed or isn't on the line, or when the worker is out
+// of the role, away from it or already has a shift in it.
+spec fn will_be_worked(worker: Worker, line: RosterLine, asked: Date, day: Int) -> Bool {
+  is_away = any leave in worker.unpaid_leave {
+    epoch_day(leave.from) <= day <= epoch_day(leave.to)
+      and (leave.role is none or leave.role == line.role)
+  }
+
+  is_booked = any shift in worker.shifts {
+    shift.role == line.role and epoch_day(shift.date) == day
+  }
+
+  is_in_role = any role in worker.roles {
+    role.name == line.role and is_between(role.starts, day, role.ends)
+  }
+
+  day > epoch_day(asked)
+    and is_between(line.from, day, line.to)
+    and line.every > 0
+    and (day - epoch_day(line.from)) % line.every == 0
+    and is_in_role
+    and not is_away
+    and not is_booked
+}
+
+spec fn is_between(first: Date, day: Int, last: Date?) -> Bool {
+  epoch_day(first) <= day and (last is not some(end) or day <= epoch_day(end))
 }
 
 // A raise is never held out when the role ends or is promoted too soon for it. Nor is one written
@@ -151,8 +226,9 @@ pub proof fn reports_do_no_harm(
   require is_career_of(policy, worker, career), is_report_of(policy, career, today, statuses)
   claim every status in statuses { does_no_harm(policy, worker, on, status) }
 
+  records_are_grounded(policy, worker, on, career)
   started = started_jobs(career.jobs, career.jobs.size, today)
   prove every at, status in statuses { does_no_harm(policy, worker, on, status) } by {
-    status_is_sound(policy, worker, career, started[at], on, today, status)
+    status_is_sound(policy, worker, career, started[at], on, on, today, status)
   }
 }
