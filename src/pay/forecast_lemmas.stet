@@ -53,8 +53,7 @@ proof fn roster_is_grounded(
     has_worked_roster(policy, worker, career, on, until, worked)
   claim is_grounded(policy, worker, on, worked)
 
-  records_are_grounded(policy, worker, on, career)
-  rostered = worked.work[career.work.size..]
+  // Whichever patterns and parts `has_worked_roster` says there are, each shift in them is real.
   prove every patterns: List<Pattern> {
     every parts: List<List<Work>> {
       if are_patterns_of(policy, worker.roster, career.jobs, patterns)
@@ -72,8 +71,6 @@ proof fn roster_is_grounded(
       day_is_free(policy, worker, career, worker.roster[at], patterns[at], on, work.day)
     }
   }
-
-  prove every work in rostered { is_real_work(worker, on, career.jobs, work) }
 }
 
 proof fn day_is_free(

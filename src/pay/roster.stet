@@ -42,8 +42,6 @@ pub fn check_roster(policy: Policy, jobs: [Job], lines: [RosterLine]) -> List<Pa
 
   var patterns = List<Pattern>()
   for at, line in lines {
-    invariant are_patterns_of(policy, lines[..at], jobs, patterns)
-
     pattern = check_line(policy, jobs, line) catch fault {
       fail Problem.bad_roster_line(at + 1, fault)
     }
@@ -87,15 +85,14 @@ pub fn rostered_work(
   claim is_roster_work(career, patterns, today, last_day, result)
 
   var booked = Set<(Size, time.DayNumber)>()
-  for at, work in career.work {
-    invariant are_booked(career.work[..at], today, last_day, booked)
-
+  for work in career.work {
     if today < work.day <= last_day { booked.add((work.job, work.day)) }
   }
 
   var work = List<Work>()
   spec var parts: List<List<Work>> = []
   for at, pattern in patterns {
+    // The work so far is made of one true part for each pattern that's done.
     invariant parts.size == at and work == parts.flat_map(part => part)
     invariant every done, part in parts {
       is_pattern_work(career, patterns[done], today, last_day, part)

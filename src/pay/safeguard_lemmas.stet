@@ -28,15 +28,6 @@ spec fn is_real_work(worker: Worker, asked: Date, jobs: [Job], work: Work) -> Bo
   }
 }
 
-proof fn records_are_grounded(policy: Policy, worker: Worker, asked: Date, career: Career) {
-  require is_career_of(policy, worker, career)
-  claim is_grounded(policy, worker, asked, career)
-
-  prove every at, work in career.work { is_real_work(worker, asked, career.jobs, work) } by {
-    prove work.origin == :shift(worker.shifts[at].id)
-  }
-}
-
 proof fn status_is_sound(
   policy: Policy,
   worker: Worker,
@@ -102,11 +93,12 @@ proof fn outlook_is_honest(
 
   claim if stint.next is some(next) { is_honest(role, on, next) }
 
-  // The promotions up to this posting's have passed, and none of the rest comes before its end.
+  // The promotions up to this posting's have passed.
   prove every other in 0..at + 1 { job.postings[other].days.first <= today } by {
     go_forward(job.postings, other, at)
   }
 
+  // None of the rest comes before its end.
   prove every other in at + 1..job.postings.size {
     posting.days.last < job.postings[other].days.first <= job.days.last
   }
@@ -198,8 +190,9 @@ proof fn stint_is_sound(
     }
   }
 
-  // The entry skips no qualification, and each raise needs that of the one step that it climbs.
   given_step = if at == 0 { role.step } else { 1 }
+
+  // The entry skips no qualification, and each raise needs that of the one step that it climbs.
   prove qualifies_above(worker, grade, given_step, stint.steps[0])
   prove every n in 1..stint.steps.size {
     is_qualified_raise(worker, grade, stint.steps[n - 1], stint.steps[n])

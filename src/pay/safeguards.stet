@@ -226,7 +226,6 @@ pub proof fn reports_do_no_harm(
   require is_career_of(policy, worker, career), is_report_of(policy, career, today, statuses)
   claim every status in statuses { does_no_harm(policy, worker, on, status) }
 
-  records_are_grounded(policy, worker, on, career)
   started = started_jobs(career.jobs, career.jobs.size, today)
   prove every at, status in statuses { does_no_harm(policy, worker, on, status) } by {
     status_is_sound(policy, worker, career, started[at], on, on, today, status)
