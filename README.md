@@ -111,18 +111,29 @@ These hold for every report that `replay` returns, from the policy and the worke
 
 In case those are stated wrongly, [safeguards.stet](src/pay/safeguards.stet) proves some plainer things too. No step is dated outside its role or after the report's day. No raise is paid until the whole months since the role started and those that were recognized add up to its wait. Nobody is on or above a step whose qualification they lack that day, unless their role started there or higher. A shift that's named for a step is in the records, was worked before it, and is the role's own unless hours are shared.
 
+### Rosters and forecasts
+[roster_rules.stet](src/pay/roster_rules.stet) and [forecast_rules.stet](src/pay/forecast_rules.stet) state these exactly.
+
+- A roster never earns real pay. Two reports whose records differ only in the roster are the same, and no report names a roster.
+- No report or forecast is given while a roster has a bad line. A forecast is refused for its dates just when it doesn't end 1 to 3,660 days after the report's day.
+- A line gives one shift on each of its days after the report's, up to the forecast's last, with its own role, minutes and grade. It skips just the days outside the role, on leave from it, or with a recorded shift in it.
+- A worker's forecast is drawn from a report for its last day that keeps the numbered rules above, with those shifts listed after the recorded ones, line by line. It has just the steps in it that are still to come, in order of date, and just the roles whose wait is over with no raise due or ruled out.
+- The safeguards hold for each forecast step too, with the forecast's last day in place of the report's. A rostered shift that's named for a step is on one of the worker's lines, comes after the report's day and before the step, and isn't on a day that should be skipped.
+
 ### Where the proofs stop
-- They say nothing about a replay that refuses the records or panics. That valid records are accepted is only tested, and the program isn't proved free of panics.
+- They say nothing about a replay or a forecast that refuses the records or panics. That valid records are accepted is only tested, and the program isn't proved free of panics.
 - Number 6 is about one step's wait. It says nothing about how far [later steps move](#two-limits).
 - A raise that's ruled out is proved to be incomplete on each day that's left, whatever the shifts and qualifications, if the current step keeps its date. That a later replay with further records keeps that date, and so never grants the raise, is only tested.
-- They begin with a `Policy` and a `Worker`, and end with the statuses. Reading JSON, the command and its output are outside them.
+- A forecast is proved to follow a report's rules. That it agrees with the reports made before and after it, which is rules 10 and 11 in NOTES.md, is only tested.
+- They begin with a `Policy` and a `Worker`, and end with the statuses or the forecast. Reading JSON, the command and its output are outside them.
 
 ## What's only tested
 - **Whole replays** are compared with a separate model that goes day by day, which also shows that valid records are accepted. It runs thousands of short careers whose events often share a day, and hundreds of up to 13 years, with weekly rosters, steps of about 12 months and 1,000 hours, and up to 15 years of prior service.
 - **Raises that won't come** are tried on thousands of careers, in which the worker then gets ample shifts and every qualification. A later replay has the raise just when it wasn't ruled out.
+- **Forecasts** are compared with that model on thousands of short careers, and on forty of 3,660 days. On a thousand, the worker then works what's booked and rostered, and each day's report grants just the steps that were forecast. On thousands, a raise that's due is forecast on its day, and one that won't come isn't forecast.
 - **Prior service** takes exactly its months off the waits, for every start in two years. Only the safeguard above, that no raise is paid too soon, is proved from the records alone.
 - **Examples** cover reading the files, refusing bad input, the largest and smallest dates and amounts, and the command's text, JSON and exit codes.
-- **Size.** A million shifts take about a second and 300 MB. The time to replay a worker grows with their roles times their shifts, which shows only with hundreds of roles. A year's forecast for 2,000 workers with those shifts takes about a second too, and one of 3,660 days takes 3 to 7 seconds with one to three rostered shifts a day each.
+- **Size.** A million shifts take about a second and 300 MB. The time to replay a worker grows with their roles times their shifts, which shows only with hundreds of roles. A year's forecast for 2,000 workers with those shifts takes about a second too. One of 3,660 days takes 3 seconds if each is rostered every day.
 
 ## What's checked at run time
 The proofs rely on a policy's own rules, which are that no raise is a pay cut, no rate is negative and no two grades have the same name. JSON that breaks one is refused, and code that builds such a value panics.
