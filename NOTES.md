@@ -1,7 +1,9 @@
 # Notes
 
 ## Open questions
-None.
+The ticket for agreed steps says that the worker lands on that step and is paid its rate. That clashes with two of the rules below, which it doesn't name, so they're kept.
+- **Should an agreed step be able to cut pay?** For now it can't (rule 3). If it pays less than the worker already gets, they land on it and keep their old rate.
+- **Should an agreed step waive a qualification, as a role's starting step does?** For now it doesn't (rule 8). The worker lands below the first step whose qualification they lack, and the report's next step names it. The records aren't refused, since a letter may be entered before its qualification is, and one refusal stops everyone's report.
 
 ## Rules that must always hold
 1. I get a raise only when both its waiting time and its hours are complete, and I hold any qualification that it asks for.
@@ -16,6 +18,7 @@ None.
 10. If I work just what's booked and rostered, I get exactly the steps that were forecast, on those days and at those rates.
 11. A raise that my report shows as due is in any forecast that reaches its day, on that day. One that won't come is never forecast.
 12. A roster never earns real pay. My report is the same with it as without.
+13. If my promotion has an agreed step, the step that I land on stays the same when the policy's rates or its `promotion_increase` change.
 
 ## Other rules
 Steps
@@ -42,9 +45,11 @@ Hours
 Promotion
 - It starts the wait and the hours again, apart from higher duties that were kept. A raise that's due on the same day is granted first.
 - It can reach only the steps below the first one whose qualification the worker lacks on its date. One that's earned that day is held.
-- Of those steps, they land on the lowest that gives the policy's increase, or else on the highest. They keep their old rate if it's more.
+- Of those steps, they land on the agreed `step`, or with none on the lowest that gives the policy's increase. If they can reach no such step, they land on the highest. Either way, they keep their old rate if it's more.
+- A later promotion with no `step` is placed from the rate that they then get, even a kept one.
+- An agreed `step` below 1 or above the new grade's top is refused, even for a promotion after the report's day.
 - Each later raise pays the greater of its own rate and the rate that they already get, and the report's next step shows that rate.
-- Earning the qualification later doesn't place them again. The step comes as an ordinary raise, with its wait and hours.
+- Earning the qualification later doesn't place them again, even on an agreed step. The step comes as an ordinary raise, with its wait and hours.
 - It has to be to a higher grade, after the role's first day, and at most once a day. Record a move down as a new role.
 
 Prior service
@@ -60,7 +65,7 @@ Reports
 - Hours or a qualification that are still needed make no difference to that, so a raise can be left open when there's no time to work its hours.
 - In rule 9, "further" means dated after the report's day. Entering an earlier shift or qualification late, or changing booked leave, can change the answer.
 - A role that hasn't started is left out. One that has ended keeps the step of its last day.
-- The policy has one table of rates, so past steps are shown at those rates.
+- The policy has one table of rates, so past steps are shown at those rates, and a past promotion with no `step` is placed by them.
 - Names match exactly. Workers' ids, and one worker's role names and shift ids, can't repeat. A shift outside its role's dates is refused.
 
 Rosters
