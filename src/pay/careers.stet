@@ -28,7 +28,12 @@ pub data Job {
 }
 
 // The time that a job spends in one grade.
-pub data Posting { rank: Rank, days: Span, recognized: Recognition? = none }
+pub data Posting {
+  rank: Rank,
+  days: Span,
+  recognized: Recognition? = none,
+  agreed_step: Step? = none,  // that of the promotion which begins it
+}
 
 pub data Work {
   origin: Origin,
@@ -52,6 +57,7 @@ pub type Problem =
   | impossible_service(role: Text)
   | misdated_promotion(role: Text, date: time.Date)
   | not_a_promotion(role: Text, grade: Text)
+  | unknown_agreed_step(role: Text, date: time.Date, step: Int)
   | shift_outside_role(shift_id: Text, role: Text)
   | shift_too_long(shift_id: Text)
   | backward_leave(from: time.Date)
@@ -70,6 +76,8 @@ pub Problem is Shown {
       :misdated_promotion(role, date) =>
         "the promotion on {date} needs a day of its own in role \"{role}\", after its first"
       :not_a_promotion(role, grade) => "role \"{role}\" is already at or above grade \"{grade}\""
+      :unknown_agreed_step(role, date, step) =>
+        "the promotion on {date} in role \"{role}\" is to step {step}, which its grade lacks"
       :shift_outside_role(id, role) => "shift \"{id}\" is outside the dates of role \"{role}\""
       :shift_too_long(id) =>
         "shift \"{id}\" is longer than the limit of {max_shift_minutes} minutes"
@@ -195,9 +203,12 @@ fn split_at_promotions(policy: Policy, role: Role, whole: Posting) -> List<Posti
     }
 
     if rank <= rest.rank { fail Problem.not_a_promotion(role.name, promotion.grade) }
+    if promotion.step is some(step) and not 1 <= step <= policy.grades[rank].top_step() {
+      fail Problem.unknown_agreed_step(role.name, promotion.date, step)
+    }
 
     postings.push(Posting { ..rest, days: Span { ..rest.days, last: first - 1 } })
-    rest = Posting { rank, days: Span { ..rest.days, first } }
+    rest = Posting { rank, days: Span { ..rest.days, first }, agreed_step: promotion.step }
   }
 
   postings + [rest]

@@ -88,3 +88,15 @@ test "a promotion is to a higher grade, on a day of its own within the role" {
   ]) fails :not_a_promotion("day", "B")
   expect promoted([promotion("Z", "2024-05-01")]) fails :unknown_grade("Z")
 }
+
+test "an agreed step goes with its own promotion" {
+  step = each(1, 4)
+  job = promoted([promotion("C", "2024-06-01"), promotion("B", "2024-05-01", step)]).jobs[0]
+  expect job.postings[1].agreed_step == step and job.postings[2].agreed_step is none
+}
+
+test "an agreed step is one that the new grade has" {
+  step = each(Int.min_value(), -1, 0, 3, Int.max_value())
+  expect promoted([promotion("C", "2024-05-01", step)]) fails problem
+    and problem == :unknown_agreed_step("day", date("2024-05-01"), step)
+}

@@ -29,8 +29,8 @@ pub fn role(name: Str, grade_name: Str = "A", starts: Str = "2024-01-01") -> Rol
   Role { name, grade: grade_name, starts: date(starts) }
 }
 
-pub fn promotion(grade_name: Str, on: Str) -> Promotion {
-  Promotion { grade: grade_name, date: date(on) }
+pub fn promotion(grade_name: Str, on: Str, step: Int? = none) -> Promotion {
+  Promotion { grade: grade_name, date: date(on), step }
 }
 
 pub fn shift(id: Str, role_name: Str, on: Str, hours: u32) -> Shift {

@@ -28,8 +28,12 @@ pub data Role {
 // Earlier service that counts toward the steps above the one that the role starts on.
 pub data PriorService { months: u32, minutes: u32 }
 
-// The date is the first day in the new grade.
-pub data Promotion { grade: Name, date: time.Date }
+// The step has no range here, so that a bad one is refused with its worker, role and date.
+pub data Promotion {
+  grade: Name,
+  date: time.Date,    // the first day in the new grade
+  step: Int? = none,  // the agreed step, in place of the one that the policy would pick
+}
 
 pub data Shift {
   id: Name,
