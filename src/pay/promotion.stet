@@ -40,15 +40,16 @@ pub spec fn Placement.is_promotion_from(
     and every lower in 1..@step { grade.rate(lower) < old_rate + increase }
 }
 
-// Of the steps that the worker's qualifications reach on `day`, returns the lowest that pays at
-// least `increase` more than `old_rate`. If none does, it's the highest of them, and the worker
-// keeps their old rate if that's more.
+// Of the steps that the worker's qualifications reach on `day`, returns the agreed one, or with no
+// agreement the lowest that pays at least `increase` more than `old_rate`. If they reach no such
+// step, it's the highest of them. The worker keeps their old rate if that's more.
 pub fn place(
   grade: Grade,
   old_rate: Rate,
   increase: Rate,
   qualified_since: Map<Text, time.DayNumber>,
   day: time.DayNumber,
+  agreed_step: Step? = none,
 ) -> Placement {
   // A promotion never lowers the hourly rate.
   claim result.rate >= old_rate
@@ -57,6 +58,11 @@ pub fn place(
     and result.is_promotion_from(old_rate, grade, increase, qualified_since, day)
 
   highest = highest_step(grade, qualified_since, day)
+  if agreed_step is some(agreed) {
+    step = min(agreed, highest)
+    return Placement { step, rate: max(old_rate, grade.rate(step)) }
+  }
+
   for step in 1..highest {
     rate = grade.rate(step)
     if rate - old_rate >= increase { return Placement { step, rate } }

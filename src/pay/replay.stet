@@ -164,7 +164,10 @@ fn replay_posting(
   (entry, reason) = match old_rate {
     none => (Placement { step: job.first_step, rate: grade.rate(job.first_step) }, Reason.start)
     some(rate) => (
-      place(grade, rate, policy.promotion_increase, career.qualified_since, posting.days.first),
+      place(
+        grade, rate, policy.promotion_increase, career.qualified_since, posting.days.first,
+        posting.agreed_step,
+      ),
       Reason.promotion,
     )
   }

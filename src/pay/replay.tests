@@ -158,6 +158,15 @@ test "a worker who is paid more than the new grade's top step keeps their rate" 
   expect report.next is none
 }
 
+test "a rate that's kept on an agreed step lasts through raises, and places the next promotion" {
+  var ann = worker([Role { ..role("day"), step: 3 }], long_work("s", "day", "2024-07-01", 100))
+  ann.roles[0].promotions = [promotion("B", "2024-06-01", step: 1), promotion("C", "2025-07-01")]
+  report = status_on("2025-07-01", ann)
+  expect steps_of(report)[1..]
+    == ["2024-06-01 B1 promotion", "2025-06-01 B2 raise", "2025-07-01 C2 promotion"]
+  expect report.history.map(pay => pay.rate) == [24, 24, 24, 26]
+}
+
 test "a role's starting step needs no qualification, then or for the raises after it" {
   var rules = sample_policy(), ann = steady_worker()
   rules.grades[0].raises[0].qualification = "Cert"
