@@ -5,9 +5,9 @@ import random
 import time { Date }
 import ./fixtures { date }
 import ./forecast { forecast }
-import ./model { clerks_forecast, clerks_report, days_after, months_after, pick }
+import ./model { clerks_forecast, clerks_report, days_after, months_after, pick, random_promotion }
 import ./policy { Grade, HigherDutiesRule, LeaveRule, Policy, Raise, Rate }
-import ./records { Leave, PriorService, Promotion, Qualification, Role, RosterLine, Shift, Worker }
+import ./records { Leave, PriorService, Qualification, Role, RosterLine, Shift, Worker }
 import ./replay { replay }
 import ./status { PayStep }
 
@@ -67,7 +67,7 @@ fn long_role(edit rng: random.Rng, rules: Policy, name: Str) -> Role {
   for higher in rules.grades[rank + 1..] {
     if rng.below(2) == 0 { continue }
     latest = day_within(edit rng, latest, 6)
-    role.promotions.push(Promotion { grade: higher.name, date: latest })
+    role.promotions.push(random_promotion(edit rng, higher, latest))
   }
 
   if rng.below(4) == 0 { role.ends = day_within(edit rng, latest, 6) }

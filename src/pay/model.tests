@@ -129,7 +129,7 @@ fn Clerk.grant_raises(edit self, today: Date) {
   }
 }
 
-fn Clerk.promote(edit self, today: Date, grade: Int) {
+fn Clerk.promote(edit self, today: Date, grade: Int, agreed_step: Int?) {
   old_rate = @rate()
   @grade = grade
   var rates = @rates()
@@ -139,6 +139,10 @@ fn Clerk.promote(edit self, today: Date, grade: Int) {
 
   @step =
     1 + (rates.find_where(rate => rate >= old_rate + @rules.promotion_increase) else rates.size - 1)
+  if agreed_step is some(step) {
+    @step = if step <= rates.size { step } else { rates.size }
+  }
+
   @slips = @set_aside.filter(aside => aside.0 == grade).map(aside => aside.1)
   @begin_step(today, max(old_rate, rates[@step - 1]), :promotion)
 }
@@ -219,7 +223,7 @@ fn clerks_status(rules: Policy, worker: Worker, role: Role, on: Date) -> RoleSta
     clerk.grant_raises(today)
     for promotion in role.promotions {
       if promotion.date != today { continue }
-      clerk.promote(today, grade_named(rules, promotion.grade))
+      clerk.promote(today, grade_named(rules, promotion.grade), promotion.step)
       clerk.grant_raises(today)
     }
 
@@ -352,6 +356,12 @@ fn random_day(edit rng: random.Rng, from: Date, days: Int) -> Date {
   days_after(from, if rng.below(2) == 0 { rng.below(days) } else { rng.below(days) / 30 * 30 })
 }
 
+// A third have an agreed step, which may pay less than the worker gets or need a qualification.
+pub fn random_promotion(edit rng: random.Rng, grade: Grade, on: Date) -> Promotion {
+  step: Int? = if rng.below(3) == 0 { 1 + rng.below(grade.raises.size + 1) } else { none }
+  Promotion { grade: grade.name, date: on, step }
+}
+
 fn random_role(edit rng: random.Rng, rules: Policy, name: Str) -> Role {
   grade = pick(edit rng, [0, 0, 1, 2])
   starts = random_day(edit rng, date("2024-01-01"), 70)
@@ -370,7 +380,7 @@ fn random_role(edit rng: random.Rng, rules: Policy, name: Str) -> Role {
   for higher in rules.grades[grade + 1..] {
     if rng.below(2) == 0 { continue }
     latest = random_day(edit rng, days_after(latest, 1), 90)
-    role.promotions.insert(0, Promotion { grade: higher.name, date: latest })
+    role.promotions.insert(0, random_promotion(edit rng, higher, latest))
   }
 
   if rng.below(4) == 0 { role.ends = random_day(edit rng, latest, 100) }
