@@ -4,6 +4,7 @@ set -eu
 demo=$(dirname "$0")/../demo
 
 # Each worker has three roles. Their shifts are spread over ten years, and aren't in order.
+# One's promotion has an agreed step, below the one that the policy picks for the others.
 # A fourth role starts after the report's day, and has a line for each day of a fortnight.
 write_workers() {
   awk -v workers="$1" -v shifts="$2" 'BEGIN {
@@ -13,7 +14,8 @@ write_workers() {
       for (r = 0; r < 3; r++) {
         printf "%s{\"name\": \"r%d\", \"grade\": \"Support Worker\", ", (r ? "," : ""), r
         printf "\"starts\": \"2015-01-01\", "
-        printf "\"promotions\": [{\"grade\": \"Team Leader\", \"date\": \"2020-01-01\"}]}"
+        printf "\"promotions\": [{\"grade\": \"Team Leader\", \"date\": \"2020-01-01\""
+        printf "%s}]}", (r ? "" : ", \"step\": 1")
       }
       printf ", {\"name\": \"new\", \"grade\": \"Team Leader\", \"starts\": \"2025-02-01\"}"
       print "], \"roster\": ["
@@ -38,6 +40,7 @@ for workers in 1000 2000 1; do
   "$PROGRAM" "$demo/policy.json" workers.json --on 2025-01-01 > report
   echo "a million shifts by $workers took $(($(date +%s) - start)) s"
   [ "$(grep -c ': Team Leader step 3 at 38.40$' report)" = $((workers * 3)) ]
+  [ "$(grep -c 'Team Leader step 1  *34.80  promotion$' report)" = "$workers" ]
 
   # A year brings the new role's start and one raise, and the longest forecast brings both raises.
   for until_and_steps in 2026-01-01:2 2035-01-09:3; do
