@@ -71,6 +71,11 @@ pub spec fn are_promotions(policy: Policy, promotions: [Promotion], postings: [P
 pub spec fn begins(policy: Policy, promotion: Promotion, posting: Posting) -> Bool {
   is_named(policy, posting.rank, promotion.grade)
     and posting.days.first == epoch_day(promotion.date)
+    and match (promotion.step, posting.agreed_step) {
+      (some(given), some(agreed)) => given == agreed <= policy.grades[posting.rank].top_step()
+      (none, none) => true
+      else => false
+    }
 }
 
 // Whether its days of leave are those from its start on that are recorded for it or for every role.

@@ -32,12 +32,19 @@ pub spec fn Placement.is_promotion_from(
   increase: Rate,
   qualified_since: Map<Text, time.DayNumber>,
   day: time.DayNumber,
+  agreed_step: Step?,
 ) -> Bool {
+  if not can_reach(grade, @step, qualified_since, day) { return false }
+
   is_highest = not can_reach(grade, @step + 1, qualified_since, day)
-  can_reach(grade, @step, qualified_since, day)
-    and @rate == max(old_rate, grade.rate(@step))
-    and (is_highest or grade.rate(@step) >= old_rate + increase)
-    and every lower in 1..@step { grade.rate(lower) < old_rate + increase }
+  is_its_step = if agreed_step is some(agreed) {
+    @step == agreed or (is_highest and @step < agreed)
+  } else {
+    (is_highest or grade.rate(@step) >= old_rate + increase)
+      and every lower in 1..@step { grade.rate(lower) < old_rate + increase }
+  }
+
+  is_its_step and @rate == max(old_rate, grade.rate(@step))
 }
 
 // Of the steps that the worker's qualifications reach on `day`, returns the agreed one, or with no
@@ -55,7 +62,7 @@ pub fn place(
   claim result.rate >= old_rate
 
   claim result.fits(grade)
-    and result.is_promotion_from(old_rate, grade, increase, qualified_since, day)
+    and result.is_promotion_from(old_rate, grade, increase, qualified_since, day, agreed_step)
 
   highest = highest_step(grade, qualified_since, day)
   if agreed_step is some(agreed) {

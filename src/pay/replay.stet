@@ -49,6 +49,17 @@ pub fn replay(policy: Policy, worker: Worker, on: time.Date) -> List<RoleStatus>
     every shift in worker.shifts { shift.minutes <= 24 * 60 }
   }
 
+  // Nor on an agreed step that its grade lacks.
+  claim if succeeds {
+    every role in worker.roles {
+      every promotion in role.promotions {
+        promotion.step is not some(agreed) or any grade in policy.grades {
+          grade.name == promotion.grade and 1 <= agreed <= grade.raises.size + 1
+        }
+      }
+    }
+  }
+
   // It's made from the career alone, which has no roster.
   claim if succeeds {
     Career(policy, worker) returns checked

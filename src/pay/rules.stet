@@ -154,6 +154,7 @@ spec fn is_entry(
     entry.reason is :promotion
       and placement.is_promotion_from(
         rate, grade, policy.promotion_increase, career.qualified_since, posting.days.first,
+        posting.agreed_step,
       )
   } else {
     entry.reason is :start
