@@ -38,8 +38,8 @@ pub fn replay(policy: Policy, worker: Worker, on: time.Date) -> List<RoleStatus>
   }
 
   // No step drops minutes that should carry, has an impossible date, comes before its months were
-  // served, skips a qualification or names a shift that didn't happen. No raise is held out that
-  // won't come.
+  // served, skips a qualification, departs from an agreed step for any other reason or names a
+  // shift that didn't happen. No raise is held out that won't come.
   claim if succeeds {
     every status in result { does_no_harm(policy, worker, on, status) }
   }

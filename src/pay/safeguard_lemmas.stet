@@ -209,6 +209,8 @@ proof fn stint_is_sound(
     qualifications_add_up(worker, grade, given_step, stint.steps, n)
   }
 
+  agreement_is_kept(policy, worker, career, position, at, old_rate, today, stint)
+
   prove every n, pay in stint.steps { names_real_work(policy, worker, role, asked, pay) } by {
     standing = stint.standings[n]
     if standing.earned_by is some(earning) {
@@ -219,6 +221,51 @@ proof fn stint_is_sound(
       credit_is_owed(policy, career, position, posting, last_day, stint.service, credit)
     }
   }
+}
+
+proof fn agreement_is_kept(
+  policy: Policy,
+  worker: Worker,
+  career: Career,
+  position: Size,
+  at: Size,
+  old_rate: Rate?,
+  today: time.DayNumber,
+  stint: Stint,
+) {
+  spec job = career.jobs[position]
+  spec posting = job.postings[at]
+  spec role = worker.roles[position]
+
+  require position < career.jobs.size, position < worker.roles.size, at < job.postings.size
+  require is_job_of(policy, role, job), (old_rate is none) == (at == 0)
+  require are_first_earned(worker.qualifications, career.qualified_since)
+  require is_stint_of(policy, career, position, posting, old_rate, today, stint)
+
+  claim every pay in stint.steps { keeps_its_agreement(policy, worker, role, pay) }
+
+  // No two postings begin on one day, so a promotion on this one's first day is its own.
+  prove every other in 0..job.postings.size {
+    other == at or job.postings[other].days.first != posting.days.first
+  } by {
+    if other < at { go_forward(job.postings, other, at - 1) }
+    if other > at { go_forward(job.postings, at + 1, other) }
+  }
+
+  prove every promotion in role.promotions {
+    if epoch_day(promotion.date) == posting.days.first { begins(policy, promotion, posting) }
+  }
+
+  entry = stint.steps[0]
+  grade = policy.grades[posting.rank]
+  prove every n in 1..stint.steps.size { stint.steps[n].reason is :raise }
+  if entry.reason is :promotion and posting.agreed_step is some(agreed) {
+    prove epoch_day(entry.from) == posting.days.first
+    prove qualifies_above(worker, grade, 1, entry)
+    prove is_as_agreed(worker, grade, agreed, entry)
+  }
+
+  prove keeps_its_agreement(policy, worker, role, entry)
 }
 
 proof fn waits_go_forward(standings: [Standing], to: Size) {

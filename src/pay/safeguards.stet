@@ -5,7 +5,7 @@
 part forecast_lemmas, safeguard_lemmas
 
 import time { Date, date_of_epoch_day, epoch_day, month_length }
-import ./career_rules { are_first_earned, are_jobs_of, go_upward, is_career_of, is_job_of }
+import ./career_rules { are_first_earned, are_jobs_of, begins, go_upward, is_career_of, is_job_of }
 import ./careers { Career, Job, Posting, Work }
 import ./crediting { is_owed, owed_credits }
 import ./forecast { Forecast }
@@ -13,7 +13,7 @@ import ./forecast_rules { are_held_back, coming_steps, has_worked_roster, is_by_
 import ./hours { Credit, completed_beforehand }
 import ./policy { Grade, Policy, Raise, Rate }
 import ./progression { Service, Standing }
-import ./records { Role, RosterLine, Worker }
+import ./records { Promotion, Role, RosterLine, Worker }
 import ./roster { Pattern }
 import ./roster_rules { are_patterns_of, is_pattern_of, is_pattern_work, is_roster_work, is_worked }
 import ./rules {
@@ -69,6 +69,7 @@ spec fn are_sound(
       and is_in_time(role, on, pay)
       and has_served_its_months(policy, role, pay)
       and skips_no_qualification(policy, worker, role, pay)
+      and keeps_its_agreement(policy, worker, role, pay)
       and names_real_work(policy, worker, role, asked, pay)
   }
 }
@@ -120,6 +121,28 @@ spec fn qualifies(worker: Worker, raise: Raise, by_day: Date) -> Bool {
   any held in worker.qualifications {
     held.name == name and epoch_day(held.earned) <= epoch_day(by_day)
   }
+}
+
+// A promotion never passes its agreed step, and only a lacking qualification keeps it below.
+spec fn keeps_its_agreement(policy: Policy, worker: Worker, role: Role, pay: PayStep) -> Bool {
+  every promotion in role.promotions {
+    if is_entry_by(promotion, pay) and promotion.step is some(agreed) {
+      any grade in policy.grades {
+        grade.name == promotion.grade == pay.grade and is_as_agreed(worker, grade, agreed, pay)
+      }
+    }
+  }
+}
+
+spec fn is_entry_by(promotion: Promotion, pay: PayStep) -> Bool {
+  pay.reason is :promotion and epoch_day(pay.from) == epoch_day(promotion.date)
+}
+
+spec fn is_as_agreed(worker: Worker, grade: Grade, agreed: Int, pay: PayStep) -> Bool {
+  is_held_back =
+    grade.raises.get(pay.step - 1) is some(raise) and not qualifies(worker, raise, pay.from)
+  qualifies_above(worker, grade, 1, pay)
+    and (pay.step == agreed or (pay.step < agreed and is_held_back))
 }
 
 // A step is never put down to a shift that wasn't worked before it, or to another role's if the
