@@ -15,7 +15,7 @@ import ./rules {
   Stint, are_reported, are_stints_of, is_next_step, is_report_of, is_ruled_out_rightly,
   is_service_of, is_status_of, is_stint_of, started_jobs, sums_up,
 }
-import ./safeguards { does_no_harm, reports_do_no_harm }
+import ./safeguards { does_no_harm, has_distinct_roles, reports_do_no_harm }
 import ./status {
   Cutoff, CutoffKind, EarningShift, NextStep, PayStep, Reason, RoleStatus, RosteredShift, Source,
 }
@@ -43,6 +43,9 @@ pub fn replay(policy: Policy, worker: Worker, on: time.Date) -> List<RoleStatus>
   claim if succeeds {
     every status in result { does_no_harm(policy, worker, on, status) }
   }
+
+  // A role's name says which one a status is for.
+  claim if succeeds { has_distinct_roles(worker) }
 
   // No report rests on a shift that's longer than a day.
   claim if succeeds {

@@ -2,7 +2,7 @@
 // records and the answer alone, and are proved from the definitions in rules.stet and the files
 // like it. So a mistake that got into both those and the code would still have to get past these.
 
-part forecast_lemmas, safeguard_lemmas
+part forecast_lemmas, safeguard_lemmas, wage_review
 
 import time { Date, date_of_epoch_day, epoch_day, month_length }
 import ./career_rules { are_first_earned, are_jobs_of, begins, go_upward, is_career_of, is_job_of }
@@ -14,6 +14,7 @@ import ./hours { Credit, completed_beforehand }
 import ./policy { Grade, Policy, Raise, Rate }
 import ./progression { Service, Standing }
 import ./records { Promotion, Role, RosterLine, Worker }
+import ./replay { replay }
 import ./roster { Pattern }
 import ./roster_rules { are_patterns_of, is_pattern_of, is_pattern_work, is_roster_work, is_worked }
 import ./rules {
