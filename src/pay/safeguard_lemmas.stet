@@ -186,6 +186,8 @@ proof fn stint_is_sound(
       raise = grade.raises[before.step - 1]
       waits_go_forward(stint.standings, n - 1)
       prove stint.service.is_complete(before, raise, stint.standings[n].since)
+
+      // The wait began within the worker's service, so its end shows the months served.
       wait_is_served(role, before.since, raise.months, pay.from)
     }
   }
@@ -256,6 +258,7 @@ proof fn agreement_is_kept(
     if epoch_day(promotion.date) == posting.days.first { begins(policy, promotion, posting) }
   }
 
+  // Only the first step can be a promotion, and its placement keeps to the agreement.
   entry = stint.steps[0]
   grade = policy.grades[posting.rank]
   prove every n in 1..stint.steps.size { stint.steps[n].reason is :raise }

@@ -88,8 +88,6 @@ proof fn reports_land_alike(
         if was.role == role.name == now.role { enter_alike(promotion, was.history, now.history) }
       }
     } by {
-      prove are_sound(policy, worker, role, on, on, was.history)
-      prove are_sound(reviewed, worker, role, on, on, now.history)
       histories_land_alike(policy, reviewed, worker, role, promotion, was.history, now.history)
     }
   }
