@@ -53,14 +53,14 @@ See [demo/policy.json](demo/policy.json). All of these fields are required, and 
 | `roles_share_hours` | Whether a shift also counts for the worker's other roles that are in the same grade that day. |
 | `higher_duties` | Which grade gets a shift that's worked above the role's own: `"own_grade"`, `"higher_grade"` or `"both_grades"`. Hours for a higher grade are kept until the role is promoted to it. |
 | `unpaid_leave` | Whether it `"counts"` as waiting time or `"pauses"` it. With `{"pauses_after": 14}`, the first 14 days of each unbroken absence count. |
-| `promotion_increase` | A promoted worker lands on the lowest step that pays at least this much more an hour, but stays below any step whose qualification they lack. It may be 0. |
+| `promotion_increase` | Without an [agreed step](#a-promotions-agreed-step), a promoted worker lands on the lowest step that pays at least this much more an hour, but stays below any step whose qualification they lack. It may be 0. |
 
 ### The workers
 See [demo/workers.json](demo/workers.json). It's a list of workers, each with an `id` and these lists, of which only `roles` is required.
 
 | List | Each item has | And may have |
 |-|-|-|
-| `roles` | `name`, `grade`, `starts` | the `step` that it starts on, the last day as `ends`, `prior_service` (`months`, `minutes`), and `promotions` (each a `grade` and `date`) |
+| `roles` | `name`, `grade`, `starts` | the `step` that it starts on, the last day as `ends`, `prior_service` (`months`, `minutes`), and `promotions` (each a `grade`, a `date` and optionally a `step`) |
 | `shifts` | `id`, `role`, `date`, `minutes` | the `grade` that it was worked at |
 | `qualifications` | `name`, the date `earned` | |
 | `unpaid_leave` | `from`, `to`, both days of leave | the one `role` that it's from |
@@ -69,6 +69,17 @@ See [demo/workers.json](demo/workers.json). It's a list of workers, each with an
 A shift of more than 1,440 minutes is refused, so enter longer work as several shifts.
 
 A roster's line gives a shift on `from` and every `every` days after it. One is skipped outside its role's dates, during unpaid leave from that role, and on a day when that role has a recorded shift. So to cancel one, record a shift of 0 minutes. Only a forecast counts them, but a report refuses a bad line too. [NOTES.md](NOTES.md) has the finer rules.
+
+### A promotion's agreed step
+If the letter of promotion names the step, give it as the promotion's `step`. In the library, that's `Promotion { grade, date, step: 1 }`.
+
+    {"grade": "Team Leader", "date": "2025-09-01", "step": 1}
+
+The worker lands on that step of the new grade and is paid its rate, whatever `promotion_increase` says. They land there even after the policy's rates are updated, which can move a past promotion that has no `step`. A `step` below 1 or above the grade's top is refused, even if the promotion comes after the report's day.
+
+It's a promotion like any other, so two rules come before the letter:
+- **Pay never falls.** If the step pays less than the worker already gets, they land on it and keep their old rate.
+- **No qualification is skipped.** If they lack one that day for the agreed step or a lower one, they land on the step below the first such, and the report's next step names what's missing. Earning it later doesn't place them again.
 
 ### Two limits
 - **Prior service is credited a month at a time.** Without carry-over, that can cost a worker up to a month's share of hours at each step, so a longer service can give a lower step. With steps of 12 months and 1,000 hours, 2,000 hours in 24 months give step 3, and in 25 months step 2. A provider who knows the right step can give it as the role's `step`. Any `prior_service` then counts toward the steps above it.
@@ -103,13 +114,16 @@ These hold for every report that `replay` returns, from the policy and the worke
 5. Each shift counts once, in full and on its own date, for just the roles and grades that the policy says. That includes shared hours, and higher duties that are kept for a promotion.
 6. Unpaid leave lengthens a step's wait by exactly the days in it that the policy doesn't count, however the records overlap. That's never more than the days away.
 7. The shift named for a step is the one that completed its hours, and the hours still needed are exact. So are the end of the next wait and the day that the next raise is due.
-8. A promotion reaches only the steps below the first whose qualification the worker lacks that day. It lands on the lowest of them that gives the policy's increase, or else on the highest, and keeps the old rate if that's more.
+8. A promotion reaches only the steps below the first whose qualification the worker lacks that day. It lands on its agreed step, or with none on the lowest that gives the policy's increase. If it can reach no such step, it lands on the highest. It pays that step's rate, or the old rate if that's more.
 9. Prior service is credited in full before the role starts, spread evenly over its months.
 10. Every role that has started is reported, with each grade that it has been in.
 11. No shift in the records is longer than 1,440 minutes, even one after the report's day.
 12. The next raise is ruled out just when the role's next promotion or its last day comes before the wait ends, or is the report's own day. The report names the promotion if there is one, and otherwise the last day. A raise that's ruled out is never shown as due.
+13. Every agreed step in the records is one that its grade has, even for a promotion after the report's day.
 
-In case those are stated wrongly, [safeguards.stet](src/pay/safeguards.stet) proves some plainer things too. No step is dated outside its role or after the report's day. No raise is paid until the whole months since the role started and those that were recognized add up to its wait. Nobody is on or above a step whose qualification they lack that day, unless their role started there or higher. A shift that's named for a step is in the records, was worked before it, and is the role's own unless hours are shared.
+In case those are stated wrongly, [safeguards.stet](src/pay/safeguards.stet) proves some plainer things too. No step is dated outside its role or after the report's day. No raise is paid until the whole months since the role started and those that were recognized add up to its wait. Nobody is on or above a step whose qualification they lack that day, unless their role started there or higher. A promotion never passes its agreed step, and only a lacking qualification keeps it below. A shift that's named for a step is in the records, was worked before it, and is the role's own unless hours are shared.
+
+[wage_review.stet](src/pay/wage_review.stet) proves rule 13 in NOTES.md. Take two reports for one worker and day, under policies whose grades have the same steps and qualifications. They give a promotion with an agreed step the same step, however the rates and `promotion_increase` differ.
 
 ### Rosters and forecasts
 [roster_rules.stet](src/pay/roster_rules.stet) and [forecast_rules.stet](src/pay/forecast_rules.stet) state these exactly.
@@ -128,7 +142,7 @@ In case those are stated wrongly, [safeguards.stet](src/pay/safeguards.stet) pro
 - They begin with a `Policy` and a `Worker`, and end with the statuses or the forecast. Reading JSON, the command and its output are outside them.
 
 ## What's only tested
-- **Whole replays** are compared with a separate model that goes day by day, which also shows that valid records are accepted. It runs thousands of short careers whose events often share a day, and hundreds of up to 13 years, with weekly rosters, steps of about 12 months and 1,000 hours, and up to 15 years of prior service.
+- **Whole replays** are compared with a separate model that goes day by day, which also shows that valid records are accepted. It runs thousands of short careers whose events often share a day, and hundreds of up to 13 years, with weekly rosters, steps of about 12 months and 1,000 hours, and up to 15 years of prior service. A third of their promotions have an agreed step.
 - **Raises that won't come** are tried on thousands of careers, in which the worker then gets ample shifts and every qualification. A later replay has the raise just when it wasn't ruled out.
 - **Forecasts** are compared with that model on thousands of short careers, and on forty of 3,660 days. On a thousand, the worker then works what's booked and rostered, and each day's report grants just the steps that were forecast. On thousands, a raise that's due is forecast on its day, and one that won't come isn't forecast.
 - **Prior service** takes exactly its months off the waits, for every start in two years. Only the safeguard above, that no raise is paid too soon, is proved from the records alone.
