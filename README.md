@@ -109,21 +109,27 @@ These hold for every report that `replay` returns, from the policy and the worke
 
 1. A raise is granted only when its waiting time and its hours are complete and any qualification is held. A role's starting step isn't a raise, and needs none of these. A promotion's placement needs only the qualifications.
 2. It's dated on the first day that begins with them complete, or on the role's first day if prior service earned it. None is missed.
-3. A role's hourly rate never falls, by promotion or otherwise. A raise pays the greater of its own rate and the one before it, and the next step shows that rate.
+3. Within a report, a role's hourly rate never falls from one step to the next, even on promotion. A raise pays the greater of its own rate and the one before it, and the next step shows that rate.
 4. The minutes beyond a step's hours all carry forward if the policy allows it, and otherwise none do. No minute is spent on two steps of one role in one grade.
-5. Each shift counts once, in full and on its own date, for just the roles and grades that the policy says. That includes shared hours, and higher duties that are kept for a promotion.
+5. Each shift up to the report's day counts in full and on its own date, for just the roles and grades that the policy says, and once for each. That includes shared hours, and higher duties that are kept for a promotion.
 6. Unpaid leave lengthens a step's wait by exactly the days in it that the policy doesn't count, however the records overlap. That's never more than the days away.
 7. The shift named for a step is the one that completed its hours, and the hours still needed are exact. So are the end of the next wait and the day that the next raise is due.
-8. A promotion reaches only the steps below the first whose qualification the worker lacks that day. It lands on its agreed step, or with none on the lowest that gives the policy's increase. If it can reach no such step, it lands on the highest. It pays that step's rate, or the old rate if that's more.
-9. Prior service is credited in full before the role starts, spread evenly over its months.
+8. A promotion aims for its agreed step. With none, it aims for the lowest step that gives the policy's increase, or the top if no step does. It lands there, unless the worker lacks a qualification that day for that step or a lower one, and then it lands just below the first such step. It pays that step's rate, or the old rate if that's more.
+9. Prior service is credited before the role starts, with all its minutes spread evenly over its months. Without carry-over, [some may then be dropped](#two-limits).
 10. Every role that has started is reported, with each grade that it has been in.
 11. No shift in the records is longer than 1,440 minutes, even one after the report's day.
-12. The next raise is ruled out just when the role's next promotion or its last day comes before the wait ends, or is the report's own day. The report names the promotion if there is one, and otherwise the last day. A raise that's ruled out is never shown as due.
+12. The next raise is ruled out ("won't come") in just two cases: the role ends or is promoted before the wait is over, or it ends on the report's day. The report names the promotion if there is one, and otherwise the last day. Such a raise is never shown as due.
 13. Every agreed step in the records is one that its grade has, even for a promotion after the report's day.
 
-In case those are stated wrongly, [safeguards.stet](src/pay/safeguards.stet) proves some plainer things too. No step is dated outside its role or after the report's day. No raise is paid until the whole months since the role started and those that were recognized add up to its wait. Nobody is on or above a step whose qualification they lack that day, unless their role started there or higher. A promotion never passes its agreed step, and only a lacking qualification keeps it below. A shift that's named for a step is in the records, was worked before it, and is the role's own unless hours are shared.
+In case those are stated wrongly, [safeguards.stet](src/pay/safeguards.stet) proves some plainer safeguards too:
 
-[wage_review.stet](src/pay/wage_review.stet) proves rule 13 in NOTES.md. Take two reports for one worker and day, under policies whose grades have the same steps and qualifications. They give a promotion with an agreed step the same step, however the rates and `promotion_increase` differ.
+- No step is dated outside its role or after the report's day.
+- A raise that takes 6 months, say, is never paid with less than 6 months in the role, counting prior service. This safeguard doesn't add up the waits of several steps.
+- Nobody is on or above a step whose qualification they lack that day, unless their role started there or higher.
+- A promotion never passes its agreed step, and only a lacking qualification keeps it below.
+- A shift that's named for a step is in the records, was worked before it, and is the role's own unless hours are shared.
+
+[wage_review.stet](src/pay/wage_review.stet) proves that a promotion with an agreed step lands on the same step when the rates or `promotion_increase` change, as long as the grades keep their steps and qualifications.
 
 ### Rosters and forecasts
 [roster_rules.stet](src/pay/roster_rules.stet) and [forecast_rules.stet](src/pay/forecast_rules.stet) state these exactly.
@@ -131,13 +137,15 @@ In case those are stated wrongly, [safeguards.stet](src/pay/safeguards.stet) pro
 - A roster never earns real pay. Two reports whose records differ only in the roster are the same, and no report names a roster.
 - No report or forecast is given while a roster has a bad line. A forecast is refused for its dates just when it doesn't end 1 to 3,660 days after the report's day.
 - A line gives one shift on each of its days after the report's, up to the forecast's last, with its own role, minutes and grade. It skips just the days outside the role, on leave from it, or with a recorded shift in it.
-- A worker's forecast is drawn from a report for its last day that keeps the numbered rules above, with those shifts listed after the recorded ones, line by line. It has just the steps in it that are still to come, in order of date, and just the roles whose wait is over with no raise due or ruled out.
+- For records that a report accepts, a forecast follows the numbered rules above, as if those shifts were worked after each day's recorded ones. It lists just the steps that come after the report's day and by its own last day, in order of date. It holds back just the roles whose wait is over by then, with no raise due or ruled out.
 - The safeguards hold for each forecast step too, with the forecast's last day in place of the report's. A rostered shift that's named for a step is on one of the worker's lines, comes after the report's day and before the step, and isn't on a day that should be skipped.
 
 ### Where the proofs stop
 - They say nothing about a replay or a forecast that refuses the records or panics. That valid records are accepted is only tested, and the program isn't proved free of panics.
+- That a forecast refuses the same records as a report is only tested, apart from a roster's bad lines.
+- Number 3 doesn't compare one report with another. When the policy's rates change, a past promotion with no `step` is placed again, so even a wage rise can lower the worker's step and their rate.
 - Number 6 is about one step's wait. It says nothing about how far [later steps move](#two-limits).
-- A raise that's ruled out is proved to be incomplete on each day that's left, whatever the shifts and qualifications, if the current step keeps its date. That a later replay with further records keeps that date, and so never grants the raise, is only tested.
+- When a report says that a raise won't come, it's proved that no shift or qualification could complete it in time, if the current step keeps its date. That later reports keep that date, and so never grant the raise, is only tested.
 - A forecast is proved to follow a report's rules. That it agrees with the reports made before and after it, which is rules 10 and 11 in NOTES.md, is only tested.
 - They begin with a `Policy` and a `Worker`, and end with the statuses or the forecast. Reading JSON, the command and its output are outside them.
 
@@ -145,7 +153,7 @@ In case those are stated wrongly, [safeguards.stet](src/pay/safeguards.stet) pro
 - **Whole replays** are compared with a separate model that goes day by day, which also shows that valid records are accepted. It runs thousands of short careers whose events often share a day, and hundreds of up to 13 years, with weekly rosters, steps of about 12 months and 1,000 hours, and up to 15 years of prior service. A third of their promotions have an agreed step.
 - **Raises that won't come** are tried on thousands of careers, in which the worker then gets ample shifts and every qualification. A later replay has the raise just when it wasn't ruled out.
 - **Forecasts** are compared with that model on thousands of short careers, and on forty of 3,660 days. On a thousand, the worker then works what's booked and rostered, and each day's report grants just the steps that were forecast. On thousands, a raise that's due is forecast on its day, and one that won't come isn't forecast.
-- **Prior service** takes exactly its months off the waits, for every start in two years. Only the safeguard above, that no raise is paid too soon, is proved from the records alone.
+- **Prior service** takes exactly its months off the waits, over several steps. That's tried for every starting day in two years.
 - **Examples** cover reading the files, refusing bad input, the largest and smallest dates and amounts, and the command's text, JSON and exit codes.
 - **Size.** A million shifts take about a second and 300 MB. The time to replay a worker grows with their roles times their shifts, which shows only with hundreds of roles. A year's forecast for 2,000 workers with those shifts takes about a second too. One of 3,660 days takes 3 seconds if each is rostered every day.
 
