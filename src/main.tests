@@ -704,3 +704,25 @@ test "an agreed step stops below a qualification that she lacks, which is named"
       == "Step 2 at 37.35 needs 30h 00m more, and Diploma. Its wait ends on 2026-03-01."
   })
 }
+
+// These have mistakes in the records.
+
+fn refuses(errors: [Str]) -> CommandResult {
+  CommandResult { exit_code: 1, stderr: errors.map(error => "paysteps: {error}\n").join("") }
+}
+
+fn with_one_shift(id: Str, minutes: Int) -> Text {
+  kim(lists: [shifts(minutes, ["2025-01-10"])]).replace("kim", id)
+}
+
+test "a worker who's listed twice doesn't hide another who is refused" with scenarios {
+  first_half = kim(lists: [two_shifts()])
+  second_half =
+    kim(lists: [shifts(456, ["2025-01-12", "2025-01-13"]).replace("s1", "s3").replace("s2", "s4")])
+  with_workers(demo_policy, [first_half, second_half, with_one_shift("max", 1441)], () => {
+    expect run_command("policy kim --on 2025-09-30") == refuses([
+      "kim: two workers have this id",
+      `max: shift "s1" is longer than the limit of 1440 minutes`,
+    ])
+  })
+}

@@ -1,0 +1,17 @@
+fn refusal(file: Str) -> Text {
+  _ = read_workers(file) catch e { return "{e}" }
+  "accepted"
+}
+
+test "a worker who's listed twice is refused, and named" {
+  file = `
+    [{"id": "kim", "roles": [{"name": "Day", "grade": "Support Worker", "starts": "2025-01-06"}],
+      "shifts": [{"id": "s1", "role": "Day", "date": "2025-01-10", "minutes": 456},
+                 {"id": "s2", "role": "Day", "date": "2025-01-11", "minutes": 456}]},
+     {"id": "kim", "roles": [{"name": "Day", "grade": "Support Worker", "starts": "2025-01-06"}],
+      "shifts": [{"id": "s3", "role": "Day", "date": "2025-01-12", "minutes": 456},
+                 {"id": "s4", "role": "Day", "date": "2025-01-13", "minutes": 456}]}]
+    `
+
+  expect refusal(file) == "kim: two workers have this id"
+}
