@@ -60,4 +60,15 @@ pub data RosterLine {
 }
 
 // A misspelled field is refused, since skipping it could change a worker's pay.
-pub fn read_workers(source: [u8]) -> List<Worker> { json.decode_strict<List<Worker>>(source) }
+pub fn read_workers(source: [u8]) -> List<Worker> {
+  // Nobody's hours are split between two records.
+  claim if succeeds { have_distinct_ids(result) }
+
+  json.decode_strict<List<Worker>>(source)
+}
+
+spec fn have_distinct_ids(workers: [Worker]) -> Bool {
+  every at, worker in workers {
+    every earlier in 0..at { workers[earlier].id != worker.id }
+  }
+}
