@@ -102,6 +102,8 @@ fn print_steps(rules: Policy, worker: Worker, on: time.Date) {
 }
 ```
 
+`read_workers` refuses a file that lists a worker twice, with a `RefusedWorker` that names the id. **If you build workers yourself, or join several files, you must keep the ids distinct.** `replay` and `forecast` see one worker at a time and `combine` doesn't check, so two records for one person would split their hours.
+
 For one worker's forecast, `import ./pay/forecast { forecast }` and call `forecast(rules, worker, on, until)`. It refuses the same records, and fails with `OutOfRange` unless `until` is 1 to 3,660 days after `on`. `combine` joins several workers' forecasts in the command's order.
 
 ## What's proved

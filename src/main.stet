@@ -2,8 +2,10 @@
 
 import cli
 import io
+import json
 import system
 import time
+import ./pay/careers { Problem }
 import ./pay/forecast { combine, forecast, is_in_range }
 import ./pay/policy { Policy }
 import ./pay/records { Worker }
@@ -52,7 +54,7 @@ fn for_each_worker<T: Owned, E: Shown>(
   for worker in workers {
     // Two records for one person would split their hours.
     if ids.has(worker.id) {
-      refuse(worker.id, "two workers have this id")
+      refuse(worker.id, "{Problem.repeated_id}")
       continue
     }
 
@@ -89,8 +91,9 @@ fn run(options: Options) {
     fail Failure.refused
   }
 
+  // `read_workers` would stop at the first worker that it refuses, and hide the others.
   workers_json = read(options.workers)
-  workers = records.read_workers(workers_json) catch e {
+  workers = json.decode_strict<List<Worker>>(workers_json) catch e {
     refuse(options.workers.text(), "{e}")
     fail Failure.refused
   }

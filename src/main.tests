@@ -1,4 +1,3 @@
-import json
 import server/scenarios { CommandResult, run_command }
 
 const policy_file = `
@@ -37,6 +36,7 @@ fn with_files(scene: fn()) {
     ("forged", ann_file.replace("s1", "s1\\n  2025-07-01  A step 3")),
     ("mistakes", mistakes_file),
     ("negative", ann_file.replace("500", "-5")),
+    ("misspelled", ann_file.replace("shifts", "shfits")),
     ("nobody", "[]"),
   ]
 
@@ -136,6 +136,8 @@ test "a bad file or option is named" with scenarios {
   with_files(() => {
     negative = run_command("policy negative --on 2025-07-01")
     expect negative.exit_code == 1 and negative.stderr.contains("[0].shifts[0].minutes")
+    misspelled = run_command("policy misspelled --on 2025-07-01")
+    expect misspelled.exit_code == 1 and misspelled.stderr.contains("shfits")
     swapped = run_command("ann policy --on 2025-07-01")
     expect swapped.exit_code == 1 and swapped.stderr.starts_with("paysteps: ann: ")
     missing = run_command("policy lost --on 2025-07-01")

@@ -48,6 +48,7 @@ pub data Work {
 pub const max_shift_minutes = 1440
 
 pub type Problem =
+  | repeated_id
   | repeated_role(role: Text)
   | repeated_shift(shift_id: Text)
   | unknown_role(role: Text)
@@ -66,6 +67,7 @@ pub type Problem =
 pub Problem is Shown {
   fn text(self) -> Text {
     match self {
+      :repeated_id => "two workers have this id"
       :repeated_role(role) => "two roles are named \"{role}\""
       :repeated_shift(id) => "two shifts have the id \"{id}\""
       :unknown_role(role) => "no role is named \"{role}\""

@@ -2,6 +2,7 @@
 
 import json { Json }
 import time
+import ./careers { Problem }
 import ./policy { Name, Step }
 
 pub data Worker {
@@ -59,12 +60,26 @@ pub data RosterLine {
   grade: Name? = none,  // the grade that it's worked at, for higher duties
 }
 
-// A misspelled field is refused, since skipping it could change a worker's pay.
+pub data RefusedWorker { id: Text, problem: Problem }
+
+pub RefusedWorker is Shown {
+  fn text(self) -> Text { "{@id}: {@problem}" }
+}
+
+// Fails with a json.Error, or with RefusedWorker for the first id that's repeated. A misspelled
+// field is refused, since skipping it could change a worker's pay.
 pub fn read_workers(source: [u8]) -> List<Worker> {
   // Nobody's hours are split between two records.
   claim if succeeds { have_distinct_ids(result) }
 
-  json.decode_strict<List<Worker>>(source)
+  workers = json.decode_strict<List<Worker>>(source)
+  var ids = Set<Text>()
+  for worker in workers {
+    if ids.has(worker.id) { fail RefusedWorker { id: worker.id, problem: :repeated_id } }
+    ids.add(worker.id)
+  }
+
+  workers
 }
 
 spec fn have_distinct_ids(workers: [Worker]) -> Bool {

@@ -15,3 +15,13 @@ test "a worker who's listed twice is refused, and named" {
 
   expect refusal(file) == "kim: two workers have this id"
 }
+
+test "workers with their own ids are read in order" {
+  file = `[{"id": "kim", "roles": []}, {"id": "Kim", "roles": []}, {"id": "ann", "roles": []}]`
+  expect read_workers(file).map(worker => worker.id) == ["kim", "Kim", "ann"]
+  expect refusal(file.replace("ann", "kim")) == "kim: two workers have this id"
+}
+
+test "a misspelled field is refused" {
+  expect refusal(`[{"id": "kim", "roles": [], "shfits": []}]`).contains("shfits")
+}
