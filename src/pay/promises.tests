@@ -1,9 +1,11 @@
-// Checks rules 10 to 12 in NOTES.md, by comparing a forecast with the reports before and after it.
+// Checks rules 10 to 12 and 15 in NOTES.md, by comparing a forecast with the reports around it.
 
+import time { Date }
 import ./forecast { ExpectedStep, forecast }
 import ./model { ForecastCase, as_forecast, days_after, random_forecast_case, with_roster_worked }
-import ./records { Worker }
+import ./records { Role, Worker }
 import ./replay { replay }
+import ./status { CutoffKind }
 
 // Payroll runs a report each day, with just the shifts that have been worked by then.
 fn live_through(seed: u64) {
@@ -72,4 +74,56 @@ test "the same, on a fixed set that has both" {
 test "a report is the same with a roster as without" (seed: u64) {
   ForecastCase { rules, worker, until, .. } = random_forecast_case(seed)
   expect replay(rules, worker, until) == replay(rules, Worker { ..worker, roster: [] }, until)
+}
+
+// Each day on which the role leaves its grade, with the role as it would be if it stayed.
+fn departures(role: Role) -> List<(CutoffKind, Date, Role)> {
+  endless = Role { ..role, ends: none }
+  var all = role.promotions.map(promotion => {
+    earlier = role.promotions.filter(other => other.date < promotion.date)
+    (CutoffKind.promotion, promotion.date, Role { ..endless, promotions: earlier })
+  })
+
+  if role.ends is some(last_day) { all.push((:role_end, last_day, endless)) }
+  all
+}
+
+// What she lacks on leaving is what that day's report would say, if she stayed and didn't work that
+// day. Returns what cut off each raise whose wait was over.
+fn check_departures(seed: u64) -> List<CutoffKind> {
+  ForecastCase { rules, worker, on, until } = random_forecast_case(seed)
+  held_back = forecast(rules, worker, on, until).held_back
+  worked = with_roster_worked(worker, on, until)
+  var kinds = List<CutoffKind>()
+  for at, role in worker.roles {
+    for (kind, day, staying) in departures(role) {
+      if not on < day <= until { continue }
+
+      var stayed = Worker { ..worked, shifts: worked.shifts.filter(shift => shift.date < day) }
+      stayed.roles[at] = staying
+      report = replay(rules, stayed, day)
+      status = report.first_where(status => status.role == role.name) else panic("it has started")
+      next = status.next else continue
+      if next.wait_ends is some(end) and end <= day {
+        expect held_back.any(held => {
+          held.role == role.name and held.grade == status.current.grade and held.next == next
+        })
+
+        kinds.push(kind)
+      }
+    }
+  }
+
+  kinds
+}
+
+test "a worker who'll leave a grade short of a raise is told what she lacks" (seed: u64) {
+  _ = check_departures(seed)
+}
+
+test "the same, on a fixed set that has both ways to leave" {
+  set_time_limit(120s)
+  var kinds = List<CutoffKind>()
+  for seed in 0..5000 { kinds.append(check_departures(u64(seed))) }
+  for kind in CutoffKind.all { expect kinds.count(other => other == kind) > 100 }
 }
