@@ -79,4 +79,7 @@ Rosters
 Forecasts
 - A forecast ends 1 to 3,660 days after the report's day. It assumes that every later record happens, and that the roster is worked.
 - It lists each start, raise and promotion after the report's day, up to and including its last day. They're in order of date, then of the workers and their roles as listed, then of a role's history.
-- A role is held back if its report for the last day would, on those assumptions, say "Its wait is over." So one whose raise is due or won't come isn't.
+- A role is held back if its report for the last day would, on those assumptions, say that it needs something and "Its wait is over." So one whose raise is due isn't, and nor is one that needs nothing.
+- It's also held back at each promotion or last day within the forecast, if it then misses a raise whose wait ends on or before that day. The need counts shifts before that day, and qualifications up to and including it.
+- Where a promotion and the last day cut off the same raise, only the promotion is named. A role that's promoted on its last day can miss a second raise, if the new grade has one with no wait.
+- Those held back are in the order of the workers and their roles, and a role's earliest comes first.

@@ -41,7 +41,14 @@ Held back: amara, Day program: Support Worker step 3 at 35.50 needs Certificate 
 
 It assumes that the shifts, qualifications, leave, promotions and roles dated after `--on` all happen, and that each roster is worked. It lists every start, raise and promotion after `--on`, up to and including `--until`, or else says `No step is expected by 2026-02-28.` Then come the roles that are held back, whose report for that day would say "Its wait is over." Those are the workers to offer shifts or training.
 
-With `--json` it prints `{"expected": […], "held_back": […]}`, with the fields in [forecast.stet](src/pay/forecast.stet). A step that a rostered shift earns has an `earned_by` such as `{"kind": "roster", "role": "Day program", "date": "2025-09-15"}`, which names the role that works the shift.
+A role is also held back at each promotion or last day within the forecast, if it then misses a raise whose wait is over. The need counts shifts before that day, and qualifications up to and including it. So a role can be listed more than once, earliest first:
+
+```text
+Held back: kim, Day: Support Worker step 2 at 34.45 needs 7h 12m more. The role is promoted on 2025-09-01.
+Held back: kim, Day: Team Leader step 2 at 37.35 needs 30h 00m more. The role ends on 2026-03-31.
+```
+
+With `--json` it prints `{"expected": […], "held_back": […]}`, with the fields in [forecast.stet](src/pay/forecast.stet). A step that a rostered shift earns has an `earned_by` such as `{"kind": "roster", "role": "Day program", "date": "2025-09-15"}`, which names the role that works the shift. A role that's held back at a promotion or its last day has a `cutoff`, shaped like `ruled_out_by`, and its `next` has no `due` or `ruled_out_by`.
 
 ### The policy
 See [demo/policy.json](demo/policy.json). All of these fields are required, and an unknown one is refused.

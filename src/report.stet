@@ -6,7 +6,7 @@ import time
 import unicode
 import ./pay/forecast { Forecast }
 import ./pay/policy { Rate, Step }
-import ./pay/status { NextStep, PayStep, RoleStatus }
+import ./pay/status { Cutoff, NextStep, PayStep, RoleStatus }
 
 pub data WorkerStatus { worker: Text, roles: List<RoleStatus> }
 
@@ -37,7 +37,8 @@ pub fn forecast_as_text(forecast: Forecast, until: time.Date) -> Text {
 
   for held in forecast.held_back {
     heading = role_on_step(held.worker, held.role, held.grade, held.next.step, held.next.rate)
-    text.add(line("Held back: {heading} {describe_need(held.next)}."))
+    ending = if held.cutoff is some(cutoff) { " The role {describe_cutoff(cutoff)}." } else { "" }
+    text.add(line("Held back: {heading} {describe_need(held.next)}.{ending}"))
   }
 
   text
@@ -87,12 +88,7 @@ fn describe_next(next: NextStep, on: time.Date) -> Text {
   step = "Step {next.step} at {money(next.rate)}"
   if next.due is some(due) { return "{step} is due on {due}." }
   if next.ruled_out_by is some(cutoff) {
-    happens = match cutoff.kind {
-      :role_end => "ends"
-      :promotion => "is promoted"
-    }
-
-    return "{step} won't come: the role {happens} on {cutoff.date}."
+    return "{step} won't come: the role {describe_cutoff(cutoff)}."
   }
 
   wait = match next.wait_ends {
@@ -102,6 +98,13 @@ fn describe_next(next: NextStep, on: time.Date) -> Text {
   }
 
   "{step} {describe_need(next)}. {wait}"
+}
+
+fn describe_cutoff(cutoff: Cutoff) -> Text {
+  match cutoff.kind {
+    :role_end => "ends on {cutoff.date}"
+    :promotion => "is promoted on {cutoff.date}"
+  }
 }
 
 fn describe_need(next: NextStep) -> Text {

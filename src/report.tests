@@ -36,10 +36,10 @@ test "a name can't add a line to the report" {
   expect text == "a\u{FFFD}b: no role has started\n"
 }
 
-test "the roles that are held back are those whose report will say that the wait is over" {
+test "the roles held back with no cutoff are those whose report will say that the wait is over" {
   ForecastCase { rules, worker, on, until } = random_forecast_case(u64(each(0..1000)))
   overdue = replay(rules, with_roster_worked(worker, on, until), until)
     .filter(role => role_section(worker.id, role, until).ends_with("Its wait is over.\n"))
-  expect forecast(rules, worker, on, until).held_back.map(held => held.role)
-    == overdue.map(role => role.role)
+  held_back = forecast(rules, worker, on, until).held_back.filter(held => held.cutoff is none)
+  expect held_back.map(held => held.role) == overdue.map(role => role.role)
 }

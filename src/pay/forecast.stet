@@ -6,28 +6,29 @@ import time { epoch_day }
 import ./career_rules { is_career_of, jobs_have_no_gaps }
 import ./careers { Career }
 import ./forecast_rules {
-  are_held_back, coming_steps, has_worked_roster, is_by_date, is_forecast_of,
+  coming_steps, has_worked_roster, held_back_items, is_by_date, is_forecast_of,
 }
 import ./policy { Policy }
 import ./records { Worker }
 import ./replay { replay_career }
 import ./roster { check_roster, rostered_work }
 import ./roster_rules { is_valid_line }
+import ./rules { Outcome }
 import ./safeguards { forecast_does_no_harm, forecasts_do_no_harm }
-import ./status { NextStep, PayStep, RoleStatus }
+import ./status { Cutoff, NextStep, PayStep }
 
 pub data Forecast {
   expected: List<ExpectedStep>,  // in order of date, then of the roles, then of a role's history
-  held_back: List<HeldBack>,     // in the order of the roles
+  held_back: List<HeldBack>,     // in the order of the roles, and a role's earliest first
 }
 
 pub Forecast is Json
 
 pub data ExpectedStep { worker: Text, role: Text, pay: PayStep }
 
-// A role whose wait is over by the forecast's last day, but which still lacks hours or a
-// qualification.
-pub data HeldBack { worker: Text, role: Text, grade: Text, next: NextStep }
+// A role whose wait is over, but which still lacks hours or a qualification. That's as it leaves
+// the grade at `cutoff`, or with none, at the end of the forecast's last day.
+pub data HeldBack { worker: Text, role: Text, grade: Text, next: NextStep, cutoff: Cutoff? = none }
 
 const max_days = 3660
 
@@ -44,7 +45,7 @@ pub fn is_in_range(on: time.Date, until: time.Date) -> Bool {
 }
 
 // Returns the steps after the day `on`, up to and including `until`, and the roles that are held
-// back then. Fails with OutOfRange, or with a careers.Problem as `replay` does.
+// back in that time. Fails with OutOfRange, or with a careers.Problem as `replay` does.
 pub fn forecast(policy: Policy, worker: Worker, on: time.Date, until: time.Date) -> Forecast
     uses nothing {
   claim (fails OutOfRange) == not 1 <= epoch_day(until) - epoch_day(on) <= 3660
@@ -78,14 +79,14 @@ pub fn forecast(policy: Policy, worker: Worker, on: time.Date, until: time.Date)
   // Shifts on one day count in the order that they're listed, so the recorded ones go first.
   spec recorded = career
   career.work.append(rostered_work(career, patterns, on.day_number(), last_day))
-  statuses = replay_career(policy, career, last_day)
+  outcomes = replay_career(policy, career, last_day)
   outlook = Forecast {
-    expected: steps_after(worker.id, statuses, on),
-    held_back: held_back(worker.id, statuses, until),
+    expected: steps_after(worker.id, outcomes, on),
+    held_back: outcomes.flat_map(outcome => held_back(worker.id, outcome, on, until)),
   }
 
   proof forecasts_do_no_harm(
-    policy, worker, recorded, career, on, until, last_day, statuses, outlook,
+    policy, worker, recorded, career, on, until, last_day, outcomes, outlook,
   )
   outlook
 }
@@ -100,28 +101,36 @@ pub fn combine(forecasts: [Forecast]) -> Forecast {
   }
 }
 
-fn steps_after(worker: Text, statuses: [RoleStatus], on: time.Date) -> List<ExpectedStep> {
-  claim is_by_date(result, coming_steps(worker, statuses, on))
+fn steps_after(worker: Text, outcomes: [Outcome], on: time.Date) -> List<ExpectedStep> {
+  claim is_by_date(result, coming_steps(worker, outcomes, on))
 
-  steps = statuses.flat_map(status => {
-    status.history
+  steps = outcomes.flat_map(outcome => {
+    outcome.status.history
       .filter(pay => pay.from > on)
-      .map(pay => ExpectedStep { worker, role: status.role, pay })
+      .map(pay => ExpectedStep { worker, role: outcome.status.role, pay })
   })
 
   steps.sorted_by(step => step.pay.from)
 }
 
-fn held_back(worker: Text, statuses: [RoleStatus], until: time.Date) -> List<HeldBack> {
-  claim are_held_back(worker, statuses, until, result)
+fn held_back(worker: Text, outcome: Outcome, on: time.Date, until: time.Date) -> List<HeldBack> {
+  claim result == held_back_items(worker, outcome, on, until)
 
-  var held = List<HeldBack>()
-  for status in statuses {
-    next = status.next else continue
-    is_open = next.due is none and next.ruled_out_by is none
-    if is_open and next.wait_ends is some(end) and end <= until {
-      held.push(HeldBack { worker, role: status.role, grade: status.current.grade, next })
-    }
+  status = outcome.status
+  role = status.role
+  var held = outcome.missed.filter(missed => missed.cutoff.date > on).map(missed => HeldBack {
+    worker,
+    role,
+    grade: missed.grade,
+    next: missed.next,
+    cutoff: missed.cutoff,
+  })
+
+  next = status.next else return held
+  is_lacking = next.minutes_needed > 0 or next.missing_qualification is not none
+  is_open = next.due is none and next.ruled_out_by is none
+  if is_lacking and is_open and next.wait_ends is some(end) and end <= until {
+    held.push(HeldBack { worker, role, grade: status.current.grade, next })
   }
 
   held

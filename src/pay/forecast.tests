@@ -114,3 +114,29 @@ test "a roster can begin and end with the calendar" {
   never_again = forecast(sample_policy(), ann, date("9999-12-25"), date("9999-12-31"))
   expect never_again.held_back[0].next.minutes_counted == 0
 }
+
+test "a promotion on a role's last day can cut off one raise, and the role's end another" {
+  var rules = sample_policy()
+  rules.grades[1].raises[0].months = 0
+  last_day = "2025-03-10"
+  ann = worker([
+    Role { ..role("day"), ends: date(last_day), promotions: [promotion("B", last_day)] },
+    role("night"),
+  ])
+
+  lines = march(ann, rules).held_back.map(held => {
+    "{held.role} {held.grade}{held.next.step} {held.cutoff?.kind.name else "open"}"
+  })
+
+  expect lines == ["day A2 promotion", "day B2 role_end", "night A2 open"]
+}
+
+test "a role can end on the calendar's first day, and be held back on its last" {
+  first_day = Role { ..role("day", starts: "0000-01-01"), ends: date("0000-01-01") }
+  expect march(worker([first_day])).held_back.is_empty()
+
+  ann = Worker { ..worker([Role { ..role("day"), ends: date("9999-12-31") }]), roster: [daily()] }
+  [held] = forecast(sample_policy(), ann, date("9999-12-26"), date("9999-12-31")).held_back
+    else panic("she's held back once")
+  expect held.next.minutes_needed == 20 * 60 and held.cutoff?.date == date("9999-12-31")
+}

@@ -2,7 +2,7 @@
 
 part of safeguards
 
-// `worked` is the career with the roster's shifts, and `report` is its report for `until`.
+// `worked` is the career with the roster's shifts, and `outcomes` are its own for `until`.
 pub proof fn forecasts_do_no_harm(
   policy: Policy,
   worker: Worker,
@@ -11,33 +11,35 @@ pub proof fn forecasts_do_no_harm(
   on: Date,
   until: Date,
   last_day: time.DayNumber,
-  report: [RoleStatus],
+  outcomes: [Outcome],
   forecast: Forecast,
 ) {
   require last_day == epoch_day(until), is_career_of(policy, worker, career)
   require has_worked_roster(policy, worker, career, on, until, worked)
-  require is_report_of(policy, worked, last_day, report)
-  require is_by_date(forecast.expected, coming_steps(worker.id, report, on))
-  require are_held_back(worker.id, report, until, forecast.held_back)
+  require are_outcomes_of(policy, worked, last_day, outcomes)
+  require is_by_date(forecast.expected, coming_steps(worker.id, outcomes, on))
+  require are_held_back(worker.id, outcomes, on, until, forecast.held_back)
   claim forecast_does_no_harm(policy, worker, on, until, forecast)
 
   roster_is_grounded(policy, worker, career, worked, on, until)
   started = started_jobs(worked.jobs, worked.jobs.size, last_day)
-  prove every at, status in report {
+  prove every at, outcome in outcomes {
+    status = outcome.status
     any role in worker.roles {
       role.name == status.role
         and are_sound(policy, worker, role, on, until, status.history)
         and (status.next is not some(next) or is_honest(role, until, next))
     }
   } by {
-    status_is_sound(policy, worker, worked, started[at], on, until, last_day, status)
+    status_is_sound(policy, worker, worked, started[at], on, until, last_day, outcome.status)
   }
 
   prove every step in forecast.expected {
-    step.pay.from > on
-      and any status in report { status.role == step.role and status.history.has(step.pay) }
+    step.pay.from > on and any outcome in outcomes {
+      outcome.status.role == step.role and outcome.status.history.has(step.pay)
+    }
   } by {
-    prove coming_steps(worker.id, report, on).has(step)
+    prove coming_steps(worker.id, outcomes, on).has(step)
   }
 }
 

@@ -7,10 +7,10 @@ import ./policy { Policy }
 import ./records { Worker }
 import ./roster { Pattern }
 import ./roster_rules { are_patterns_of, is_roster_work }
-import ./rules { is_report_of }
-import ./status { RoleStatus }
+import ./rules { Outcome, are_outcomes_of }
+import ./status { NextStep }
 
-// Whether it's drawn from the true report for `until`, on the career with the roster's shifts
+// Whether it's drawn from the true outcomes for `until`, on the career with the roster's shifts
 // listed after its own.
 pub spec fn is_forecast_of(
   policy: Policy,
@@ -21,10 +21,10 @@ pub spec fn is_forecast_of(
   forecast: Forecast,
 ) -> Bool {
   any worked: Career {
-    has_worked_roster(policy, worker, career, on, until, worked) and any report: List<RoleStatus> {
-      is_report_of(policy, worked, until.day_number(), report)
-        and is_by_date(forecast.expected, coming_steps(worker.id, report, on))
-        and are_held_back(worker.id, report, until, forecast.held_back)
+    has_worked_roster(policy, worker, career, on, until, worked) and any outcomes: List<Outcome> {
+      are_outcomes_of(policy, worked, until.day_number(), outcomes)
+        and is_by_date(forecast.expected, coming_steps(worker.id, outcomes, on))
+        and are_held_back(worker.id, outcomes, on, until, forecast.held_back)
     }
   }
 }
@@ -54,12 +54,12 @@ pub spec fn has_worked_roster(
     }
 }
 
-// The report's steps after `on`, in the order of its roles and their histories.
-pub spec fn coming_steps(worker: Text, report: [RoleStatus], on: Date) -> [ExpectedStep] {
-  report.flat_map(status => {
-    status.history
+// The steps after `on`, in the order of the roles and their histories.
+pub spec fn coming_steps(worker: Text, outcomes: [Outcome], on: Date) -> [ExpectedStep] {
+  outcomes.flat_map(outcome => {
+    outcome.status.history
       .filter(pay => pay.from > on)
-      .map(pay => ExpectedStep { worker, role: status.role, pay })
+      .map(pay => ExpectedStep { worker, role: outcome.status.role, pay })
   })
 }
 
@@ -71,22 +71,35 @@ pub spec fn is_by_date(steps: [ExpectedStep], given: [ExpectedStep]) -> Bool {
 
 pub spec fn are_held_back(
   worker: Text,
-  report: [RoleStatus],
+  outcomes: [Outcome],
+  on: Date,
   until: Date,
   held_back: [HeldBack],
 ) -> Bool {
-  overdue = report.filter(status => is_wait_over(status, until))
-  held_back.size == overdue.size and every at, held in held_back {
-    held.worker == worker
-      and held.role == overdue[at].role
-      and held.grade == overdue[at].current.grade
-      and held.next == overdue[at].next
+  held_back == outcomes.flat_map(outcome => held_back_items(worker, outcome, on, until))
+}
+
+// Each raise that the role misses after `on`, and then one that's overdue at the end of `until`.
+pub spec fn held_back_items(worker: Text, outcome: Outcome, on: Date, until: Date) -> [HeldBack] {
+  role = outcome.status.role
+  cut_off = outcome.missed.filter(missed => missed.cutoff.date > on).map(missed => HeldBack {
+    worker,
+    role,
+    grade: missed.grade,
+    next: missed.next,
+    cutoff: missed.cutoff,
+  })
+
+  if outcome.status.next is some(next) and is_overdue(next, until) {
+    cut_off + [HeldBack { worker, role, grade: outcome.status.current.grade, next }]
+  } else {
+    cut_off
   }
 }
 
-// Whether a report for `day` says "Its wait is over."
-pub spec fn is_wait_over(status: RoleStatus, day: Date) -> Bool {
-  status.next is some(next)
+// Whether a report for `day` says that it needs something, and then "Its wait is over."
+spec fn is_overdue(next: NextStep, day: Date) -> Bool {
+  (next.minutes_needed > 0 or next.missing_qualification is not none)
     and next.due is none
     and next.ruled_out_by is none
     and next.wait_ends is some(end)

@@ -10,7 +10,7 @@ import ./policy { Grade, HigherDutiesRule, LeaveRule, Policy, Raise, Rate }
 import ./records { Leave, PriorService, Promotion, Qualification, Role, RosterLine, Shift, Worker }
 import ./replay { replay }
 import ./status {
-  Cutoff, EarningShift, NextStep, PayStep, Reason, RoleStatus, RosteredShift, Source,
+  Cutoff, CutoffKind, EarningShift, NextStep, PayStep, Reason, RoleStatus, RosteredShift, Source,
 }
 
 pub fn days_after(from: Date, days: Int) -> Date {
@@ -33,6 +33,7 @@ data Clerk {
   slips: List<Slip> = [],             // the minutes toward the next step, oldest first
   set_aside: List<(Int, Slip)> = [],  // higher duties, with their grade
   history: List<PayStep> = [],
+  cut_off: List<HeldBack> = [],  // the raises that were overdue when the role left a grade
 }
 
 fn grade_named(rules: Policy, name: Str) -> Int {
@@ -198,7 +199,26 @@ fn Clerk.next_step(self, today: Date) -> NextStep? {
   }
 }
 
-fn clerks_status(rules: Policy, worker: Worker, role: Role, on: Date) -> RoleStatus {
+// The clerk does this after the day's raises, and before filing its shifts.
+fn Clerk.leave_grade(edit self, today: Date, kind: CutoffKind) {
+  next = @next_step(today) else return
+  if today < @wait_ends { return }
+  @cut_off.push(HeldBack {
+    worker: @worker.id,
+    role: @role.name,
+    grade: @rules.grades[@grade].name,
+    next: NextStep { ..next, ruled_out_by: none },
+    cutoff: Cutoff { kind, date: today },
+  })
+}
+
+// Returns the role's status, and the raises that were cut off.
+fn clerks_status(
+  rules: Policy,
+  worker: Worker,
+  role: Role,
+  on: Date,
+) -> (RoleStatus, List<HeldBack>) {
   prior = role.prior_service else PriorService { months: 0, minutes: 0 }
   began = months_after(role.starts, -Int(prior.months))
   grade = grade_named(rules, role.grade)
@@ -223,26 +243,34 @@ fn clerks_status(rules: Policy, worker: Worker, role: Role, on: Date) -> RoleSta
     clerk.grant_raises(today)
     for promotion in role.promotions {
       if promotion.date != today { continue }
+      clerk.leave_grade(today, :promotion)
       clerk.promote(today, grade_named(rules, promotion.grade), promotion.step)
       clerk.grant_raises(today)
     }
 
+    if role.ends == today { clerk.leave_grade(today, :role_end) }
     if today >= role.starts and timesheets.get(today) is some(shifts) {
       for shift in shifts { clerk.file_shift(shift) }
     }
   }
 
-  RoleStatus {
+  status = RoleStatus {
     role: role.name,
     ended,
     current: clerk.history[clerk.history.size - 1],
     next: if ended is none { clerk.next_step(on) } else { none },
     history: clerk.history,
   }
+
+  (status, clerk.cut_off)
+}
+
+fn clerks_statuses(rules: Policy, worker: Worker, on: Date) -> List<(RoleStatus, List<HeldBack>)> {
+  worker.roles.filter(role => role.starts <= on).map(role => clerks_status(rules, worker, role, on))
 }
 
 pub fn clerks_report(rules: Policy, worker: Worker, on: Date) -> List<RoleStatus> {
-  worker.roles.filter(role => role.starts <= on).map(role => clerks_status(rules, worker, role, on))
+  clerks_statuses(rules, worker, on).map(((status, _)) => status)
 }
 
 // The records as they'll be if the roster is worked after `on`, up to and including `until`.
@@ -286,10 +314,10 @@ pub fn as_forecast(pay: PayStep) -> PayStep {
 }
 
 pub fn clerks_forecast(rules: Policy, worker: Worker, on: Date, until: Date) -> Forecast {
-  report = clerks_report(rules, with_roster_worked(worker, on, until), until)
+  report = clerks_statuses(rules, with_roster_worked(worker, on, until), until)
   var outlook = Forecast { expected: [], held_back: [] }
   for today in days_after(on, 1).through(until) {
-    for status in report {
+    for (status, _) in report {
       for pay in status.history {
         if pay.from != today { continue }
         outlook.expected.push(ExpectedStep {
@@ -301,7 +329,10 @@ pub fn clerks_forecast(rules: Policy, worker: Worker, on: Date, until: Date) -> 
     }
   }
 
-  for status in report {
+  for (status, cut_off) in report {
+    outlook.held_back.append(
+      cut_off.filter(held => held.cutoff is some(cutoff) and cutoff.date > on)
+    )
     next = status.next else continue
     is_lacking = next.minutes_needed > 0 or next.missing_qualification is not none
     if is_lacking and next.ruled_out_by is none and next.wait_ends is some(end) and end <= until {
@@ -510,4 +541,7 @@ test "the same, on a fixed set that has each kind of line" {
   held_back = forecasts.flat_map(outlook => outlook.held_back)
   expect held_back.count(held => held.next.minutes_needed > 0) > 100
   expect held_back.count(held => held.next.minutes_needed == 0) > 100
+  for kind in CutoffKind.all {
+    expect held_back.count(held => held.cutoff?.kind == kind) > 100
+  }
 }

@@ -12,14 +12,15 @@ import ./records { RosterLine, Worker }
 import ./roster { check_roster }
 import ./roster_rules { is_valid_line }
 import ./rules {
-  Stint, are_reported, are_stints_of, is_next_step, is_report_of, is_ruled_out_rightly,
-  is_service_of, is_status_of, is_stint_of, started_jobs, sums_up,
+  MissedRaise, Outcome, Stint, are_outcomes_of, are_reported, are_stints_of, is_missed_raise,
+  is_next_step, is_outcome_of, is_report_of, is_ruled_out_rightly, is_service_of, is_stint_of,
+  started_jobs, sums_up,
 }
 import ./safeguards { does_no_harm, has_distinct_roles, reports_do_no_harm }
 import ./status {
   Cutoff, CutoffKind, EarningShift, NextStep, PayStep, Reason, RoleStatus, RosteredShift, Source,
 }
-import ./waiting { Pauses }
+import ./waiting { Day, Pauses }
 
 // Returns the status of each role that has started, at the end of the day `on`. Fails with a
 // careers.Problem if any of the records, even a later one, contradicts the others or the policy.
@@ -66,7 +67,7 @@ pub fn replay(policy: Policy, worker: Worker, on: time.Date) -> List<RoleStatus>
   // It's made from the career alone, which has no roster.
   claim if succeeds {
     Career(policy, worker) returns checked
-      and replay_career(policy, checked, on.day_number()) == result
+      and replay_career(policy, checked, on.day_number()).map(outcome => outcome.status) == result
   }
 
   // No report is given while a roster's line is bad.
@@ -77,7 +78,7 @@ pub fn replay(policy: Policy, worker: Worker, on: time.Date) -> List<RoleStatus>
   career = Career(policy, worker)
   _ = check_roster(policy, career.jobs, worker.roster)  // Only a forecast uses it.
   today = on.day_number()
-  statuses = replay_career(policy, career, today)
+  statuses = replay_career(policy, career, today).map(outcome => outcome.status)
   proof reports_do_no_harm(policy, worker, career, on, today, statuses)
   statuses
 }
@@ -95,44 +96,41 @@ pub proof fn reports_ignore_rosters(
   }
 }
 
-internal fn replay_career(
-  policy: Policy,
-  career: Career,
-  today: time.DayNumber,
-) -> List<RoleStatus> {
-  claim is_report_of(policy, career, today, result)
-  claim every role in result {
-    never_falls(role.history) and role.history.last() == role.current
+internal fn replay_career(policy: Policy, career: Career, today: time.DayNumber) -> List<Outcome> {
+  claim are_outcomes_of(policy, career, today, result)
+  claim every outcome in result {
+    never_falls(outcome.status.history) and outcome.status.history.last() == outcome.status.current
   }
 
-  var statuses = List<RoleStatus>()
+  var outcomes = List<Outcome>()
   for position, job in career.jobs {
-    // Each job so far that has started has its true status.
-    invariant statuses.size == started_jobs(career.jobs, position, today).size
-    invariant every at, status in statuses {
-      is_status_of(policy, career, started_jobs(career.jobs, position, today)[at], today, status)
+    // Each job so far that has started has its true outcome.
+    invariant outcomes.size == started_jobs(career.jobs, position, today).size
+    invariant every at, outcome in outcomes {
+      is_outcome_of(policy, career, started_jobs(career.jobs, position, today)[at], today, outcome)
     }
 
-    if job.days.first <= today { statuses.push(replay_job(policy, career, position, today)) }
+    if job.days.first <= today { outcomes.push(replay_job(policy, career, position, today)) }
   }
 
-  statuses
+  outcomes
 }
 
 spec fn never_falls(history: [PayStep]) -> Bool {
   every at in 1..history.size { history[at - 1].rate <= history[at].rate }
 }
 
-fn replay_job(policy: Policy, career: Career, position: Size, today: time.DayNumber) -> RoleStatus {
-  claim never_falls(result.history) and result.history.last() == result.current
-  claim is_status_of(policy, career, position, today, result)
+fn replay_job(policy: Policy, career: Career, position: Size, today: time.DayNumber) -> Outcome {
+  claim never_falls(result.status.history) and result.status.history.last() == result.status.current
+  claim is_outcome_of(policy, career, position, today, result)
 
   job = career.jobs[position]
-  var history = List<PayStep>(), next: NextStep? = none
+  var history = List<PayStep>(), next: NextStep? = none, missed = List<MissedRaise>()
   spec var stints: List<Stint> = []
   for at, posting in job.postings {
     invariant stints.size == at and are_stints_of(policy, career, position, today, stints)
     invariant history == stints.flat_map(stint => stint.steps)
+    invariant missed == stints.filter_map(stint => stint.missed)
     invariant if stints.last() is some(latest) {
       history.last() == latest.steps.last() and next == latest.next
     }
@@ -143,6 +141,7 @@ fn replay_job(policy: Policy, career: Career, position: Size, today: time.DayNum
     spec stints = stints + [stint]
     history.append(stint.steps)
     next = stint.next
+    if stint.missed is some(raise) { missed.push(raise) }
   }
 
   has_ended = job.days.last < today
@@ -154,10 +153,10 @@ fn replay_job(policy: Policy, career: Career, position: Size, today: time.DayNum
     history,
   }
 
-  // These are the stints that `is_status_of` says there are.
+  // These are the stints that `is_outcome_of` says there are.
   prove are_stints_of(policy, career, position, today, stints)
     and sums_up(job, stints, today, status)
-  status
+  Outcome { status, missed }
 }
 
 // `old_rate` is what the role paid before this posting, and is none for its first.
@@ -193,11 +192,17 @@ fn replay_posting(
   start = Standing { step: entry.step, since: posting.recognized?.since else posting.days.first }
   standings = service.climb(grade, policy.carry_over, start, last_day)
   steps = pay_steps(grade, posting, service, entry, reason, standings)
-  latest = standings.size - 1
+  latest = standings[standings.size - 1]
+  current_rate = steps[steps.size - 1].rate
   cutoff = cutoff_of(job, posting)
-  next =
-    next_step(grade, service, standings[latest], steps[latest].rate, last_chance, cutoff, today)
-  Stint { service, standings, steps, next }
+  next = next_step(grade, service, latest, current_rate, last_chance, cutoff, today)
+  missed: MissedRaise? = if cutoff is some(kind) and last_chance <= today {
+    missed_raise(grade, service, latest, current_rate, last_chance, kind)
+  } else {
+    none
+  }
+
+  Stint { service, standings, steps, next, missed }
 }
 
 // Later shifts and qualifications are left out, but booked leave isn't.
@@ -279,7 +284,7 @@ fn next_step(
   current_rate: Rate,
   last_chance: time.DayNumber,
   cutoff: CutoffKind?,
-  today: time.DayNumber,
+  today: Day,
 ) -> NextStep? {
   // The hours still needed are the fewest that would complete the step's hours.
   claim if result is some(next) and grade.raise_from(standing.step) is some(raise) {
@@ -319,6 +324,24 @@ fn next_step(
       cutoff.map(kind => Cutoff { kind, date: date_of(last_chance) })
     },
   }
+}
+
+// Returns the raise above `standing`, if its wait is over when the role leaves the grade.
+fn missed_raise(
+  grade: Grade,
+  service: Service,
+  standing: Standing,
+  current_rate: Rate,
+  last_chance: time.DayNumber,
+  kind: CutoffKind,
+) -> MissedRaise? {
+  claim is_missed_raise(grade, service, standing, current_rate, last_chance, kind, result)
+
+  // A shift on the day itself is too late, so the hours are those of the evening before.
+  next = try next_step(grade, service, standing, current_rate, last_chance, none, last_chance - 1)
+  cutoff = Cutoff { kind, date: date_of(last_chance) }
+  wait_ends = try next.wait_ends
+  if wait_ends <= cutoff.date { MissedRaise { grade: grade.name, next, cutoff } } else { none }
 }
 
 fn missing_qualification(service: Service, raise: Raise) -> Text? {

@@ -7,7 +7,8 @@ import ./crediting { owed_credits }
 import ./policy { Grade, Policy, Rate }
 import ./progression { Service, Standing }
 import ./promotion { Placement }
-import ./status { CutoffKind, NextStep, PayStep, RoleStatus }
+import ./status { Cutoff, CutoffKind, NextStep, PayStep, RoleStatus }
+import ./waiting { Day }
 
 // A role's time in one grade: what counted, how far it climbed, and how that's reported.
 pub data Stint {
@@ -15,7 +16,14 @@ pub data Stint {
   standings: List<Standing>,
   steps: List<PayStep>,  // one for each standing
   next: NextStep?,
+  missed: MissedRaise?,
 }
+
+// A raise whose wait was over, but which still lacked something when the role left its grade.
+pub data MissedRaise { grade: Text, next: NextStep, cutoff: Cutoff }
+
+// What a replay finds of one role. Only a forecast shows the missed raises, earliest first.
+pub data Outcome { status: RoleStatus, missed: List<MissedRaise> }
 
 // Whether there's a true status for each job that has started by `today`, in order, and no other.
 pub spec fn is_report_of(
@@ -27,6 +35,18 @@ pub spec fn is_report_of(
   started = started_jobs(career.jobs, career.jobs.size, today)
   statuses.size == started.size
     and every at, status in statuses { is_status_of(policy, career, started[at], today, status) }
+}
+
+// The same, with the raises that each of those jobs has missed.
+pub spec fn are_outcomes_of(
+  policy: Policy,
+  career: Career,
+  today: time.DayNumber,
+  outcomes: [Outcome],
+) -> Bool {
+  started = started_jobs(career.jobs, career.jobs.size, today)
+  outcomes.size == started.size
+    and every at, outcome in outcomes { is_outcome_of(policy, career, started[at], today, outcome) }
 }
 
 // The positions of the jobs that have started, among the first `count`.
@@ -45,6 +65,22 @@ pub spec fn is_status_of(
   job = career.jobs.get(position) else return false
   any stints: List<Stint> {
     are_stints_of(policy, career, position, today, stints) and sums_up(job, stints, today, status)
+  }
+}
+
+// The same, with just the raises that those stints missed.
+pub spec fn is_outcome_of(
+  policy: Policy,
+  career: Career,
+  position: Int,
+  today: time.DayNumber,
+  outcome: Outcome,
+) -> Bool {
+  job = career.jobs.get(position) else return false
+  any stints: List<Stint> {
+    are_stints_of(policy, career, position, today, stints)
+      and sums_up(job, stints, today, outcome.status)
+      and outcome.missed == stints.filter_map(stint => stint.missed)
   }
 }
 
@@ -112,6 +148,11 @@ pub spec fn is_stint_of(
     and are_reported(grade, posting, stint.service, stint.standings, stint.steps)
     and is_next_step(grade, stint.service, latest, current.rate, last_chance, today, stint.next)
     and (stint.next is not some(next) or is_ruled_out_rightly(cutoff, last_chance, today, next))
+    and if cutoff is some(kind) and last_chance <= today {
+      is_missed_raise(grade, stint.service, latest, current.rate, last_chance, kind, stint.missed)
+    } else {
+      stint.missed is none
+    }
 }
 
 // Whether `service` is all that counts toward a posting by the end of `last_day`, and nothing else.
@@ -230,7 +271,7 @@ pub spec fn is_next_step(
   standing: Standing,
   current_rate: Rate,
   last_chance: time.DayNumber,
-  today: time.DayNumber,
+  today: Day,
   next: NextStep?,
 ) -> Bool {
   raise = grade.raises.get(standing.step - 1) else return next is none
@@ -262,10 +303,40 @@ pub spec fn is_next_step(
 pub spec fn is_ruled_out_rightly(
   cutoff: CutoffKind?,
   last_chance: time.DayNumber,
-  today: time.DayNumber,
+  today: Day,
   next: NextStep,
 ) -> Bool {
   is_too_late = next.wait_ends is not some(end) or last_chance < max(epoch_day(end), today + 1)
   named = next.ruled_out_by else return cutoff is none or not is_too_late
   is_too_late and cutoff == named.kind and epoch_day(named.date) == last_chance
+}
+
+// Rule 15: whether a role that leaves its grade on `last_chance` misses a raise just when its wait
+// is over, and needs what it did as that day began.
+pub spec fn is_missed_raise(
+  grade: Grade,
+  service: Service,
+  standing: Standing,
+  current_rate: Rate,
+  last_chance: time.DayNumber,
+  cutoff: CutoffKind,
+  missed: MissedRaise?,
+) -> Bool {
+  is_wait_over = grade.raises.get(standing.step - 1) is some(raise)
+    and service.pauses.has_waited(standing.since, raise.months, service.role_starts, last_chance)
+  found = missed else return not is_wait_over
+  is_wait_over
+    and found.grade == grade.name
+    and found.cutoff.kind == cutoff
+    and epoch_day(found.cutoff.date) == last_chance
+    and found.next.ruled_out_by is none
+    and is_next_step(
+      grade,
+      service,
+      standing,
+      current_rate,
+      last_chance,
+      last_chance - 1,
+      found.next,
+    )
 }

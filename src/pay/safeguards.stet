@@ -18,8 +18,8 @@ import ./replay { replay }
 import ./roster { Pattern }
 import ./roster_rules { are_patterns_of, is_pattern_of, is_pattern_work, is_roster_work, is_worked }
 import ./rules {
-  Stint, are_stints_of, is_next_step, is_report_of, is_service_of, is_status_of, is_stint_of,
-  started_jobs, sums_up,
+  Outcome, Stint, are_outcomes_of, are_stints_of, is_next_step, is_report_of, is_service_of,
+  is_status_of, is_stint_of, started_jobs, sums_up,
 }
 import ./status { NextStep, PayStep, RoleStatus }
 import ./waiting { anniversary }
