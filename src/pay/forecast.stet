@@ -60,14 +60,8 @@ pub fn forecast(policy: Policy, worker: Worker, on: time.Date, until: time.Date)
   }
 
   // No step is one that a report couldn't hold, or is put down to a shift that won't be worked.
-  claim if succeeds { forecast_does_no_harm(policy, worker, on, until, result) }
-
   // Whoever is held back can be told what they lack.
-  claim if succeeds {
-    every held in result.held_back {
-      held.next.minutes_needed > 0 or held.next.missing_qualification is not none
-    }
-  }
+  claim if succeeds { forecast_does_no_harm(policy, worker, on, until, result) }
 
   if not is_in_range(on, until) { fail OutOfRange {} }
 

@@ -41,6 +41,82 @@ pub proof fn forecasts_do_no_harm(
   } by {
     prove coming_steps(worker.id, outcomes, on).has(step)
   }
+
+  prove every at, outcome in outcomes {
+    every held in held_back_items(worker.id, outcome, on, until) {
+      is_fairly_held(worker, on, until, held)
+    }
+  } by {
+    role = worker.roles[started[at]]
+    status_is_sound(policy, worker, worked, started[at], on, until, last_day, outcome.status)
+    misses_are_real(policy, role, worked, started[at], until, last_day, outcome)
+  }
+}
+
+proof fn misses_are_real(
+  policy: Policy,
+  role: Role,
+  career: Career,
+  position: Size,
+  on: Date,
+  today: time.DayNumber,
+  outcome: Outcome,
+) {
+  require today == epoch_day(on), position < career.jobs.size
+  require is_job_of(policy, role, career.jobs[position])
+  require is_outcome_of(policy, career, position, today, outcome)
+  claim every missed in outcome.missed { is_real_miss(role, on, missed.next, missed.cutoff) }
+
+  prove every stints: List<Stint> {
+    if are_stints_of(policy, career, position, today, stints) {
+      every stint in stints {
+        stint.missed is not some(missed) or is_real_miss(role, on, missed.next, missed.cutoff)
+      }
+    }
+  } by {
+    prove every at, stint in stints {
+      stint.missed is not some(missed) or is_real_miss(role, on, missed.next, missed.cutoff)
+    } by {
+      old_rate = if at == 0 { none } else { stints[at - 1].steps.last()?.rate }
+      miss_is_real(policy, role, career, position, at, old_rate, on, today, stint)
+    }
+  }
+}
+
+proof fn miss_is_real(
+  policy: Policy,
+  role: Role,
+  career: Career,
+  position: Size,
+  at: Size,
+  old_rate: Rate?,
+  on: Date,
+  today: time.DayNumber,
+  stint: Stint,
+) {
+  spec job = career.jobs[position]
+  spec posting = job.postings[at]
+
+  require today == epoch_day(on), position < career.jobs.size, is_job_of(policy, role, job)
+  require at < job.postings.size
+  require is_stint_of(policy, career, position, posting, old_rate, today, stint)
+
+  claim if stint.missed is some(missed) { is_real_miss(role, on, missed.next, missed.cutoff) }
+
+  // A posting that ends before its job does is followed by a promotion.
+  if job.postings.get(at + 1) is some(following) {
+    prove any promotion in role.promotions { epoch_day(promotion.date) == following.days.first }
+  }
+
+  // A raise that was due would have been complete by the last chance, and so granted.
+  if stint.missed?.next.due is some(due) {
+    latest = stint.standings[stint.standings.size - 1]
+    raise = policy.grades[posting.rank].raises[latest.step - 1]
+    last_chance = min(job.days.last, posting.days.last + 1)
+    day: time.DayNumber = max(epoch_day(due), last_chance)
+    prove stint.service.is_complete(latest, raise, min(day, last_chance))
+    prove not stint.service.is_complete(latest, raise, last_chance)
+  }
 }
 
 proof fn roster_is_grounded(

@@ -8,8 +8,10 @@ import time { Date, date_of_epoch_day, epoch_day, month_length }
 import ./career_rules { are_first_earned, are_jobs_of, begins, go_upward, is_career_of, is_job_of }
 import ./careers { Career, Job, Posting, Work }
 import ./crediting { is_owed, owed_credits }
-import ./forecast { Forecast }
-import ./forecast_rules { are_held_back, coming_steps, has_worked_roster, is_by_date }
+import ./forecast { Forecast, HeldBack }
+import ./forecast_rules {
+  are_held_back, coming_steps, has_worked_roster, held_back_items, is_by_date,
+}
 import ./hours { Credit, completed_beforehand }
 import ./policy { Grade, Policy, Raise, Rate }
 import ./progression { Service, Standing }
@@ -18,10 +20,10 @@ import ./replay { replay }
 import ./roster { Pattern }
 import ./roster_rules { are_patterns_of, is_pattern_of, is_pattern_work, is_roster_work, is_worked }
 import ./rules {
-  Outcome, Stint, are_outcomes_of, are_stints_of, is_next_step, is_report_of, is_service_of,
-  is_status_of, is_stint_of, started_jobs, sums_up,
+  Outcome, Stint, are_outcomes_of, are_stints_of, is_next_step, is_outcome_of, is_report_of,
+  is_service_of, is_status_of, is_stint_of, started_jobs, sums_up,
 }
-import ./status { NextStep, PayStep, RoleStatus }
+import ./status { Cutoff, NextStep, PayStep, RoleStatus }
 import ./waiting { anniversary }
 
 // Whether the status is for one of the worker's roles, and neither its steps nor its outlook does
@@ -35,7 +37,7 @@ pub spec fn does_no_harm(policy: Policy, worker: Worker, on: Date, status: RoleS
 }
 
 // Whether each step of a forecast is still to come, and is as sound as one in a report. Nobody is
-// held back for a raise that their role's end or promotion rules out.
+// held back without cause.
 pub spec fn forecast_does_no_harm(
   policy: Policy,
   worker: Worker,
@@ -47,12 +49,24 @@ pub spec fn forecast_does_no_harm(
     epoch_day(step.pay.from) > epoch_day(on) and any role in worker.roles {
       role.name == step.role and are_sound(policy, worker, role, on, until, [step.pay])
     }
-  })
-    and every held in forecast.held_back {
-      held.next.ruled_out_by is none and any role in worker.roles {
-        role.name == held.role and is_honest(role, until, held.next)
+  }) and every held in forecast.held_back { is_fairly_held(worker, on, until, held) }
+}
+
+// Whoever is held back lacks something. It's never for a raise that their role's end or promotion
+// rules out, unless that day is named and is within the forecast.
+spec fn is_fairly_held(worker: Worker, on: Date, until: Date, held: HeldBack) -> Bool {
+  lacks_something(held.next) and held.next.ruled_out_by is none and any role in worker.roles {
+    role.name == held.role
+      and if held.cutoff is some(cutoff) {
+        epoch_day(cutoff.date) > epoch_day(on) and is_real_miss(role, until, held.next, cutoff)
+      } else {
+        is_honest(role, until, held.next)
       }
-    }
+  }
+}
+
+spec fn lacks_something(next: NextStep) -> Bool {
+  next.minutes_needed > 0 or next.missing_qualification is not none
 }
 
 // The steps are those up to `on`, with the roster worked after `asked`. A report has the same day
@@ -236,6 +250,23 @@ spec fn is_next_promotion(role: Role, on: Date, day: Date) -> Bool {
     and every promotion in role.promotions {
       not epoch_day(on) < epoch_day(promotion.date) < epoch_day(day)
     }
+}
+
+// A raise is only said to be missed at one of the role's promotions or its last day, when its wait
+// is over and it still lacks something.
+spec fn is_real_miss(role: Role, on: Date, next: NextStep, cutoff: Cutoff) -> Bool {
+  day = epoch_day(cutoff.date)
+  is_real = match cutoff.kind {
+    :promotion => any promotion in role.promotions { epoch_day(promotion.date) == day }
+    :role_end => role.ends is some(last) and epoch_day(last) == day
+  }
+
+  is_real
+    and next.wait_ends is some(end)
+    and epoch_day(end) <= day <= epoch_day(on)
+    and lacks_something(next)
+    and next.due is none
+    and next.ruled_out_by is none
 }
 
 pub proof fn reports_do_no_harm(
