@@ -184,7 +184,7 @@ test "a promotion stops below a step whose qualification is lacking" with scenar
   expected = `
     kim, Day: Team Leader step 1 at 34.80
       2025-01-06  Support Worker step 2  34.45  start
-      2025-03-03  Team Leader step 1     34.80  promotion
+      2025-03-03  Team Leader step 1     34.80  promotion, step 2 withheld for lack of Diploma
       Step 2 at 37.35 needs 30h 00m more, and Diploma. Its wait ends on 2025-09-03.
     `
 
@@ -222,7 +222,7 @@ test "one that's earned later brings the step as an ordinary raise" with scenari
   expected = `
     kim, Day: Team Leader step 2 at 37.35
       2025-01-06  Support Worker step 2  34.45  start
-      2025-03-03  Team Leader step 1     34.80  promotion
+      2025-03-03  Team Leader step 1     34.80  promotion, step 2 withheld for lack of Diploma
       2025-09-03  Team Leader step 2     37.35  raise, earned by shift s4 on 2025-03-13, 0h 24m carried forward
       Step 3 at 38.40 needs 29h 36m more. Its wait ends on 2026-03-03.
     `
@@ -245,7 +245,7 @@ test "a kept rate is paid until a raise passes it" with scenarios {
   expected = `
     kim, Day: Team Leader step 3 at 36.00
       2025-01-06  Support Worker step 3  35.50  start
-      2025-03-03  Team Leader step 1     35.50  promotion
+      2025-03-03  Team Leader step 1     35.50  promotion, step 3 withheld for lack of Diploma
       2025-09-03  Team Leader step 2     35.50  raise
       2026-03-03  Team Leader step 3     36.00  raise
       This is the top of the grade.
@@ -708,6 +708,63 @@ test "an agreed step stops below a qualification that she lacks, which is named"
     expect last_line("2025-09-30")
       == "Step 2 at 37.35 needs 30h 00m more, and Diploma. Its wait ends on 2026-03-01."
   })
+}
+
+test "a step that's withheld is explained, even once she has the qualification" with scenarios {
+  report = `
+    kim, Day: Team Leader step 1 at 34.80
+      2025-01-06  Support Worker step 1  33.40  start
+      2025-07-06  Support Worker step 2  34.45  raise, earned by shift s4 on 2025-01-13, 0h 24m carried forward
+      2025-09-01  Team Leader step 1     34.80  promotion, step 3 withheld for lack of Diploma
+      Step 2 at 37.35 needs 30h 00m more. Its wait ends on 2026-03-01.
+    `
+
+  forecast = "2025-09-01  kim, Day: Team Leader step 1 at 34.80, "
+    + "promotion, step 3 withheld for lack of Diploma"
+  as_json = `
+    {"from": "2025-09-01", "grade": "Team Leader", "step": 1, "rate": 34.8000,
+     "reason": "promotion", "carried_minutes": 0, "dropped_minutes": 0,
+     "withheld": {"step": 3, "qualification": "Diploma"}}
+    `
+
+  lists = [thirty_hours(), diploma("2025-09-02")]
+  with_kim(policy_with_diploma(), role: [made_leader(3)], lists: lists, () => {
+    expect run_command("policy kim --on 2025-09-30") == prints([report])
+    expect run_command("policy kim --on 2025-08-31 --until 2025-12-31") == prints([forecast])
+    output = json.parse(run_command("policy kim --on 2025-09-30 --json").stdout)
+    role = output.root().item(0).at("roles").item(0)
+    expect json.equals(json.encode(role.at("current").raw()), as_json)
+    expect json.equals(json.encode(role.at("history").item(2).raw()), as_json)
+  })
+}
+
+fn expect_promotion_row(rules: [u8], step: Int?, diploma_earned: Str?, row: Str) {
+  var lists: List<Text> = [thirty_hours()]
+  if diploma_earned is some(earned) { lists.push(diploma(earned)) }
+  with_kim(rules, role: [made_leader(step)], lists: lists, () => {
+    expect kims_report("2025-09-30").lines()[3] == "  2025-09-01  Team Leader {row}"
+  })
+}
+
+test "the policy's step can be withheld too, but not one that she reaches" with scenarios {
+  (step, earned, row) = each(
+    (none, "2025-09-02", "step 1     34.80  promotion, step 2 withheld for lack of Diploma"),
+    (some(1), "2025-09-02", "step 1     34.80  promotion"),
+    (none, "2025-09-01", "step 2     37.35  promotion"),
+    (some(3), "2025-09-01", "step 3     38.40  promotion"),
+  )
+
+  expect_promotion_row(policy_with_diploma(), step, earned, row)
+}
+
+test "the qualification that's named is that of the lowest step she can't reach" with scenarios {
+  rules = policy_with_diploma().replace(`"rate": 38.40`, `"qualification": "Degree", "rate": 38.40`)
+  (earned, row) = each(
+    (none, "step 1     34.80  promotion, step 3 withheld for lack of Diploma"),
+    (some("2025-09-01"), "step 2     37.35  promotion, step 3 withheld for lack of Degree"),
+  )
+
+  expect_promotion_row(rules, 3, earned, row)
 }
 
 // In these she leaves her grade within the forecast, and may be a shift short of step 2.
