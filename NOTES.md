@@ -21,6 +21,7 @@ The ticket for agreed steps says that the worker lands on that step and is paid 
 13. If my promotion has an agreed step, the step that I land on stays the same when the policy's rates or its `promotion_increase` change.
 14. A repeated id in the files never silently splits my hours.
 15. If I'm forecast to leave a grade without a raise whose wait is over, the forecast says what I lack.
+16. If a lacking qualification lowers my promotion's step, my report says so.
 
 ## Other rules
 Steps

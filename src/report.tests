@@ -1,6 +1,7 @@
 import ./pay/fixtures { date }
 import ./pay/forecast { forecast }
 import ./pay/model { ForecastCase, random_forecast_case, with_roster_worked }
+import ./pay/policy { Grade, Policy, Raise }
 import ./pay/replay { replay }
 
 test "amounts are shown exactly" {
@@ -42,4 +43,46 @@ test "the roles held back with no cutoff are those whose report will say that th
     .filter(role => role_section(worker.id, role, until).ends_with("Its wait is over.\n"))
   held_back = forecast(rules, worker, on, until).held_back.filter(held => held.cutoff is none)
   expect held_back.map(held => held.role) == overdue.map(role => role.role)
+}
+
+fn asking_no_qualification(rules: Policy, grade_name: Str) -> Policy {
+  grades = rules.grades.map(grade => {
+    if grade.name != grade_name { return grade }
+    Grade { ..grade, raises: grade.raises.map(raise => Raise { ..raise, qualification: none }) }
+  })
+
+  Policy { ..rules, grades }
+}
+
+// Rule 16: a promotion is lowered if it would land higher in a grade that asked for no
+// qualification. Returns how many were.
+fn check_promotions(seed: u64) -> Int {
+  ForecastCase { rules, worker, until, .. } = random_forecast_case(seed)
+  var lowered = 0
+  for at, role in replay(rules, worker, until) {
+    for pay in role.history.filter(pay => pay.reason is :promotion) {
+      unhindered = replay(asking_no_qualification(rules, pay.grade), worker, until)[at]
+      aim = unhindered.history.first_where(other => other.grade == pay.grade) else panic("it came")
+      if aim.step == pay.step {
+        expect describe_reason(pay) == "promotion"
+        continue
+      }
+
+      grade = rules.grades.first_where(grade => grade.name == pay.grade) else panic("it exists")
+      lacking = grade.raises[pay.step - 1].qualification else panic("something stopped her")
+      expect describe_reason(pay) == "promotion, step {aim.step} withheld for lack of {lacking}"
+      lowered += 1
+    }
+  }
+
+  lowered
+}
+
+test "a promotion says so just when a qualification lowers its step" (seed: u64) {
+  _ = check_promotions(seed)
+}
+
+test "the same, on a fixed set in which many are lowered" {
+  set_time_limit(120s)
+  expect List.filled_by(5000, seed => check_promotions(u64(seed))).sum() > 100
 }
