@@ -49,6 +49,7 @@ Promotion
 - It starts the wait and the hours again, apart from higher duties that were kept. A raise that's due on the same day is granted first.
 - It can reach only the steps below the first one whose qualification the worker lacks on its date. One that's earned that day is held.
 - Of those steps, they land on the agreed `step`, or with none on the lowest that gives the policy's increase. If they can reach no such step, they land on the highest. Either way, they keep their old rate if it's more.
+- If that's below the step that it aimed for, its line names that step, and the qualification of the lowest one that they couldn't reach that day, even if they've earned it since. With no agreed `step`, and none that gives the increase, it aimed for the top.
 - A later promotion with no `step` is placed from the rate that they then get, even a kept one.
 - An agreed `step` below 1 or above the new grade's top is refused, even for a promotion after the report's day.
 - Each later raise pays the greater of its own rate and the rate that they already get, and the report's next step shows that rate.

@@ -86,7 +86,9 @@ The worker lands on that step of the new grade and is paid its rate, whatever `p
 
 It's a promotion like any other, so two rules come before the letter:
 - **Pay never falls.** If the step pays less than the worker already gets, they land on it and keep their old rate.
-- **No qualification is skipped.** If they lack one that day for the agreed step or a lower one, they land on the step below the first such, and the report's next step names what's missing. Earning it later doesn't place them again.
+- **No qualification is skipped.** If they lack one that day for the agreed step or a lower one, they land on the step below the first such. Earning it later doesn't place them again.
+
+Whenever a lacking qualification keeps a promotion below the step that it aimed for, agreed or picked by the policy, reports and forecasts say `promotion, step 3 withheld for lack of Diploma`. That's the qualification of the lowest step that the worker couldn't reach that day, even if they've earned it since. In the library and JSON, that history step has `withheld`, such as `{"step": 3, "qualification": "Diploma"}`.
 
 ### Two limits
 - **Prior service is credited a month at a time.** Without carry-over, that can cost a worker up to a month's share of hours at each step, so a longer service can give a lower step. With steps of 12 months and 1,000 hours, 2,000 hours in 24 months give step 3, and in 25 months step 2. A provider who knows the right step can give it as the role's `step`. Any `prior_service` then counts toward the steps above it.

@@ -79,6 +79,10 @@ fn describe_reason(pay: PayStep) -> Text {
     none => {}
   }
 
+  if pay.withheld is some(withheld) {
+    why.add(", step {withheld.step} withheld for lack of {withheld.qualification}")
+  }
+
   if pay.carried_minutes > 0 { why.add(", {hours(pay.carried_minutes)} carried forward") }
   if pay.dropped_minutes > 0 { why.add(", {hours(pay.dropped_minutes)} not carried") }
   why

@@ -11,6 +11,7 @@ import ./records { Leave, PriorService, Promotion, Qualification, Role, RosterLi
 import ./replay { replay }
 import ./status {
   Cutoff, CutoffKind, EarningShift, NextStep, PayStep, Reason, RoleStatus, RosteredShift, Source,
+  Withheld,
 }
 
 pub fn days_after(from: Date, days: Int) -> Date {
@@ -133,19 +134,23 @@ fn Clerk.grant_raises(edit self, today: Date) {
 fn Clerk.promote(edit self, today: Date, grade: Int, agreed_step: Int?) {
   old_rate = @rate()
   @grade = grade
-  var rates = @rates()
-  if @rules.grades[grade].raises.find_where(raise => @lacks(raise, today) is not none) is some(at) {
-    rates.truncate(at + 1)
-  }
+  rates = @rates()
+  enough = rates.find_where(rate => rate >= old_rate + @rules.promotion_increase)
+  aim = agreed_step else (if enough is some(at) { at + 1 } else { rates.size })
+  var withheld: Withheld? = none
+  @step = 1
+  while @step < aim and @next_raise() is some(raise) {
+    if @lacks(raise, today) is some(qualification) {
+      withheld = Withheld { step: aim, qualification }
+      break
+    }
 
-  @step =
-    1 + (rates.find_where(rate => rate >= old_rate + @rules.promotion_increase) else rates.size - 1)
-  if agreed_step is some(step) {
-    @step = if step <= rates.size { step } else { rates.size }
+    @step += 1
   }
 
   @slips = @set_aside.filter(aside => aside.0 == grade).map(aside => aside.1)
   @begin_step(today, max(old_rate, rates[@step - 1]), :promotion)
+  @history[@history.size - 1].withheld = withheld
 }
 
 fn Clerk.file_shift(edit self, shift: Shift) {

@@ -2,8 +2,9 @@
 
 import time
 import ./policy { Grade, Rate, Step }
+import ./status { Withheld }
 
-pub data Placement { step: Step, rate: Rate }
+pub data Placement { step: Step, rate: Rate, withheld: Withheld? = none }
 
 // Whether the rate is that of the step, or else a higher one that's kept.
 pub spec fn Placement.fits(self, grade: Grade) -> Bool {
@@ -36,20 +37,26 @@ pub spec fn Placement.is_promotion_from(
 ) -> Bool {
   if not can_reach(grade, @step, qualified_since, day) { return false }
 
-  is_highest = not can_reach(grade, @step + 1, qualified_since, day)
-  is_its_step = if agreed_step is some(agreed) {
-    @step == agreed or (is_highest and @step < agreed)
+  aim = @withheld?.step else @step
+  is_its_aim = if agreed_step is some(agreed) {
+    aim == agreed
   } else {
-    (is_highest or grade.rate(@step) >= old_rate + increase)
-      and every lower in 1..@step { grade.rate(lower) < old_rate + increase }
+    aim <= grade.top_step()
+      and (aim == grade.top_step() or grade.rate(aim) >= old_rate + increase)
+      and every lower in 1..aim { grade.rate(lower) < old_rate + increase }
   }
 
-  is_its_step and @rate == max(old_rate, grade.rate(@step))
+  // Only a lacking qualification keeps it below its aim, and that one is named.
+  is_explained = @withheld is not some(withheld)
+    or (@step < aim
+      and not can_reach(grade, @step + 1, qualified_since, day)
+      and grade.raises.get(@step - 1)?.qualification == withheld.qualification)
+
+  is_its_aim and is_explained and @rate == max(old_rate, grade.rate(@step))
 }
 
-// Of the steps that the worker's qualifications reach on `day`, returns the agreed one, or with no
-// agreement the lowest that pays at least `increase` more than `old_rate`. If they reach no such
-// step, it's the highest of them. The worker keeps their old rate if that's more.
+// Aims for the agreed step, or with no agreement the policy's, but stays below the first step whose
+// qualification is lacking on `day`. The worker keeps their old rate if that's more.
 pub fn place(
   grade: Grade,
   old_rate: Rate,
@@ -58,24 +65,31 @@ pub fn place(
   day: time.DayNumber,
   agreed_step: Step? = none,
 ) -> Placement {
+  require agreed_step is not some(agreed) or agreed <= grade.top_step()
+
   // A promotion never lowers the hourly rate.
   claim result.rate >= old_rate
 
   claim result.fits(grade)
     and result.is_promotion_from(old_rate, grade, increase, qualified_since, day, agreed_step)
 
-  highest = highest_step(grade, qualified_since, day)
-  if agreed_step is some(agreed) {
-    step = min(agreed, highest)
-    return Placement { step, rate: max(old_rate, grade.rate(step)) }
+  aim = agreed_step else policys_step(grade, old_rate, increase)
+  step = min(aim, highest_step(grade, qualified_since, day))
+  lacking = if step < aim { grade.raise_from(step)?.qualification } else { none }
+  Placement {
+    step,
+    rate: max(old_rate, grade.rate(step)),
+    withheld: lacking.map(qualification => Withheld { step: aim, qualification }),
+  }
+}
+
+// Returns the lowest step that pays at least `increase` more than `old_rate`, or else the top.
+fn policys_step(grade: Grade, old_rate: Rate, increase: Rate) -> Step {
+  for step in 1..grade.top_step() {
+    if grade.rate(step) - old_rate >= increase { return step }
   }
 
-  for step in 1..highest {
-    rate = grade.rate(step)
-    if rate - old_rate >= increase { return Placement { step, rate } }
-  }
-
-  Placement { step: highest, rate: max(old_rate, grade.rate(highest)) }
+  grade.top_step()
 }
 
 // Returns the step below the first one whose qualification is lacking on `day`, or else the top.

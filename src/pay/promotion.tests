@@ -33,23 +33,32 @@ fn with_qualifications(old_rate: Rate, earned: [(Str, Str)], agreed: Step? = non
   place(grade, old_rate, 0, qualified_since, day("2025-01-01"), agreed)
 }
 
+fn kept_below(aim: Step, qualification: Str, step: Step, rate: Rate) -> Placement {
+  Placement { step, rate, withheld: Withheld { step: aim, qualification } }
+}
+
 test "only the steps below the first lacking qualification can be reached" {
   cert = ("Cert", "2025-01-01")
   diploma = ("Diploma", "2020-01-01")
   expect with_qualifications(26, [cert, diploma]) == Placement { step: 4, rate: 27 }
-  expect with_qualifications(26, [cert]) == Placement { step: 3, rate: 26 }
+  expect with_qualifications(26, [cert]) == kept_below(4, "Diploma", step: 3, rate: 26)
   expect with_qualifications(22, [cert]) == Placement { step: 2, rate: 23 }
-  expect with_qualifications(26, [diploma]) == Placement { step: 1, rate: 26 }
-  expect with_qualifications(24, [("Cert", "2025-01-02")]) == Placement { step: 1, rate: 24 }
+  expect with_qualifications(26, [diploma]) == kept_below(4, "Cert", step: 1, rate: 26)
+  expect with_qualifications(24, [("Cert", "2025-01-02")])
+    == kept_below(3, "Cert", step: 1, rate: 24)
+}
+
+test "where no step pays enough, it's the top one that's withheld" {
+  expect with_qualifications(30, []) == kept_below(4, "Cert", step: 1, rate: 30)
 }
 
 test "an agreed step skips no qualification" {
   cert = ("Cert", "2025-01-01")
   diploma = ("Diploma", "2020-01-01")
   expect with_qualifications(20, [cert, diploma], agreed: 4) == Placement { step: 4, rate: 27 }
-  expect with_qualifications(20, [cert], agreed: 4) == Placement { step: 3, rate: 25 }
+  expect with_qualifications(20, [cert], agreed: 4) == kept_below(4, "Diploma", step: 3, rate: 25)
   expect with_qualifications(20, [cert], agreed: 2) == Placement { step: 2, rate: 23 }
-  expect with_qualifications(20, [diploma], agreed: 4) == Placement { step: 1, rate: 21 }
+  expect with_qualifications(20, [diploma], agreed: 4) == kept_below(4, "Cert", step: 1, rate: 21)
   expect with_qualifications(22, [("Cert", "2025-01-02")], agreed: 2)
-    == Placement { step: 1, rate: 22 }
+    == kept_below(2, "Cert", step: 1, rate: 22)
 }

@@ -243,7 +243,10 @@ fn pay_steps(
   }
 
   claim result.size == standings.size and never_falls(result)
-  claim result.size == 0 or result[0].rate == entry.rate and result[0].reason == entered_by
+  claim if result.first() is some(first) {
+    first.rate == entry.rate and first.reason == entered_by and first.withheld == entry.withheld
+  }
+
   claim are_reported(grade, posting, service, standings, result)
 
   standings.map(standing => {
@@ -258,6 +261,7 @@ fn pay_steps(
       earned_by: standing.earned_by.map(at => source_of(service.ledger.credits[at])),
       carried_minutes: standing.carried_minutes,
       dropped_minutes: standing.dropped_minutes,
+      withheld: if standing.step == entry.step { entry.withheld } else { none },
     }
   })
 }

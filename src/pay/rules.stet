@@ -190,7 +190,7 @@ spec fn is_entry(
   entry: PayStep,
 ) -> Bool {
   grade = policy.grades.get(posting.rank) else return false
-  placement = Placement { step: entry.step, rate: entry.rate }
+  placement = Placement { step: entry.step, rate: entry.rate, withheld: entry.withheld }
   if old_rate is some(rate) {
     entry.reason is :promotion
       and placement.is_promotion_from(
@@ -199,6 +199,7 @@ spec fn is_entry(
       )
   } else {
     entry.reason is :start
+      and entry.withheld is none
       and entry.step == job.first_step <= grade.top_step()
       and entry.rate == grade.rate(entry.step)
   }
@@ -239,6 +240,7 @@ pub spec fn are_reported(
     standing = standings[at]
     is_raise = at > 0
       and pay.reason is :raise
+      and pay.withheld is none
       and grade.raises.get(pay.step - 2) is some(raise)
       and pay.rate == max(raise.rate, steps[at - 1].rate)
 

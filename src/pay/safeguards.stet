@@ -138,7 +138,8 @@ spec fn qualifies(worker: Worker, raise: Raise, by_day: Date) -> Bool {
   }
 }
 
-// A promotion never passes its agreed step, and only a lacking qualification keeps it below.
+// A promotion never passes its agreed step, and only a lacking qualification keeps it below. Then
+// it names both.
 spec fn keeps_its_agreement(policy: Policy, worker: Worker, role: Role, pay: PayStep) -> Bool {
   every promotion in role.promotions {
     if is_entry_by(promotion, pay) and promotion.step is some(agreed) {
@@ -154,10 +155,15 @@ spec fn is_entry_by(promotion: Promotion, pay: PayStep) -> Bool {
 }
 
 spec fn is_as_agreed(worker: Worker, grade: Grade, agreed: Int, pay: PayStep) -> Bool {
-  is_held_back =
-    grade.raises.get(pay.step - 1) is some(raise) and not qualifies(worker, raise, pay.from)
   qualifies_above(worker, grade, 1, pay)
-    and (pay.step == agreed or (pay.step < agreed and is_held_back))
+    and if pay.withheld is some(withheld) {
+      pay.step < agreed == withheld.step
+        and grade.raises.get(pay.step - 1) is some(raise)
+        and raise.qualification == withheld.qualification
+        and not qualifies(worker, raise, pay.from)
+    } else {
+      pay.step == agreed
+    }
 }
 
 // A step is never put down to a shift that wasn't worked before it, or to another role's if the

@@ -20,10 +20,15 @@ pub data PayStep {
   step: Step,
   rate: Rate,
   reason: Reason,
-  earned_by: Source? = none,  // what completed its hours, if it's a raise that asked for any
-  carried_minutes: Size = 0,  // the minutes beyond those hours that count toward the next step
-  dropped_minutes: Size = 0,  // the minutes beyond those hours that don't
+  earned_by: Source? = none,   // what completed its hours, if it's a raise that asked for any
+  carried_minutes: Size = 0,   // the minutes beyond those hours that count toward the next step
+  dropped_minutes: Size = 0,   // the minutes beyond those hours that don't
+  withheld: Withheld? = none,  // if it's a promotion that a lacking qualification kept lower
 }
+
+// The step that a promotion aimed for, and the qualification of the lowest step that it couldn't
+// reach that day.
+pub data Withheld { step: Step, qualification: Text }
 
 pub type Reason = start | raise | promotion
 
