@@ -890,3 +890,39 @@ test "a worker who's listed twice doesn't hide another who is refused" with scen
     ])
   })
 }
+
+fn qualified_in(name: Str) -> Text { diploma("2024-01-01").replace("Diploma", name) }
+
+fn stray_space_in(name: Str) -> Text { "\"{name}\" begins or ends with white space" }
+
+test "a qualification with a stray space is refused, and quoted" with scenarios {
+  // The file and the log both write a tab as an escape.
+  name = each("Certificate IV ", " Certificate IV", `Certificate IV\t`, "Certificate IV\u{A0}", " ")
+  with_kim(lists: [thirty_hours(), qualified_in(name)], () => {
+    expect run_command("policy kim --on 2025-09-30" + each("", " --until 2025-12-31"))
+      == refuses(["kim: {stray_space_in(name)}"])
+  })
+}
+
+test "so is an id with one, and each such worker is named" with scenarios {
+  fifth_shift = `{"id": "s1 ", "role": "Day", "date": "2025-01-14", "minutes": 456}`
+  lee = kim(lists: [thirty_hours().replace("]", ", {fifth_shift}]")]).replace("kim", "lee")
+  with_workers(demo_policy, [kim(), with_one_shift("kim ", 456), lee], () => {
+    expect run_command("policy kim --on 2025-09-30")
+      == refuses(["\"kim \": {stray_space_in("kim ")}", "lee: {stray_space_in("s1 ")}"])
+  })
+}
+
+test "so is a policy that asks for one" with scenarios {
+  with_kim(demo_policy.replace("Certificate IV", "Certificate IV "), () => {
+    expect run_command("policy kim --on 2025-09-30") == refuses([
+      `policy: "grades[0].raises[1].qualification": can't begin or end with white space`,
+    ])
+  })
+}
+
+test "a qualification that the policy doesn't ask for is accepted" with scenarios {
+  with_kim(lists: [thirty_hours(), qualified_in("First Aid")], () => {
+    expect first_line() == "kim, Day: Support Worker step 2 at 34.45"
+  })
+}

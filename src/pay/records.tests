@@ -25,3 +25,8 @@ test "workers with their own ids are read in order" {
 test "a misspelled field is refused" {
   expect refusal(`[{"id": "kim", "roles": [], "shfits": []}]`).contains("shfits")
 }
+
+test "an id can't differ from another by a stray space" {
+  expect refusal(`[{"id": "kim", "roles": []}, {"id": "kim ", "roles": []}]`)
+    == `kim : "kim " begins or ends with white space`
+}
