@@ -19,7 +19,7 @@ The ticket for agreed steps says that the worker lands on that step and is paid 
 11. A raise that my report shows as due is in any forecast that reaches its day, on that day. One that won't come is never forecast.
 12. A roster never earns real pay. My report is the same with it as without.
 13. If my promotion has an agreed step, the step that I land on stays the same when the policy's rates or its `promotion_increase` change.
-14. A repeated id in the files never silently splits my hours.
+14. A repeated id or a stray space in the files never silently splits my hours or hides my qualification.
 15. If I'm forecast to leave a grade without a raise whose wait is over, the forecast says what I lack.
 16. If a lacking qualification lowers my promotion's step, my report says so.
 

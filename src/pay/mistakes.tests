@@ -1,0 +1,63 @@
+// Makes a mistake in each field of drawn files in turn. The fields are found in the JSON, so one
+// that's added later is tried too.
+
+import json
+import time
+import ./forecast { forecast }
+import ./model { ForecastCase, random_forecast_case }
+import ./policy { HigherDutiesRule, read_policy }
+import ./records { Worker, read_workers }
+import ./replay { replay }
+
+fn refusal<T: Owned, E: Shown>(attempt: fn() -> T fails E) -> Text {
+  _ = attempt() catch e { return "{e}" }
+  "accepted"
+}
+
+data Misspaced { name: Text, file: Text }
+
+// Returns a copy of the file for each name or id in it, with a space before or after that one.
+fn with_stray_spaces(file: Str, seed: u64) -> List<Misspaced> {
+  spaces = [" ", "\t", "\n", "\u{A0}", "\u{2007}", "\u{202F}", "\u{3000}", "\u{200B}", "\u{FEFF}"]
+  parts = file.split('"').map(part => Text(part))
+  var copies = List<Misspaced>()
+  for at in 1..parts.size by 2 {
+    text = parts[at]
+    is_rule = HigherDutiesRule.from_name(text) is not none or text == "counts" or text == "pauses"
+    if not parts[at - 1].ends_with(":") or is_rule or time.Date.read(text) is not none { continue }
+
+    turn = Int(seed % 1000) + copies.size
+    space = spaces[turn % spaces.size]
+    name = if turn % 2 == 0 { "{text}{space}" } else { "{space}{text}" }
+    misspaced = parts[..at].join("\"") + json.quote(name) + parts[at + 1..].join("\"")
+    copies.push(Misspaced { name, file: misspaced })
+  }
+
+  copies
+}
+
+test "a stray space anywhere in a policy is refused" (seed: u64) {
+  rules = random_forecast_case(seed).rules
+  expect read_policy(json.encode(rules)) == rules
+
+  copies = with_stray_spaces(json.encode(rules), seed)
+  expect copies.size >= rules.grades.size
+  for misspaced in copies {
+    expect refusal(() => read_policy(misspaced.file)).ends_with("begin or end with white space")
+  }
+}
+
+test "one anywhere in a worker's records is refused, whether they're read or built" (seed: u64) {
+  ForecastCase { rules, worker, on, until } = random_forecast_case(seed)
+  expect read_workers(json.encode([worker])) == [worker]
+
+  copies = with_stray_spaces(json.encode(worker), seed)
+  expect copies.size > 2 * (worker.roles.size + worker.shifts.size)
+  for misspaced in copies {
+    built = json.decode<Worker>(misspaced.file)
+    reason = "\"{misspaced.name}\" begins or ends with white space"
+    expect refusal(() => read_workers("[{misspaced.file}]")) == "{built.id}: {reason}"
+    expect refusal(() => replay(rules, built, on)) == reason
+    expect refusal(() => forecast(rules, built, on, until)) == reason
+  }
+}
