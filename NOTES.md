@@ -70,7 +70,8 @@ Reports
 - In rule 9, "further" means dated after the report's day. Entering an earlier shift or qualification late, or changing booked leave, can change the answer.
 - A role that hasn't started is left out. One that has ended keeps the step of its last day.
 - The policy has one table of rates, so past steps are shown at those rates, and a past promotion with no `step` is placed by them.
-- Names match exactly. Workers' ids, and one worker's role names and shift ids, can't repeat. A shift outside its role's dates is refused.
+- White space, which can't begin or end a name or an id, is any Unicode space or line break, and the zero-width characters U+200B to U+200D, U+2060 and U+FEFF. A worker's first such name is quoted, ahead of any other fault in that record.
+- Names otherwise match exactly. Workers' ids, and one worker's role names and shift ids, can't repeat. A shift outside its role's dates is refused.
 
 Rosters
 - A line gives a shift on `from` and every `every` days after it, up to any `to`. Only those after the report's day count, and only in a forecast.

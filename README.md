@@ -73,6 +73,8 @@ See [demo/workers.json](demo/workers.json). It's a list of workers, each with an
 | `unpaid_leave` | `from`, `to`, both days of leave | the one `role` that it's from |
 | `roster` | `role`, `from`, `every`, `minutes` | its last possible day as `to`, and the `grade` that it's worked at |
 
+An id or a name, here or in the policy, is refused if it begins or ends with white space, including a tab or a no-break space. Names otherwise match exactly. **A misspelled qualification isn't caught,** since a worker may hold one that the policy doesn't ask for: with `"Certificate 4"` on file, they still need Certificate IV.
+
 A shift of more than 1,440 minutes is refused, so enter longer work as several shifts.
 
 A roster's line gives a shift on `from` and every `every` days after it. One is skipped outside its role's dates, during unpaid leave from that role, and on a day when that role has a recorded shift. So to cancel one, record a shift of 0 minutes. Only a forecast counts them, but a report refuses a bad line too. [NOTES.md](NOTES.md) has the finer rules.
@@ -111,7 +113,7 @@ fn print_steps(rules: Policy, worker: Worker, on: time.Date) {
 }
 ```
 
-`read_workers` refuses a file that lists a worker twice, with a `RefusedWorker` that names the id. **If you build workers yourself, or join several files, you must keep the ids distinct.** `replay` and `forecast` see one worker at a time and `combine` doesn't check, so two records for one person would split their hours.
+`read_workers` refuses a file that lists a worker twice or has a stray space in a name, with a `RefusedWorker` that names the id. `replay` and `forecast` refuse a stray space too. **If you build workers yourself, or join several files, you must keep the ids distinct.** `replay` and `forecast` see one worker at a time and `combine` doesn't check, so two records for one person would split their hours.
 
 For one worker's forecast, `import ./pay/forecast { forecast }` and call `forecast(rules, worker, on, until)`. It refuses the same records, and fails with `OutOfRange` unless `until` is 1 to 3,660 days after `on`. `combine` joins several workers' forecasts in the command's order.
 
@@ -169,4 +171,4 @@ In case those are stated wrongly, [safeguards.stet](src/pay/safeguards.stet) pro
 - **Size.** A million shifts take about a second and 300 MB. The time to replay a worker grows with their roles times their shifts, which shows only with hundreds of roles. A year's forecast for 2,000 workers with those shifts takes about a second too. One of 3,660 days takes 3 seconds if each is rostered every day.
 
 ## What's checked at run time
-The proofs rely on a policy's own rules, which are that no raise is a pay cut, no rate is negative and no two grades have the same name. JSON that breaks one is refused, and code that builds such a value panics.
+The proofs rely on a policy's own rules, which are that no raise is a pay cut, no rate is negative and no two grades have the same name. Nor may a name in it be blank or have a stray space. JSON that breaks one is refused, and code that builds such a value panics.

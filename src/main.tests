@@ -896,9 +896,8 @@ fn qualified_in(name: Str) -> Text { diploma("2024-01-01").replace("Diploma", na
 fn stray_space_in(name: Str) -> Text { "\"{name}\" begins or ends with white space" }
 
 test "a qualification with a stray space is refused, and quoted" with scenarios {
-  // The file and the log both write a tab as an escape.
-  name = each("Certificate IV ", " Certificate IV", `Certificate IV\t`, "Certificate IV\u{A0}", " ")
-  with_kim(lists: [thirty_hours(), qualified_in(name)], () => {
+  name = each("Certificate IV ", " Certificate IV", "Certificate IV\t", "Certificate IV\u{A0}", " ")
+  with_kim(lists: [thirty_hours(), qualified_in(name.replace("\t", `\t`))], () => {
     expect run_command("policy kim --on 2025-09-30" + each("", " --until 2025-12-31"))
       == refuses(["kim: {stray_space_in(name)}"])
   })

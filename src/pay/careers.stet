@@ -48,6 +48,7 @@ pub data Work {
 pub const max_shift_minutes = 1440
 
 pub type Problem =
+  | stray_space(name: Text)
   | repeated_id
   | repeated_role(role: Text)
   | repeated_shift(shift_id: Text)
@@ -67,6 +68,7 @@ pub type Problem =
 pub Problem is Shown {
   fn text(self) -> Text {
     match self {
+      :stray_space(name) => "\"{name}\" begins or ends with white space"
       :repeated_id => "two workers have this id"
       :repeated_role(role) => "two roles are named \"{role}\""
       :repeated_shift(id) => "two shifts have the id \"{id}\""

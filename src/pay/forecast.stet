@@ -9,7 +9,7 @@ import ./forecast_rules {
   coming_steps, has_worked_roster, held_back_items, is_by_date, is_forecast_of,
 }
 import ./policy { Policy }
-import ./records { Worker }
+import ./records { Worker, check_names }
 import ./replay { replay_career }
 import ./roster { check_roster, rostered_work }
 import ./roster_rules { is_valid_line }
@@ -65,6 +65,7 @@ pub fn forecast(policy: Policy, worker: Worker, on: time.Date, until: time.Date)
 
   if not is_in_range(on, until) { fail OutOfRange {} }
 
+  check_names(worker)
   var career = Career(policy, worker)
   patterns = check_roster(policy, career.jobs, worker.roster)
   last_day = until.day_number()

@@ -2,7 +2,17 @@
 
 import json { Json }
 
-pub type Name = Text where not it.is_blank(), "can't be blank"
+pub type Name = Text
+  where not it.is_blank(), "can't be blank",
+    not has_stray_space(it), "can't begin or end with white space"
+
+// Names match exactly, so a space that nobody can see would make one name into two. White space is
+// what `is_blank` takes it to be, which includes the no-break and zero-width kinds.
+pub fn has_stray_space(name: Str) -> Bool {
+  var rest = name
+  last = rest.next_back() else return false
+  name.first_chars(1).is_blank() or name.last_bytes(last.utf8_size()).is_blank()
+}
 
 // An amount of money for each hour. Payroll systems often keep four places.
 pub type Rate = Decimal(4) where it >= 0, "can't be negative"

@@ -3,7 +3,10 @@
 import json { Json }
 import time
 import ./careers { Problem }
-import ./policy { Name, Step }
+import ./policy { Step, has_stray_space }
+
+// Unlike a name in the policy it can hold a stray space, so that it's refused with its worker.
+pub type Name = Text where not it.is_empty(), "can't be blank"
 
 pub data Worker {
   id: Name,
@@ -60,14 +63,44 @@ pub data RosterLine {
   grade: Name? = none,  // the grade that it's worked at, for higher duties
 }
 
+// Fails with the first name or id in the records that begins or ends with white space.
+internal fn check_names(worker: Worker) {
+  check_name(worker.id)
+  for role in worker.roles {
+    check_name(role.name)
+    check_name(role.grade)
+    for promotion in role.promotions { check_name(promotion.grade) }
+  }
+
+  for shift in worker.shifts {
+    check_name(shift.id)
+    check_name(shift.role)
+    if shift.grade is some(grade) { check_name(grade) }
+  }
+
+  for qualification in worker.qualifications { check_name(qualification.name) }
+  for leave in worker.unpaid_leave {
+    if leave.role is some(role) { check_name(role) }
+  }
+
+  for line in worker.roster {
+    check_name(line.role)
+    if line.grade is some(grade) { check_name(grade) }
+  }
+}
+
+fn check_name(name: Str) {
+  if has_stray_space(name) { fail Problem.stray_space(name) }
+}
+
 pub data RefusedWorker { id: Text, problem: Problem }
 
 pub RefusedWorker is Shown {
   fn text(self) -> Text { "{@id}: {@problem}" }
 }
 
-// Fails with a json.Error, or with RefusedWorker for the first id that's repeated. A misspelled
-// field is refused, since skipping it could change a worker's pay.
+// Fails with a json.Error, or with RefusedWorker for the first repeated id or stray space. A
+// misspelled field is refused, since skipping it could change a worker's pay.
 pub fn read_workers(source: [u8]) -> List<Worker> {
   // Nobody's hours are split between two records.
   claim if succeeds { have_distinct_ids(result) }
@@ -77,6 +110,7 @@ pub fn read_workers(source: [u8]) -> List<Worker> {
   for worker in workers {
     if ids.has(worker.id) { fail RefusedWorker { id: worker.id, problem: :repeated_id } }
     ids.add(worker.id)
+    check_names(worker) catch problem { fail RefusedWorker { id: worker.id, problem } }
   }
 
   workers

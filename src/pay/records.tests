@@ -30,3 +30,10 @@ test "an id can't differ from another by a stray space" {
   expect refusal(`[{"id": "kim", "roles": []}, {"id": "kim ", "roles": []}]`)
     == `kim : "kim " begins or ends with white space`
 }
+
+test "a name can have spaces inside it and letters of any size at its ends, but can't be empty" {
+  id = each("Mary Ann", "Mary\u{A0}Ann", "é", "Zoà", "李", "𠮷")
+  file = `[{"id": "ID", "roles": []}]`
+  expect read_workers(file.replace("ID", id))[0].id == id
+  expect refusal(file.replace("ID", "")).contains("can't be blank")
+}

@@ -8,7 +8,7 @@ import ./hours { Credit, Ledger }
 import ./policy { Grade, Policy, Raise, Rate }
 import ./progression { Service, Standing }
 import ./promotion { Placement, place }
-import ./records { RosterLine, Worker }
+import ./records { RosterLine, Worker, check_names }
 import ./roster { check_roster }
 import ./roster_rules { is_valid_line }
 import ./rules {
@@ -75,6 +75,7 @@ pub fn replay(policy: Policy, worker: Worker, on: time.Date) -> List<RoleStatus>
     every line in worker.roster { is_valid_line(policy, worker, line) }
   }
 
+  check_names(worker)
   career = Career(policy, worker)
   _ = check_roster(policy, career.jobs, worker.roster)  // Only a forecast uses it.
   today = on.day_number()
