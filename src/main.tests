@@ -925,3 +925,14 @@ test "a qualification that the policy doesn't ask for is accepted" with scenario
     expect first_line() == "kim, Day: Support Worker step 2 at 34.45"
   })
 }
+
+test "each worker with a shift's minutes out of range is named" with scenarios {
+  workers = [("kim", -456), ("lee", -1), ("max", 5_000_000_000), ("ann", 0)].map(
+    ((id, minutes)) => with_one_shift(id, minutes)
+  )
+  reason = `shift "s1": "minutes" must be 0 to 1440`
+  with_workers(demo_policy, workers, () => {
+    expect run_command("policy kim --on 2025-09-30" + each("", " --until 2025-12-31"))
+      == refuses(["kim: {reason}", "lee: {reason}", "max: {reason}"])
+  })
+}
