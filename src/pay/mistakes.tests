@@ -61,3 +61,31 @@ test "one anywhere in a worker's records is refused, whether they're read or bui
     expect refusal(() => forecast(rules, built, on, until)) == reason
   }
 }
+
+// Returns a copy of the file for each number in it, with `wrong` in its place. A roster's `every`
+// has no upper limit, so it's only made negative.
+fn with_wrong_numbers(file: Str, wrong: Int) -> List<Text> {
+  parts = file.split(':').map(part => Text(part))
+  var copies = List<Text>()
+  for at in 1..parts.size {
+    rest = parts[at].trim_start_chars(ascii_set("0123456789"))
+    if rest == parts[at] or (wrong > 0 and parts[at - 1].ends_with(`"every"`)) { continue }
+    copies.push((parts[..at] + ["{wrong}{rest}"] + parts[at + 1..]).join(":"))
+  }
+
+  copies
+}
+
+// A file that can't be read names nobody, and hides every other worker's mistakes.
+test "a number out of range is refused with its own worker, and not as a bad file" (seed: u64) {
+  ForecastCase { rules, worker, on, until } = random_forecast_case(seed)
+  wrong = [-1, -456, 5_000_000_000, Int.min_value(), Int.max_value()][Int(seed % 5)]
+  copies = with_wrong_numbers(json.encode([worker]), wrong)
+  expect copies.size >= worker.roles.size + worker.shifts.size + worker.roster.size
+  for file in copies {
+    expect refusal(() => read_workers(file)) == "accepted"
+    mistaken = read_workers(file)[0]
+    reason = refusal(() => replay(rules, mistaken, on))
+    expect reason != "accepted" and refusal(() => forecast(rules, mistaken, on, until)) == reason
+  }
+}
