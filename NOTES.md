@@ -39,7 +39,7 @@ Waiting and leave
 
 Hours
 - A shift counts in full on its `date`, even overnight. Shifts on one day count in the order that they're listed.
-- A shift of more than 1,440 minutes is refused, even one dated after the report's day. A day's total and prior service's minutes have no limit.
+- A shift of below 0 or more than 1,440 minutes is refused, even one dated after the report's day. A day's total has no limit, and prior service's minutes may be 0 to 4,294,967,295.
 - Without carry-over, all the minutes beyond a step's hours are dropped, up to the day before it starts.
 - A shift at or below the role's grade is ordinary work.
 - Higher duties add hours but no waiting time to the higher grade. They count for just the grade that was worked, and not for one in between.

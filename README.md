@@ -26,7 +26,7 @@ ben, Group home: Team Leader step 2 at 37.35
 
 If the role ends or is promoted too soon for the next step, the last line reads `Step 2 at 34.45 won't come: the role ends on 2025-07-05.` or `… the role is promoted on 2025-07-05.` In JSON, the next step then has `ruled_out_by`, such as `{"kind": "role_end", "date": "2025-07-05"}`. The other kind is `"promotion"`.
 
-The report is for the end of the day given by `--on`. `--json` prints the fields in [status.stet](src/pay/status.stet), leaving out those that are none. The exit code is 1 if the input is refused, 2 for a wrong option or a file that can't be read, and 3 if output is lost. A closed pipe ends it quietly with 141. If any worker is refused, it names each one and reports nobody.
+The report is for the end of the day given by `--on`. `--json` prints the fields in [status.stet](src/pay/status.stet), leaving out those that are none. The exit code is 1 if the input is refused, 2 for a wrong option or a file that can't be read, and 3 if output is lost. A closed pipe ends it quietly with 141. If any worker is refused, it names each one and reports nobody. A file that has the wrong shape, such as an unknown field or text in place of a number, is refused at the first such place.
 
 ### A forecast
 `--until` prints a forecast in place of the report. Its date has to be 1 to 3,660 days after `--on`, or the exit code is 2.
@@ -75,7 +75,7 @@ See [demo/workers.json](demo/workers.json). It's a list of workers, each with an
 
 An id or a name, here or in the policy, is refused if it begins or ends with white space, including a tab or a no-break space. Names otherwise match exactly. **A misspelled qualification isn't caught,** since a worker may hold one that the policy doesn't ask for: with `"Certificate 4"` on file, they still need Certificate IV.
 
-A shift of more than 1,440 minutes is refused, so enter longer work as several shifts.
+A shift's minutes must be 0 to 1,440, so enter longer work as several shifts.
 
 A roster's line gives a shift on `from` and every `every` days after it. One is skipped outside its role's dates, during unpaid leave from that role, and on a day when that role has a recorded shift. So to cancel one, record a shift of 0 minutes. Only a forecast counts them, but a report refuses a bad line too. [NOTES.md](NOTES.md) has the finer rules.
 
@@ -130,7 +130,7 @@ These hold for every report that `replay` returns, from the policy and the worke
 8. A promotion aims for its agreed step. With none, it aims for the lowest step that gives the policy's increase, or the top if no step does. It lands there, unless the worker lacks a qualification that day for that step or a lower one, and then it lands just below the first such step. It pays that step's rate, or the old rate if that's more.
 9. Prior service is credited before the role starts, with all its minutes spread evenly over its months. Without carry-over, [some may then be dropped](#two-limits).
 10. Every role that has started is reported, with each grade that it has been in.
-11. No shift in the records is longer than 1,440 minutes, even one after the report's day.
+11. No shift in the records is negative or longer than 1,440 minutes, even one after the report's day.
 12. The next raise is ruled out ("won't come") in just two cases: the role ends or is promoted before the wait is over, or it ends on the report's day. The report names the promotion if there is one, and otherwise the last day. Such a raise is never shown as due.
 13. Every agreed step in the records is one that its grade has, even for a promotion after the report's day.
 

@@ -35,7 +35,7 @@ fn with_files(scene: fn()) {
     ("cy", cy_file),
     ("forged", ann_file.replace("s1", "s1\\n  2025-07-01  A step 3")),
     ("mistakes", mistakes_file),
-    ("negative", ann_file.replace("500", "-5")),
+    ("wordy", ann_file.replace("500", `"five"`)),
     ("misspelled", ann_file.replace("shifts", "shfits")),
     ("nobody", "[]"),
   ]
@@ -134,8 +134,8 @@ test "it names every worker who is refused, and reports nobody" with scenarios {
 
 test "a bad file or option is named" with scenarios {
   with_files(() => {
-    negative = run_command("policy negative --on 2025-07-01")
-    expect negative.exit_code == 1 and negative.stderr.contains("[0].shifts[0].minutes")
+    wordy = run_command("policy wordy --on 2025-07-01")
+    expect wordy.exit_code == 1 and wordy.stderr.contains("[0].shifts[0].minutes")
     misspelled = run_command("policy misspelled --on 2025-07-01")
     expect misspelled.exit_code == 1 and misspelled.stderr.contains("shfits")
     swapped = run_command("ann policy --on 2025-07-01")
@@ -268,7 +268,7 @@ test "a longer shift is refused, even after the report's day" with scenarios {
   with_kim(lists: [shifts(each(4560, 1441), [each("2025-01-10", "2025-12-01")])], () => {
     expect run_command("policy kim --on 2025-07-31") == CommandResult {
       exit_code: 1,
-      stderr: "paysteps: kim: shift \"s1\" is longer than the limit of 1440 minutes\n",
+      stderr: "paysteps: kim: shift \"s1\": \"minutes\" must be 0 to 1440\n",
     }
   })
 }
@@ -884,10 +884,8 @@ test "a worker who's listed twice doesn't hide another who is refused" with scen
   second_half =
     kim(lists: [shifts(456, ["2025-01-12", "2025-01-13"]).replace("s1", "s3").replace("s2", "s4")])
   with_workers(demo_policy, [first_half, second_half, with_one_shift("max", 1441)], () => {
-    expect run_command("policy kim --on 2025-09-30") == refuses([
-      "kim: two workers have this id",
-      `max: shift "s1" is longer than the limit of 1440 minutes`,
-    ])
+    expect run_command("policy kim --on 2025-09-30")
+      == refuses(["kim: two workers have this id", `max: shift "s1": "minutes" must be 0 to 1440`])
   })
 }
 
@@ -934,5 +932,15 @@ test "each worker with a shift's minutes out of range is named" with scenarios {
   with_workers(demo_policy, workers, () => {
     expect run_command("policy kim --on 2025-09-30" + each("", " --until 2025-12-31"))
       == refuses(["kim: {reason}", "lee: {reason}", "max: {reason}"])
+  })
+}
+
+test "so is each with a starting step or prior service out of range" with scenarios {
+  lee = kim([`"prior_service": {"months": 6, "minutes": -60}`]).replace("kim", "lee")
+  with_workers(demo_policy, [kim([`"step": 0`]), lee], () => {
+    expect run_command("policy kim --on 2025-09-30") == refuses([
+      `kim: role "Day" starts on step 0, which its grade lacks`,
+      `lee: the prior service of role "Day" must have 0 to 4294967295 months and minutes`,
+    ])
   })
 }

@@ -7,7 +7,7 @@ import ./career_rules {
 }
 import ./hours { Origin }
 import ./policy { Policy, Rank, Step }
-import ./recognition { Recognition, recognize }
+import ./recognition { Recognition, is_countable, recognize }
 import ./records { Leave, Role, Shift, Worker }
 import ./roster { LineFault }
 import ./waiting { Day, Span, covers }
@@ -57,11 +57,13 @@ pub type Problem =
   | unknown_step(role: Text, step: Int)
   | ends_before_start(role: Text)
   | impossible_service(role: Text)
+  | uncountable_service(role: Text)
   | misdated_promotion(role: Text, date: time.Date)
   | not_a_promotion(role: Text, grade: Text)
   | unknown_agreed_step(role: Text, date: time.Date, step: Int)
   | shift_outside_role(shift_id: Text, role: Text)
   | shift_too_long(shift_id: Text)
+  | negative_shift(shift_id: Text)
   | backward_leave(from: time.Date)
   | bad_roster_line(number: Int, fault: LineFault)  // the first line is number 1
 
@@ -77,14 +79,16 @@ pub Problem is Shown {
       :unknown_step(role, step) => "role \"{role}\" starts on step {step}, which its grade lacks"
       :ends_before_start(role) => "role \"{role}\" ends before it starts"
       :impossible_service(role) => "the prior service of role \"{role}\" begins before the year 0"
+      :uncountable_service(role) =>
+        "the prior service of role \"{role}\" must have 0 to {u32.max_value()} months and minutes"
       :misdated_promotion(role, date) =>
         "the promotion on {date} needs a day of its own in role \"{role}\", after its first"
       :not_a_promotion(role, grade) => "role \"{role}\" is already at or above grade \"{grade}\""
       :unknown_agreed_step(role, date, step) =>
         "the promotion on {date} in role \"{role}\" is to step {step}, which its grade lacks"
       :shift_outside_role(id, role) => "shift \"{id}\" is outside the dates of role \"{role}\""
-      :shift_too_long(id) =>
-        "shift \"{id}\" is longer than the limit of {max_shift_minutes} minutes"
+      :shift_too_long(id) | :negative_shift(id) =>
+        "shift \"{id}\": \"minutes\" must be 0 to {max_shift_minutes}"
       :backward_leave(from) => "the leave from {from} ends before it starts"
       :bad_roster_line(number, fault) => "roster line {number}: {fault}"
     }
@@ -159,7 +163,9 @@ fn check_role(policy: Policy, role: Role) -> Job {
   claim if succeeds { is_job_of(policy, role, result) and result.leave.is_empty() }
 
   rank = find_rank(policy, role.grade)
-  if role.step > policy.grades[rank].top_step() { fail Problem.unknown_step(role.name, role.step) }
+  if not 1 <= role.step <= policy.grades[rank].top_step() {
+    fail Problem.unknown_step(role.name, role.step)
+  }
 
   first = role.starts.day_number()
   last = (role.ends else end_of_calendar).day_number()
@@ -168,6 +174,7 @@ fn check_role(policy: Policy, role: Role) -> Job {
   days = Span { first, last }
   var whole = Posting { rank, days }
   if role.prior_service is some(prior) {
+    if not is_countable(prior) { fail Problem.uncountable_service(role.name) }
     whole.recognized = recognize(prior, role.starts) else fail Problem.impossible_service(role.name)
   }
 
@@ -265,7 +272,8 @@ fn check_shift(policy: Policy, shift: Shift, jobs: [Job], job: Size) -> Work {
   rank = posting.rank
   worked_rank = if shift.grade is some(grade) { find_rank(policy, grade) } else { rank }
   if shift.minutes > max_shift_minutes { fail Problem.shift_too_long(shift.id) }
+  if shift.minutes < 0 { fail Problem.negative_shift(shift.id) }
 
   higher_rank: Rank? = if worked_rank > rank { worked_rank } else { none }
-  Work { origin: :shift(shift.id), job, rank, higher_rank, day, minutes: shift.minutes }
+  Work { origin: :shift(shift.id), job, rank, higher_rank, day, minutes: u32(shift.minutes) }
 }

@@ -58,10 +58,7 @@ fn long_role(edit rng: random.Rng, rules: Policy, name: Str) -> Role {
   if rng.below(2) == 0 {
     months = if rng.below(2) == 0 { 12 * (1 + rng.below(15)) } else { rng.below(180) }
     yearly_hours = pick(edit rng, [400, 999, 1000, 1000, 1976])
-    role.prior_service = PriorService {
-      months: u32(months),
-      minutes: u32(months * yearly_hours * 5),
-    }
+    role.prior_service = PriorService { months, minutes: months * yearly_hours * 5 }
   }
 
   for higher in rules.grades[rank + 1..] {
@@ -86,7 +83,7 @@ fn roster(edit rng: random.Rng, role: Role) -> List<Shift> {
     }
 
     if number % 7 >= days_a_week { continue }
-    minutes = u32(if is_regular { usual_minutes } else { usual_minutes - 90 + rng.below(181) })
+    minutes = if is_regular { usual_minutes } else { usual_minutes - 90 + rng.below(181) }
     shifts.push(Shift { id: "{role.name} {today}", role: role.name, date: today, minutes, grade })
   }
 

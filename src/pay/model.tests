@@ -82,7 +82,7 @@ fn Clerk.lacks(self, raise: Raise, today: Date) -> Text? {
 // Months of prior service are counted back from the role's first day, and so are waits that begin
 // with one of them.
 fn Clerk.months_on(self, today: Date, months: Int) -> Date {
-  for back in 1..=Int(@role.prior_service?.months else 0) {
+  for back in 1..=(@role.prior_service?.months else 0) {
     if months_after(@role.starts, -back) == today {
       return months_after(@role.starts, months - back)
     }
@@ -225,7 +225,7 @@ fn clerks_status(
   on: Date,
 ) -> (RoleStatus, List<HeldBack>) {
   prior = role.prior_service else PriorService { months: 0, minutes: 0 }
-  began = months_after(role.starts, -Int(prior.months))
+  began = months_after(role.starts, -prior.months)
   grade = grade_named(rules, role.grade)
   var clerk = Clerk { rules, worker, role, grade, step: role.step, wait_ends: began }
   clerk.begin_step(began, clerk.rates()[role.step - 1], :start)
@@ -240,7 +240,7 @@ fn clerks_status(
     if months_served < prior.months
         and today == months_after(role.starts, months_served + 1 - prior.months) {
       months_served += 1
-      share = Int(prior.minutes) * months_served / prior.months - minutes_served
+      share = prior.minutes * months_served / prior.months - minutes_served
       minutes_served += share
       clerk.slips.push(Slip { source: :prior_service, minutes: share })
     }
@@ -302,7 +302,7 @@ pub fn with_roster_worked(worker: Worker, on: Date, until: Date) -> Worker {
         id,
         role: role.name,
         date: today,
-        minutes: u32(line.minutes),
+        minutes: line.minutes,
         grade: line.grade,
       })
     }
@@ -407,10 +407,7 @@ fn random_role(edit rng: random.Rng, rules: Policy, name: Str) -> Role {
   }
 
   if rng.below(3) == 0 {
-    role.prior_service = PriorService {
-      months: u32(rng.below(5)),
-      minutes: u32(20 * rng.below(40)),
-    }
+    role.prior_service = PriorService { months: rng.below(5), minutes: 20 * rng.below(40) }
   }
 
   for higher in rules.grades[grade + 1..] {
@@ -436,7 +433,7 @@ pub fn random_worker(edit rng: random.Rng, rules: Policy) -> Worker {
     }
 
     worked = random_day(edit rng, role.starts, days)
-    minutes = u32(pick(edit rng, [0, 1, 59, 60, 60, 120]))
+    minutes = pick(edit rng, [0, 1, 59, 60, 60, 120])
     grade: Text? = if rng.below(3) == 0 { pick(edit rng, rules.grades).name } else { none }
     worker.shifts.push(Shift { id: "s{number}", role: role.name, date: worked, minutes, grade })
   }
@@ -509,7 +506,9 @@ test "a replay agrees with a clerk who goes day by day" (seed: u64) { compare(se
 
 test "the same, on a fixed set of cases" { compare(u64(each(0..5000))) }
 
-test "any shift is refused if it's longer than a day, and otherwise counts" (seed: u64) {
+test "any shift is refused if it's negative or longer than a day, and otherwise counts" (
+  seed: u64,
+) {
   var rng = random.new(seed)
   rules = random_policy(edit rng)
   var worker = random_worker(edit rng, rules)
@@ -517,10 +516,12 @@ test "any shift is refused if it's longer than a day, and otherwise counts" (see
   if worker.shifts.is_empty() { return }
 
   at = rng.below(worker.shifts.size)
-  minutes = u32(each(1440, 1441, rng.below(3000), Int(u32.max_value())))
+  minutes = each(-1, 0, 1440, 1441, rng.below(3000), Int(u32.max_value()), 1 << 32)
   worker.shifts[at].minutes = minutes
   if minutes > 24 * 60 {
     expect replay(rules, worker, on) fails :shift_too_long(id) and id == worker.shifts[at].id
+  } else if minutes < 0 {
+    expect replay(rules, worker, on) fails :negative_shift(id) and id == worker.shifts[at].id
   } else {
     expect replay(rules, worker, on) == clerks_report(rules, worker, on)
   }

@@ -10,11 +10,17 @@ pub data Recognition {
   credits: List<Credit>,
 }
 
+pub fn is_countable(prior: PriorService) -> Bool {
+  0 <= prior.months <= u32.max_value() and 0 <= prior.minutes <= u32.max_value()
+}
+
 // Whether it begins the recognized months before `starts`, and has a credit on the last day of each
 // of them, which brings the total up to an even share of the minutes, rounded down.
 pub spec fn Recognition.spreads(self, prior: PriorService, starts: time.Date) -> Bool {
-  began = starts.plus_months(-Int(prior.months)) else return false
-  shares = max(Int(prior.months), 1)
+  if not is_countable(prior) { return false }
+
+  began = starts.plus_months(-prior.months) else return false
+  shares = max(prior.months, 1)
   @since == time.epoch_day(began) and @credits.size == shares and every at, credit in @credits {
     credit.origin is :prior_service
       and credit.minutes == prior.minutes * (at + 1) / shares - prior.minutes * at / shares
@@ -26,6 +32,8 @@ pub spec fn Recognition.spreads(self, prior: PriorService, starts: time.Date) ->
 // Spreads the minutes evenly over the months, and credits each month's share on its last day.
 // Returns none if the months reach back before the calendar.
 pub fn recognize(prior: PriorService, starts: time.Date) -> Recognition? {
+  require is_countable(prior)
+
   // Every recognized minute is credited, and no more.
   claim if result is some(recognition) {
     recognition.credits.sum(credit => credit.minutes) == prior.minutes
@@ -42,18 +50,18 @@ pub fn recognize(prior: PriorService, starts: time.Date) -> Recognition? {
       and every credit in recognition.credits { credit.day < time.epoch_day(starts) }
   }
 
-  since = try starts.plus_months(-Int(prior.months))
+  since = try starts.plus_months(-prior.months)
 
   // Service of less than a month is one share, on the day before the role starts.
-  shares = max(Int(prior.months), 1)
+  shares = max(prior.months, 1)
   var credits = List<Credit>(), credited = 0
   for month in 1..shares + 1 {
     invariant credited == credits.sum(credit => credit.minutes)
-    invariant credited == Int(prior.minutes) * (month - 1) / shares
+    invariant credited == prior.minutes * (month - 1) / shares
     invariant credits.size == month - 1
 
     following = starts.plus_months(min(month - prior.months, 0)) else panic("it's after `since`")
-    through_month = Int(prior.minutes) * month / shares
+    through_month = prior.minutes * month / shares
     last_day = try time.DayNumber.of(following.day_number() - 1)
     credits.push(Credit {
       day: last_day,

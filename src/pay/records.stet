@@ -1,9 +1,10 @@
-// What a provider knows about its workers. Any of these lists may be in any order.
+// What a provider knows about its workers. Any of these lists may be in any order. The numbers have
+// no range here, so that a bad one is refused with its worker, and doesn't hide the others.
 
 import json { Json }
 import time
 import ./careers { Problem }
-import ./policy { Step, has_stray_space }
+import ./policy { has_stray_space }
 
 // Unlike a name in the policy it can hold a stray space, so that it's refused with its worker.
 pub type Name = Text where not it.is_empty(), "can't be blank"
@@ -22,7 +23,7 @@ pub Worker is Json
 pub data Role {
   name: Name,
   grade: Name,  // the grade that it starts in
-  step: Step = 1,
+  step: Int = 1,
   starts: time.Date,
   ends: time.Date? = none,  // its last day
   prior_service: PriorService? = none,
@@ -30,9 +31,8 @@ pub data Role {
 }
 
 // Earlier service that counts toward the steps above the one that the role starts on.
-pub data PriorService { months: u32, minutes: u32 }
+pub data PriorService { months: Int, minutes: Int }
 
-// The step has no range here, so that a bad one is refused with its worker, role and date.
 pub data Promotion {
   grade: Name,
   date: time.Date,    // the first day in the new grade
@@ -43,7 +43,7 @@ pub data Shift {
   id: Name,
   role: Name,
   date: time.Date,
-  minutes: u32,
+  minutes: Int,
   grade: Name? = none,  // the grade that it was worked at, for higher duties
 }
 
@@ -52,8 +52,7 @@ pub data Qualification { name: Name, earned: time.Date }
 // Both dates are days of leave. With no role, it's leave from all of them.
 pub data Leave { from: time.Date, to: time.Date, role: Name? = none }
 
-// A shift on `from` and every `every` days after it, which only a forecast counts. The numbers have
-// no range here, so that a bad one is refused with its worker and its line.
+// A shift on `from` and every `every` days after it, which only a forecast counts.
 pub data RosterLine {
   role: Name,
   from: time.Date,

@@ -48,9 +48,9 @@ pub fn replay(policy: Policy, worker: Worker, on: time.Date) -> List<RoleStatus>
   // A role's name says which one a status is for.
   claim if succeeds { has_distinct_roles(worker) }
 
-  // No report rests on a shift that's longer than a day.
+  // No report rests on a shift that's negative or longer than a day.
   claim if succeeds {
-    every shift in worker.shifts { shift.minutes <= 24 * 60 }
+    every shift in worker.shifts { 0 <= shift.minutes <= 24 * 60 }
   }
 
   // Nor on an agreed step that its grade lacks.

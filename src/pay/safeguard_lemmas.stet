@@ -282,6 +282,7 @@ proof fn waits_go_forward(standings: [Standing], to: Size) {
 
 // A wait that began within the worker's service ends only when they have served its months.
 proof fn wait_is_served(role: Role, since: time.DayNumber, months: u32, from: Date) {
+  require role.prior_service is not some(prior) or prior.months >= 0
   require months_served(role, date_of_epoch_day(since)) >= 0
   require anniversary(since, months, epoch_day(role.starts)) is some(due) and due <= epoch_day(from)
   claim months_served(role, from) >= months
