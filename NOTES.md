@@ -1,9 +1,7 @@
 # Notes
 
 ## Open questions
-The ticket for agreed steps says that the worker lands on that step and is paid its rate. That clashes with two of the rules below, which it doesn't name, so they're kept.
-- **Should an agreed step be able to cut pay?** For now it can't (rule 3). If it pays less than the worker already gets, they land on it and keep their old rate.
-- **Should an agreed step waive a qualification, as a role's starting step does?** For now it doesn't (rule 8). The worker lands below the first step whose qualification they lack, and the report's next step names it. The records aren't refused, since a letter may be entered before its qualification is, and one refusal stops everyone's report.
+None.
 
 ## Rules that must always hold
 1. I get a raise only when both its waiting time and its hours are complete, and I hold any qualification that it asks for.
@@ -22,6 +20,8 @@ The ticket for agreed steps says that the worker lands on that step and is paid 
 14. A repeated id or a stray space in the files never silently splits my hours or hides my qualification.
 15. If I'm forecast to leave a grade without a raise whose wait is over, the forecast says what I lack.
 16. If a lacking qualification lowers my promotion's step, my report says so.
+17. An agreed step never cuts my pay. If it pays less than I already get, I land on it and keep my old rate.
+18. An agreed step waives no qualification. I land below the first step whose qualification I lack, and my records aren't refused for it.
 
 ## Other rules
 Steps
