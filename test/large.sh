@@ -51,4 +51,8 @@ for workers in 1000 2000 1; do
     [ "$(wc -l < forecast)" -eq $((workers * ${until_and_steps#*:})) ]
     [ "$(grep -c '^2025-08-01 .* the new roster on 2025-07-30, 0h 10m carried' forecast)" = "$workers" ]
   done
+
+  # Nobody has the qualification for step 3, so each promotion cuts that raise off.
+  "$PROGRAM" "$demo/policy.json" workers.json --on 2016-01-01 --until 2026-01-01 > forecast
+  [ "$(grep -c 'needs Certificate IV. The role is promoted on 2020-01-01.$' forecast)" = $((workers * 3)) ]
 done
