@@ -39,7 +39,7 @@ The report is for the end of the day given by `--on`. `--json` prints the fields
 Held back: amara, Day program: Support Worker step 3 at 35.50 needs Certificate IV.
 ```
 
-It assumes that the shifts, qualifications, leave, promotions and roles dated after `--on` all happen, and that each roster is worked. It lists every start, raise and promotion after `--on`, up to and including `--until`, or else says `No step is expected by 2026-02-28.` Then come the roles that are held back, whose report for that day would say "Its wait is over." Those are the workers to offer shifts or training.
+It assumes that the shifts, qualifications, leave, promotions and roles dated after `--on` all happen, and that each roster is worked. It lists every start, raise and promotion after `--on`, up to and including `--until`, or else says `No step is expected by 2026-02-28.` Then come the roles that are held back, whose report for that day would say that they need something and "Its wait is over." Those are the workers to offer shifts or training.
 
 A role is also held back at each promotion or last day within the forecast, if it then misses a raise whose wait is over. The need counts shifts before that day, and qualifications up to and including it. So a role can be listed more than once, earliest first:
 
@@ -127,7 +127,7 @@ These hold for every report that `replay` returns, from the policy and the worke
 5. Each shift up to the report's day counts in full and on its own date, for just the roles and grades that the policy says, and once for each. That includes shared hours, and higher duties that are kept for a promotion.
 6. Unpaid leave lengthens a step's wait by exactly the days in it that the policy doesn't count, however the records overlap. That's never more than the days away.
 7. The shift named for a step is the one that completed its hours, and the hours still needed are exact. So are the end of the next wait and the day that the next raise is due.
-8. A promotion aims for its agreed step. With none, it aims for the lowest step that gives the policy's increase, or the top if no step does. It lands there, unless the worker lacks a qualification that day for that step or a lower one, and then it lands just below the first such step. It pays that step's rate, or the old rate if that's more.
+8. A promotion aims for its agreed step. With none, it aims for the lowest step that gives the policy's increase, or the top if no step does. It lands there, unless the worker lacks a qualification that day for that step or a lower one, and then it lands just below the first such step. Then, and only then, it names as withheld the step that it aimed for, with that first step's qualification. It pays that step's rate, or the old rate if that's more.
 9. Prior service is credited before the role starts, with all its minutes spread evenly over its months. Without carry-over, [some may then be dropped](#two-limits).
 10. Every role that has started is reported, with each grade that it has been in.
 11. No shift in the records is negative or longer than 1,440 minutes, even one after the report's day.
@@ -139,7 +139,7 @@ In case those are stated wrongly, [safeguards.stet](src/pay/safeguards.stet) pro
 - No step is dated outside its role or after the report's day.
 - A raise that takes 6 months, say, is never paid with less than 6 months in the role, counting prior service. This safeguard doesn't add up the waits of several steps.
 - Nobody is on or above a step whose qualification they lack that day, unless their role started there or higher.
-- A promotion never passes its agreed step, and only a lacking qualification keeps it below.
+- A promotion never passes its agreed step, and only a lacking qualification keeps it below. It then names the agreed step, and a qualification that the worker did lack that day.
 - A shift that's named for a step is in the records, was worked before it, and is the role's own unless hours are shared.
 
 [wage_review.stet](src/pay/wage_review.stet) proves that a promotion with an agreed step lands on the same step when the rates or `promotion_increase` change, as long as the grades keep their steps and qualifications.
@@ -150,22 +150,30 @@ In case those are stated wrongly, [safeguards.stet](src/pay/safeguards.stet) pro
 - A roster never earns real pay. Two reports whose records differ only in the roster are the same, and no report names a roster.
 - No report or forecast is given while a roster has a bad line. A forecast is refused for its dates just when it doesn't end 1 to 3,660 days after the report's day.
 - A line gives one shift on each of its days after the report's, up to the forecast's last, with its own role, minutes and grade. It skips just the days outside the role, on leave from it, or with a recorded shift in it.
-- For records that a report accepts, a forecast follows the numbered rules above, as if those shifts were worked after each day's recorded ones. It lists just the steps that come after the report's day and by its own last day, in order of date. It holds back just the roles whose wait is over by then, with no raise due or ruled out.
+- For records that a report accepts, a forecast follows the numbered rules above, as if those shifts were worked after each day's recorded ones. It lists just the steps that come after the report's day and by its own last day, in order of date.
+- It holds a role back in just two cases. One is at each promotion or last day within the forecast, if the next raise's wait is over by that day, and the need is exact for the shifts before it and the qualifications up to it. The other is at the forecast's end, if the wait is over, something is still needed, and the raise is neither due nor ruled out.
+- Whoever is held back lacks hours or a qualification. A `cutoff` is the day of one of the role's promotions or its last day, and is within the forecast.
 - The safeguards hold for each forecast step too, with the forecast's last day in place of the report's. A rostered shift that's named for a step is on one of the worker's lines, comes after the report's day and before the step, and isn't on a day that should be skipped.
+
+### Reading workers
+The workers that `read_workers` returns all have different ids. The command has a check of its own, which is only tested.
 
 ### Where the proofs stop
 - They say nothing about a replay or a forecast that refuses the records or panics. That valid records are accepted is only tested, and the program isn't proved free of panics.
 - That a forecast refuses the same records as a report is only tested, apart from a roster's bad lines.
+- That a stray space is refused is only tested.
 - Number 3 doesn't compare one report with another. When the policy's rates change, a past promotion with no `step` is placed again, so even a wage rise can lower the worker's step and their rate.
 - Number 6 is about one step's wait. It says nothing about how far [later steps move](#two-limits).
 - When a report says that a raise won't come, it's proved that no shift or qualification could complete it in time, if the current step keeps its date. That later reports keep that date, and so never grant the raise, is only tested.
 - A forecast is proved to follow a report's rules. That it agrees with the reports made before and after it, which is rules 10 and 11 in NOTES.md, is only tested.
-- They begin with a `Policy` and a `Worker`, and end with the statuses or the forecast. Reading JSON, the command and its output are outside them.
+- Apart from the workers' ids, they begin with a `Policy` and a `Worker`, and end with the statuses or the forecast. Reading JSON, the command and its output are outside them.
 
 ## What's only tested
 - **Whole replays** are compared with a separate model that goes day by day, which also shows that valid records are accepted. It runs thousands of short careers whose events often share a day, and hundreds of up to 13 years, with weekly rosters, steps of about 12 months and 1,000 hours, and up to 15 years of prior service. A third of their promotions have an agreed step.
 - **Raises that won't come** are tried on thousands of careers, in which the worker then gets ample shifts and every qualification. A later replay has the raise just when it wasn't ruled out.
-- **Forecasts** are compared with that model on thousands of short careers, and on forty of 3,660 days. On a thousand, the worker then works what's booked and rostered, and each day's report grants just the steps that were forecast. On thousands, a raise that's due is forecast on its day, and one that won't come isn't forecast.
+- **Forecasts** are compared with that model on thousands of short careers, and on forty of 3,660 days. On a thousand, the worker then works what's booked and rostered, and each day's report grants just the steps that were forecast. On thousands, a raise that's due is forecast on its day, and one that won't come isn't forecast. On thousands, too, a worker who leaves a grade is held back for what that day's report would say that they lack.
+- **Withheld steps.** On thousands of careers, a promotion's line names a withheld step just when it would land higher in a grade that asked for no qualification.
+- **Mistakes in the files.** Each name and id of a drawn policy and worker is given a stray space in turn, and is refused. Each number in the worker's records is put out of range, and refuses just that worker.
 - **Prior service** takes exactly its months off the waits, over several steps. That's tried for every starting day in two years.
 - **Examples** cover reading the files, refusing bad input, the largest and smallest dates and amounts, and the command's text, JSON and exit codes.
 - **Size.** A million shifts take about a second and 300 MB. The time to replay a worker grows with their roles times their shifts, which shows only with hundreds of roles. A year's forecast for 2,000 workers with those shifts takes about a second too. One of 3,660 days takes 3 seconds if each is rostered every day.
