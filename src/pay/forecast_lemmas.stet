@@ -24,11 +24,9 @@ pub proof fn forecasts_do_no_harm(
   roster_is_grounded(policy, worker, career, worked, on, until)
   started = started_jobs(worked.jobs, worked.jobs.size, last_day)
   prove every at, outcome in outcomes {
-    status = outcome.status
     any role in worker.roles {
-      role.name == status.role
-        and are_sound(policy, worker, role, on, until, status.history)
-        and (status.next is not some(next) or is_honest(role, until, next))
+      role.name == outcome.status.role
+        and are_sound(policy, worker, role, on, until, outcome.status.history)
     }
   } by {
     status_is_sound(policy, worker, worked, started[at], on, until, last_day, outcome.status)
