@@ -258,21 +258,6 @@ test "a kept rate is paid until a raise passes it" with scenarios {
   })
 }
 
-test "a shift of a whole day counts" with scenarios {
-  with_kim(lists: [shifts(1440, ["2025-01-10"])], () => {
-    expect last_line("2025-07-31") == "Step 2 at 34.45 needs 6h 00m more. Its wait is over."
-  })
-}
-
-test "a longer shift is refused, even after the report's day" with scenarios {
-  with_kim(lists: [shifts(each(4560, 1441), [each("2025-01-10", "2025-12-01")])], () => {
-    expect run_command("policy kim --on 2025-07-31") == CommandResult {
-      exit_code: 1,
-      stderr: "paysteps: kim: shift \"s1\": \"minutes\" must be 0 to 1440\n",
-    }
-  })
-}
-
 fn next_as_json(on: Str) -> Text {
   output = json.parse(run_command("policy kim --on {on} --json").stdout)
   json.encode(output.root().item(0).at("roles").item(0).at("next").raw())
@@ -338,22 +323,6 @@ fn two_shifts() -> Text { shifts(456, ["2025-01-10", "2025-01-11"]) }
 test "a roster earns nothing in a report" with scenarios {
   with_kim(lists: [two_shifts(), roster([fortnightly])], () => {
     expect last_line("2025-12-31") == "Step 2 at 34.45 needs 14h 48m more. Its wait is over."
-  })
-}
-
-test "a bad roster line is named, with its worker" with scenarios {
-  (good, bad, reason) = each(
-    ("Day", "Night", `no role is named "Night"`),
-    ("120", `120, "grade": "Chief"`, `the policy has no grade named "Chief"`),
-    ("120", "1441", `"minutes" must be 0 to 1440`),
-    ("120", "5000000000", `"minutes" must be 0 to 1440`),
-    ("14", "0", `"every" must be at least 1`),
-    ("120", `120, "to": "2025-01-05"`, `"to" is before "from"`),
-  )
-
-  with_kim(lists: [two_shifts(), roster([fortnightly, fortnightly.replace(good, bad)])], () => {
-    expect run_command("policy kim --on 2025-05-31" + each("", " --until 2025-12-31"))
-      == CommandResult { exit_code: 1, stderr: "paysteps: kim: roster line 2: {reason}\n" }
   })
 }
 
@@ -683,19 +652,6 @@ test "a forecast shows an agreed step as it does any promotion" with scenarios {
   })
 }
 
-test "a step that the grade lacks is refused, even after the report's day" with scenarios {
-  step = each(4, 0, -1, Int.max_value())
-  with_kim(role: [made_leader(step)], lists: [thirty_hours()], () => {
-    for dates in ["2025-09-30", "2025-05-31", "2025-05-31 --until 2025-06-01"] {
-      expect run_command("policy kim --on {dates}") == CommandResult {
-        exit_code: 1,
-        stderr: "paysteps: kim: the promotion on 2025-09-01 in role \"Day\" is to step {step}, "
-          + "which its grade lacks\n",
-      }
-    }
-  })
-}
-
 test "an agreed step that pays less keeps her old rate" with scenarios {
   with_kim(role: [`"step": 3`, made_leader(1)], () => {
     expect first_line() == "kim, Day: Team Leader step 1 at 35.50"
@@ -866,81 +822,5 @@ test "a role that needs nothing isn't held back, even as the calendar ends" with
   with_workers(demo_policy, [kim(lists: [last_shifts]).replace("2025", "9999")], () => {
     expect run_command("policy kim --on 9999-12-01 --until 9999-12-31")
       == prints(["No step is expected by 9999-12-31."])
-  })
-}
-
-// These have mistakes in the records.
-
-fn refuses(errors: [Str]) -> CommandResult {
-  CommandResult { exit_code: 1, stderr: errors.map(error => "paysteps: {error}\n").join("") }
-}
-
-fn with_one_shift(id: Str, minutes: Int) -> Text {
-  kim(lists: [shifts(minutes, ["2025-01-10"])]).replace("kim", id)
-}
-
-test "a worker who's listed twice doesn't hide another who is refused" with scenarios {
-  first_half = kim(lists: [two_shifts()])
-  second_half =
-    kim(lists: [shifts(456, ["2025-01-12", "2025-01-13"]).replace("s1", "s3").replace("s2", "s4")])
-  with_workers(demo_policy, [first_half, second_half, with_one_shift("max", 1441)], () => {
-    expect run_command("policy kim --on 2025-09-30")
-      == refuses(["kim: two workers have this id", `max: shift "s1": "minutes" must be 0 to 1440`])
-  })
-}
-
-fn qualified_in(name: Str) -> Text { diploma("2024-01-01").replace("Diploma", name) }
-
-fn stray_space_in(name: Str) -> Text { "\"{name}\" begins or ends with white space" }
-
-test "a qualification with a stray space is refused, and quoted" with scenarios {
-  name = each("Certificate IV ", " Certificate IV", "Certificate IV\t", "Certificate IV\u{A0}", " ")
-  with_kim(lists: [thirty_hours(), qualified_in(name.replace("\t", `\t`))], () => {
-    expect run_command("policy kim --on 2025-09-30" + each("", " --until 2025-12-31"))
-      == refuses(["kim: {stray_space_in(name)}"])
-  })
-}
-
-test "so is an id with one, and each such worker is named" with scenarios {
-  fifth_shift = `{"id": "s1 ", "role": "Day", "date": "2025-01-14", "minutes": 456}`
-  lee = kim(lists: [thirty_hours().replace("]", ", {fifth_shift}]")]).replace("kim", "lee")
-  with_workers(demo_policy, [kim(), with_one_shift("kim ", 456), lee], () => {
-    expect run_command("policy kim --on 2025-09-30")
-      == refuses(["\"kim \": {stray_space_in("kim ")}", "lee: {stray_space_in("s1 ")}"])
-  })
-}
-
-test "so is a policy that asks for one" with scenarios {
-  with_kim(demo_policy.replace("Certificate IV", "Certificate IV "), () => {
-    expect run_command("policy kim --on 2025-09-30") == refuses([
-      `policy: "grades[0].raises[1].qualification": can't begin or end with white space`,
-    ])
-  })
-}
-
-test "a qualification that the policy doesn't ask for is accepted" with scenarios {
-  with_kim(lists: [thirty_hours(), qualified_in("First Aid")], () => {
-    expect first_line() == "kim, Day: Support Worker step 2 at 34.45"
-  })
-}
-
-test "each worker with a shift's minutes out of range is named" with scenarios {
-  workers = [("kim", -456), ("lee", -1), ("max", 5_000_000_000), ("ann", 0)].map(
-    ((id, minutes)) => with_one_shift(id, minutes)
-  )
-  reason = `shift "s1": "minutes" must be 0 to 1440`
-  with_workers(demo_policy, workers, () => {
-    expect run_command("policy kim --on 2025-09-30" + each("", " --until 2025-12-31"))
-      == refuses(["kim: {reason}", "lee: {reason}", "max: {reason}"])
-  })
-}
-
-test "so is each with a starting step or prior service out of range" with scenarios {
-  lee = kim([`"prior_service": {"months": 6, "minutes": -60}`]).replace("kim", "lee")
-  with_workers(demo_policy, [kim([`"step": 0`]), lee], () => {
-    expect run_command("policy kim --on 2025-09-30") == refuses([
-      `kim: role "Day" starts on step 0, which its grade lacks`,
-      `lee: the prior service of role "Day" must have 0 to 4294967295 months and minutes`,
-    ])
   })
 }

@@ -1,3 +1,5 @@
+import ./fixtures { date }
+
 fn refusal(file: Str) -> Text {
   _ = read_workers(file) catch e { return "{e}" }
   "accepted"
@@ -36,4 +38,49 @@ test "a name can have spaces inside it and letters of any size at its ends, but 
   file = `[{"id": "ID", "roles": []}]`
   expect read_workers(file.replace("ID", id))[0].id == id
   expect refusal(file.replace("ID", "")).contains("can't be blank")
+}
+
+// Most tests write their files with `json.encode`, which would hide a change to a field's name.
+test "every field of a worker's record is read by its name" {
+  file = `
+    [{"id": "kim",
+      "roles": [{"name": "Day", "grade": "A", "step": 2, "starts": "2025-01-06", "ends": "2026-01-05",
+                 "prior_service": {"months": 3, "minutes": 600},
+                 "promotions": [{"grade": "B", "date": "2025-09-01", "step": 3}]}],
+      "shifts": [{"id": "s1", "role": "Day", "date": "2025-01-10", "minutes": 456, "grade": "B"}],
+      "qualifications": [{"name": "Cert", "earned": "2024-01-01"}],
+      "unpaid_leave": [{"from": "2025-03-03", "to": "2025-03-07", "role": "Day"}],
+      "roster": [{"role": "Day", "from": "2025-02-03", "to": "2025-06-30", "every": 14,
+                  "minutes": 120, "grade": "B"}]}]
+    `
+
+  day = Role {
+    name: "Day",
+    grade: "A",
+    step: 2,
+    starts: date("2025-01-06"),
+    ends: date("2026-01-05"),
+    prior_service: PriorService { months: 3, minutes: 600 },
+    promotions: [Promotion { grade: "B", date: date("2025-09-01"), step: 3 }],
+  }
+
+  line = RosterLine {
+    role: "Day",
+    from: date("2025-02-03"),
+    to: date("2025-06-30"),
+    every: 14,
+    minutes: 120,
+    grade: "B",
+  }
+
+  kim = Worker {
+    id: "kim",
+    roles: [day],
+    shifts: [Shift { id: "s1", role: "Day", date: date("2025-01-10"), minutes: 456, grade: "B" }],
+    qualifications: [Qualification { name: "Cert", earned: date("2024-01-01") }],
+    unpaid_leave: [Leave { from: date("2025-03-03"), to: date("2025-03-07"), role: "Day" }],
+    roster: [line],
+  }
+
+  expect read_workers(file) == [kim]
 }
