@@ -6,7 +6,7 @@ import server/scenarios { CommandResult, run_command }
 import ../main
 import ../pay/fixtures { date, promotion }
 import ../pay/policy { Policy, read_policy }
-import ../pay/records { Promotion, Qualification, Role, RosterLine, Shift, Worker }
+import ../pay/records { Leave, Promotion, Qualification, Role, RosterLine, Shift, Worker }
 
 pub const demo_policy_file: [u8] = embed "../../demo/policy.json"
 
@@ -21,6 +21,7 @@ pub fn kim(
   promotions: [Promotion] = [],
   shifts: [Shift] = [],
   qualifications: [Qualification] = [],
+  unpaid_leave: [Leave] = [],
   roster: [RosterLine] = [],
 ) -> Worker {
   day = Role {
@@ -32,7 +33,7 @@ pub fn kim(
     promotions,
   }
 
-  Worker { id, roles: [day], shifts, qualifications, roster }
+  Worker { id, roles: [day], shifts, qualifications, unpaid_leave, roster }
 }
 
 pub fn day_shift(id: Str, on: Str, minutes: Int = 456) -> Shift {
@@ -50,6 +51,8 @@ pub fn daily_shifts(count: Size, from: Str = "2025-01-10") -> List<Shift> {
 pub fn qualification(name: Str, earned: Str) -> Qualification {
   Qualification { name, earned: date(earned) }
 }
+
+pub fn leave(from: Str, to: Str) -> Leave { Leave { from: date(from), to: date(to) } }
 
 // Two hours in the role Day, every second Monday.
 pub fn fortnightly() -> RosterLine {
