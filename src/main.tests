@@ -174,25 +174,6 @@ fn with_kim(rules: [u8] = demo_policy, role: [Str] = [], lists: [Str] = [], scen
 
 fn kims_report(on: Str) -> Text { run_command("policy kim --on {on}").stdout }
 
-fn policy_with_diploma() -> List<u8> {
-  demo_policy.replace(`"rate": 37.35`, `"qualification": "Diploma", "rate": 37.35`)
-}
-
-const promoted_in_march = `"promotions": [{"grade": "Team Leader", "date": "2025-03-03"}]`
-
-test "a promotion stops below a step whose qualification is lacking" with scenarios {
-  expected = `
-    kim, Day: Team Leader step 1 at 34.80
-      2025-01-06  Support Worker step 2  34.45  start
-      2025-03-03  Team Leader step 1     34.80  promotion, step 2 withheld for lack of Diploma
-      Step 2 at 37.35 needs 30h 00m more, and Diploma. Its wait ends on 2025-09-03.
-    `
-
-  with_kim(policy_with_diploma(), role: [`"step": 2`, promoted_in_march], () => {
-    expect kims_report("2025-03-03") == "{expected}\n"
-  })
-}
-
 fn last_line(on: Str) -> Text { kims_report(on).lines().last()?.trim() else "" }
 
 fn diploma(earned: Str) -> Text {
@@ -209,53 +190,6 @@ fn shifts(minutes: Int, dates: [Str]) -> Text {
   }
 
   "\"shifts\": [{items.join(", ")}]"
-}
-
-test "a qualification that's earned on the day of a promotion is held" with scenarios {
-  role = [`"step": 2`, promoted_in_march]
-  with_kim(policy_with_diploma(), role: role, lists: [diploma("2025-03-03")], () => {
-    expect kims_report("2025-03-03").starts_with("kim, Day: Team Leader step 2 at 37.35\n")
-  })
-}
-
-test "one that's earned later brings the step as an ordinary raise" with scenarios {
-  expected = `
-    kim, Day: Team Leader step 2 at 37.35
-      2025-01-06  Support Worker step 2  34.45  start
-      2025-03-03  Team Leader step 1     34.80  promotion, step 2 withheld for lack of Diploma
-      2025-09-03  Team Leader step 2     37.35  raise, earned by shift s4 on 2025-03-13, 0h 24m carried forward
-      Step 3 at 38.40 needs 29h 36m more. Its wait ends on 2026-03-03.
-    `
-
-  worked = shifts(456, ["2025-03-10", "2025-03-11", "2025-03-12", "2025-03-13"])
-  role = [`"step": 2`, promoted_in_march]
-  with_kim(policy_with_diploma(), role: role, lists: [diploma("2025-03-04"), worked], () => {
-    expect kims_report("2025-09-30") == "{expected}\n"
-  })
-}
-
-test "a kept rate is paid until a raise passes it" with scenarios {
-  rules = demo_policy
-    .replace("34.80", "34.00")
-    .replace(
-      `37.35, "months": 6, "hours": 30`,
-      `35, "months": 6, "hours": 0, "qualification": "Diploma"`,
-    )
-    .replace(`38.40, "months": 6, "hours": 30`, `36, "months": 6, "hours": 0`)
-  expected = `
-    kim, Day: Team Leader step 3 at 36.00
-      2025-01-06  Support Worker step 3  35.50  start
-      2025-03-03  Team Leader step 1     35.50  promotion, step 3 withheld for lack of Diploma
-      2025-09-03  Team Leader step 2     35.50  raise
-      2026-03-03  Team Leader step 3     36.00  raise
-      This is the top of the grade.
-    `
-
-  with_kim(rules, role: [`"step": 3`, promoted_in_march], lists: [diploma("2025-04-01")], () => {
-    expect kims_report("2025-03-03").starts_with("kim, Day: Team Leader step 1 at 35.50\n")
-    expect last_line("2025-03-03") == "Step 2 at 35.50 needs Diploma. Its wait ends on 2025-09-03."
-    expect kims_report("2026-03-03") == "{expected}\n"
-  })
 }
 
 fn next_as_json(on: Str) -> Text {
@@ -520,8 +454,6 @@ test "lines are in order of date, and then as the workers are listed" with scena
   })
 }
 
-// In these she has worked thirty hours, and her promotion may have an agreed step.
-
 fn promotion_to(grade: Str, on: Str, step: Int?) -> Text {
   agreed = if step is some(number) { ", \"step\": {number}" } else { "" }
   "\{\"grade\": \"{grade}\", \"date\": \"{on}\"{agreed}}"
@@ -531,196 +463,6 @@ fn promotions(items: [Text]) -> Text { "\"promotions\": [{items.join(", ")}]" }
 
 fn made_leader(step: Int?, on: Str = "2025-09-01") -> Text {
   promotions([promotion_to("Team Leader", on, step)])
-}
-
-fn first_line() -> Text { kims_report("2025-09-30").lines().first() else "" }
-
-test "a promotion gives its agreed step" with scenarios {
-  expected = `
-    kim, Day: Team Leader step 1 at 34.80
-      2025-01-06  Support Worker step 1  33.40  start
-      2025-07-06  Support Worker step 2  34.45  raise, earned by shift s4 on 2025-01-13, 0h 24m carried forward
-      2025-09-01  Team Leader step 1     34.80  promotion
-      Step 2 at 37.35 needs 30h 00m more. Its wait ends on 2026-03-01.
-    `
-
-  with_kim(role: [made_leader(1)], lists: [thirty_hours()], () => {
-    expect run_command("policy kim --on 2025-09-30") == prints([expected])
-    output = json.parse(run_command("policy kim --on 2025-09-30 --json").stdout)
-    expect json.equals(
-      json.encode(output.root().item(0).at("roles").item(0).at("current").raw()),
-      `
-        {"from": "2025-09-01", "grade": "Team Leader", "step": 1, "rate": 34.8000,
-         "reason": "promotion", "carried_minutes": 0, "dropped_minutes": 0}
-        `,
-    )
-  })
-}
-
-test "with none the policy picks the step" with scenarios {
-  with_kim(role: [made_leader(none)], lists: [thirty_hours()], () => {
-    expect first_line() == "kim, Day: Team Leader step 2 at 37.35"
-  })
-}
-
-test "an agreed step may be above the policy's" with scenarios {
-  with_kim(role: [made_leader(3)], lists: [thirty_hours()], () => {
-    expect first_line() == "kim, Day: Team Leader step 3 at 38.40"
-    expect last_line("2025-09-30") == "This is the top of the grade."
-  })
-}
-
-fn expect_landing(rules: [u8], promoted: Str, landing: Str) {
-  with_kim(rules, role: [promoted], lists: [thirty_hours()], () => {
-    expect first_line() == "kim, Day: {landing}"
-  })
-}
-
-test "a wage review moves the policy's step, but not an agreed one" with scenarios {
-  before = demo_policy.replace(`"promotion_increase": 0.50`, `"promotion_increase": 2.95`)
-  after = before
-    .replace("33.40", "34.57")
-    .replace("34.45", "35.66")
-    .replace("35.50", "36.74")
-    .replace("34.80", "36.02")
-    .replace("37.35", "38.66")
-    .replace("38.40", "39.74")
-
-  (rules, promoted, landing) = each(
-    (before, made_leader(none), "step 3 at 38.40"),
-    (after, made_leader(none), "step 2 at 38.66"),
-    (before, made_leader(3), "step 3 at 38.40"),
-    (after, made_leader(3), "step 3 at 39.74"),
-  )
-
-  expect_landing(rules, promoted, "Team Leader {landing}")
-}
-
-test "that day's raise comes first, and higher duties count toward the step above" with scenarios {
-  expected = `
-    kim, Day: Team Leader step 2 at 37.35
-      2025-01-06  Support Worker step 1  33.40  start
-      2025-07-06  Support Worker step 2  34.45  raise, earned by shift s4 on 2025-01-13, 0h 24m carried forward
-      2025-07-06  Team Leader step 1     34.80  promotion
-      2026-01-06  Team Leader step 2     37.35  raise, earned by shift s4 on 2025-01-13, 0h 24m carried forward
-      Step 3 at 38.40 needs 29h 36m more. Its wait ends on 2026-07-06.
-    `
-
-  acting = thirty_hours().replace("456", `456, "grade": "Team Leader"`)
-  with_kim(role: [made_leader(1, "2025-07-06")], lists: [acting], () => {
-    expect run_command("policy kim --on 2026-01-06") == prints([expected])
-  })
-}
-
-test "a later promotion is placed from the agreed step's rate" with scenarios {
-  rules = demo_policy.replace(
-    `38.40, "months": 6, "hours": 30}`,
-    `
-      38.40, "months": 6, "hours": 30}]},
-      {"name": "Coordinator", "starting_rate": 37.00, "raises": [
-        {"rate": 39.00, "months": 6, "hours": 30}
-      `,
-  )
-
-  step: Int? = each(some(1), none)
-  twice = promotions([
-    promotion_to("Team Leader", "2025-09-01", step),
-    promotion_to("Coordinator", "2025-09-15", none),
-  ])
-
-  landing = if step is none { "step 2 at 39.00" } else { "step 1 at 37.00" }
-  expect_landing(rules, twice, "Coordinator {landing}")
-}
-
-test "a forecast shows an agreed step as it does any promotion" with scenarios {
-  expected = `
-    2025-09-01  kim, Day: Team Leader step 1 at 34.80, promotion
-    2026-03-17  kim, Day: Team Leader step 2 at 37.35, raise, earned by the Day roster on 2026-03-16
-    `
-
-  with_kim(role: [made_leader(1)], lists: [thirty_hours(), roster([fortnightly])], () => {
-    expect run_command("policy kim --on 2025-08-31 --until 2026-06-30") == prints([expected])
-    expect json.equals(
-      run_command("policy kim --on 2025-08-31 --until 2025-09-01 --json").stdout,
-      `
-        {"expected": [{"worker": "kim", "role": "Day", "pay": {
-          "from": "2025-09-01", "grade": "Team Leader", "step": 1, "rate": 34.8000,
-          "reason": "promotion", "carried_minutes": 0, "dropped_minutes": 0}}],
-         "held_back": []}
-        `,
-    )
-  })
-}
-
-test "an agreed step that pays less keeps her old rate" with scenarios {
-  with_kim(role: [`"step": 3`, made_leader(1)], () => {
-    expect first_line() == "kim, Day: Team Leader step 1 at 35.50"
-  })
-}
-
-test "an agreed step stops below a qualification that she lacks, which is named" with scenarios {
-  with_kim(policy_with_diploma(), role: [made_leader(each(2, 3))], () => {
-    expect first_line() == "kim, Day: Team Leader step 1 at 34.80"
-    expect last_line("2025-09-30")
-      == "Step 2 at 37.35 needs 30h 00m more, and Diploma. Its wait ends on 2026-03-01."
-  })
-}
-
-test "a step that's withheld is explained, even once she has the qualification" with scenarios {
-  report = `
-    kim, Day: Team Leader step 1 at 34.80
-      2025-01-06  Support Worker step 1  33.40  start
-      2025-07-06  Support Worker step 2  34.45  raise, earned by shift s4 on 2025-01-13, 0h 24m carried forward
-      2025-09-01  Team Leader step 1     34.80  promotion, step 3 withheld for lack of Diploma
-      Step 2 at 37.35 needs 30h 00m more. Its wait ends on 2026-03-01.
-    `
-
-  forecast = "2025-09-01  kim, Day: Team Leader step 1 at 34.80, "
-    + "promotion, step 3 withheld for lack of Diploma"
-  as_json = `
-    {"from": "2025-09-01", "grade": "Team Leader", "step": 1, "rate": 34.8000,
-     "reason": "promotion", "carried_minutes": 0, "dropped_minutes": 0,
-     "withheld": {"step": 3, "qualification": "Diploma"}}
-    `
-
-  lists = [thirty_hours(), diploma("2025-09-02")]
-  with_kim(policy_with_diploma(), role: [made_leader(3)], lists: lists, () => {
-    expect run_command("policy kim --on 2025-09-30") == prints([report])
-    expect run_command("policy kim --on 2025-08-31 --until 2025-12-31") == prints([forecast])
-    output = json.parse(run_command("policy kim --on 2025-09-30 --json").stdout)
-    role = output.root().item(0).at("roles").item(0)
-    expect json.equals(json.encode(role.at("current").raw()), as_json)
-    expect json.equals(json.encode(role.at("history").item(2).raw()), as_json)
-  })
-}
-
-fn expect_promotion_row(rules: [u8], step: Int?, diploma_earned: Str?, row: Str) {
-  var lists: List<Text> = [thirty_hours()]
-  if diploma_earned is some(earned) { lists.push(diploma(earned)) }
-  with_kim(rules, role: [made_leader(step)], lists: lists, () => {
-    expect kims_report("2025-09-30").lines()[3] == "  2025-09-01  Team Leader {row}"
-  })
-}
-
-test "the policy's step can be withheld too, but not one that she reaches" with scenarios {
-  (step, earned, row) = each(
-    (none, "2025-09-02", "step 1     34.80  promotion, step 2 withheld for lack of Diploma"),
-    (some(1), "2025-09-02", "step 1     34.80  promotion"),
-    (none, "2025-09-01", "step 2     37.35  promotion"),
-    (some(3), "2025-09-01", "step 3     38.40  promotion"),
-  )
-
-  expect_promotion_row(policy_with_diploma(), step, earned, row)
-}
-
-test "the qualification that's named is that of the lowest step she can't reach" with scenarios {
-  rules = policy_with_diploma().replace(`"rate": 38.40`, `"qualification": "Degree", "rate": 38.40`)
-  (earned, row) = each(
-    (none, "step 1     34.80  promotion, step 3 withheld for lack of Diploma"),
-    (some("2025-09-01"), "step 2     37.35  promotion, step 3 withheld for lack of Degree"),
-  )
-
-  expect_promotion_row(rules, 3, earned, row)
 }
 
 // In these she leaves her grade within the forecast, and may be a shift short of step 2.

@@ -13,6 +13,13 @@ pub const demo_policy_file: [u8] = embed "../../demo/policy.json"
 // Every step takes 6 months and 30 hours. Support Worker step 3 also asks for Certificate IV.
 pub fn demo_policy() -> Policy { read_policy(demo_policy_file) }
 
+// Team Leader step 2 asks for a Diploma.
+pub fn policy_with_diploma() -> Policy {
+  var rules = demo_policy()
+  rules.grades[1].raises[0].qualification = "Diploma"
+  rules
+}
+
 // Her one role is Day, which starts as Support Worker on 2025-01-06.
 pub fn kim(
   id: Str = "kim",
@@ -59,6 +66,11 @@ pub fn fortnightly() -> RosterLine {
   RosterLine { role: "Day", from: date("2025-01-06"), every: 14, minutes: 120 }
 }
 
+// The same shifts, as higher duties.
+pub fn as_leader(shifts: [Shift]) -> List<Shift> {
+  shifts.map(shift => Shift { ..shift, grade: "Team Leader" })
+}
+
 pub fn made_leader(on: Str, step: Int? = none) -> Promotion { promotion("Team Leader", on, step) }
 
 // The commands that `scene` runs read these two files.
@@ -77,6 +89,14 @@ pub fn run_report(on: Str, flags: Str = "") -> CommandResult {
 
 pub fn run_forecast(on: Str, until: Str, flags: Str = "") -> CommandResult {
   run_command("policy workers --on {on} --until {until} {flags}")
+}
+
+// What a run gives if it succeeds with just these lines.
+pub fn prints(lines: [Str]) -> CommandResult { CommandResult { stdout: lines.join("\n") + "\n" } }
+
+// The JSON report of the first worker's first role.
+pub fn role_as_json(on: Str) -> json.Tree {
+  json.parse(run_report(on, "--json").stdout).root().item(0).at("roles").item(0).tree()
 }
 
 pub fn first_line(output: CommandResult) -> Text { output.stdout.lines().first() else "" }
