@@ -176,10 +176,6 @@ fn kims_report(on: Str) -> Text { run_command("policy kim --on {on}").stdout }
 
 fn last_line(on: Str) -> Text { kims_report(on).lines().last()?.trim() else "" }
 
-fn diploma(earned: Str) -> Text {
-  "\"qualifications\": [\{\"name\": \"Diploma\", \"earned\": \"{earned}\"}]"
-}
-
 // Shifts s1, s2 and so on, one on each date.
 fn shifts(minutes: Int, dates: [Str]) -> Text {
   var items = List<Text>()
@@ -287,44 +283,6 @@ test "--until forecasts the raise that a roster will earn" with scenarios {
   })
 }
 
-test "a role is held back while it lacks hours, but not once its raise is due" with scenarios {
-  expected = `
-    {"expected": [],
-     "held_back": [{"worker": "kim", "role": "Day", "grade": "Support Worker", "next": {
-       "step": 2, "rate": 34.4500, "minutes_counted": 1752, "minutes_needed": 48,
-       "wait_ends": "2025-07-06"}}]}
-    `
-
-  with_kim(lists: [two_shifts(), roster([fortnightly])], () => {
-    expect run_forecast("2025-09-15") == prints(["No step is expected by 2025-09-15."])
-    expect run_forecast("2025-09-14") == prints([
-      "No step is expected by 2025-09-14.",
-      "Held back: kim, Day: Support Worker step 2 at 34.45 needs 0h 48m more.",
-    ])
-    expect json.equals(run_forecast("2025-09-14", " --json").stdout, expected)
-  })
-}
-
-test "with no roster, she's held back from the day that her wait ends" with scenarios {
-  held_back = "Held back: kim, Day: Support Worker step 2 at 34.45 needs 14h 48m more."
-  with_kim(lists: [two_shifts()], () => {
-    expect run_forecast("2025-07-05") == prints(["No step is expected by 2025-07-05."])
-    for until in ["2025-07-06", "2025-12-31"] {
-      expect run_forecast(until) == prints(["No step is expected by {until}.", held_back])
-    }
-  })
-}
-
-test "a shift on the role's last day comes too late, so she's held back" with scenarios {
-  with_kim(role: [`"ends": "2025-09-15"`], lists: [two_shifts(), roster([fortnightly])], () => {
-    until = each("2025-09-15", "2025-12-31")
-    expect run_forecast(until) == prints([
-      "No step is expected by {until}.",
-      "{short_of_step_2} 0h 48m more. The role ends on 2025-09-15.",
-    ])
-  })
-}
-
 test "--until is 1 to 3,660 days after --on" with scenarios {
   with_kim(lists: [two_shifts(), roster([fortnightly])], () => {
     for until in ["2025-05-30", "2025-05-31", "2035-06-09"] {
@@ -406,15 +364,6 @@ test "but not if roles don't share hours" with scenarios {
   })
 }
 
-test "a role can be held back by a qualification" with scenarios {
-  held_back = "Held back: kim, Day: Support Worker step 3 at 35.50 needs"
-  with_kim(lists: [two_shifts(), roster([fortnightly])], () => {
-    expect run_forecast("2026-06-30") == prints([september_raise, "{held_back} Certificate IV."])
-    expect run_forecast("2026-03-31")
-      == prints([september_raise, "{held_back} 0h 48m more, and Certificate IV."])
-  })
-}
-
 test "a qualification that's still to be earned brings its step" with scenarios {
   certificate = `"qualifications": [{"name": "Certificate IV", "earned": "2026-05-01"}]`
   expected = "2026-05-01  kim, Day: Support Worker step 3 at 35.50, raise, "
@@ -454,115 +403,4 @@ test "lines are in order of date, and then as the workers are listed" with scena
   })
 }
 
-fn promotion_to(grade: Str, on: Str, step: Int?) -> Text {
-  agreed = if step is some(number) { ", \"step\": {number}" } else { "" }
-  "\{\"grade\": \"{grade}\", \"date\": \"{on}\"{agreed}}"
-}
-
 fn promotions(items: [Text]) -> Text { "\"promotions\": [{items.join(", ")}]" }
-
-fn made_leader(step: Int?, on: Str = "2025-09-01") -> Text {
-  promotions([promotion_to("Team Leader", on, step)])
-}
-
-// In these she leaves her grade within the forecast, and may be a shift short of step 2.
-
-const short_of_step_2 = "Held back: kim, Day: Support Worker step 2 at 34.45 needs"
-
-fn three_shifts() -> Text { shifts(456, ["2025-01-10", "2025-01-11", "2025-01-12"]) }
-
-fn fourth_shift_on(day: Str) -> Text { thirty_hours().replace("2025-01-13", day) }
-
-fn from_july(until: Str, flags: Str = "") -> CommandResult {
-  run_command("policy kim --on 2025-07-31 --until {until}{flags}")
-}
-
-fn held_back_as_json(output: CommandResult) -> Text {
-  json.encode(json.parse(output.stdout).root().at("held_back").raw())
-}
-
-const promoted_a_shift_short = `
-  2025-09-01  kim, Day: Team Leader step 1 at 34.80, promotion
-  Held back: kim, Day: Support Worker step 2 at 34.45 needs 7h 12m more. The role is promoted on 2025-09-01.
-  `
-
-test "a role is held back at a promotion that cuts off its raise" with scenarios {
-  expected = `
-    [{"worker": "kim", "role": "Day", "grade": "Support Worker",
-      "next": {"step": 2, "rate": 34.4500, "minutes_counted": 1368, "minutes_needed": 432,
-               "wait_ends": "2025-07-06"},
-      "cutoff": {"kind": "promotion", "date": "2025-09-01"}}]
-    `
-
-  promoted = each(made_leader(none), promoted_on_last_day("2025-09-01"))
-  with_kim(role: [promoted], lists: [each(three_shifts(), fourth_shift_on("2025-09-01"))], () => {
-    expect from_july("2025-09-01") == prints([promoted_a_shift_short])
-    expect json.equals(held_back_as_json(from_july("2025-09-01", " --json")), expected)
-  })
-}
-
-test "a shift on the eve of the promotion is in time" with scenarios {
-  expected = `
-    2025-09-01  kim, Day: Support Worker step 2 at 34.45, raise, earned by shift s4 on 2025-08-31, 0h 24m carried forward
-    2025-09-01  kim, Day: Team Leader step 2 at 37.35, promotion
-    `
-
-  with_kim(role: [made_leader(none)], lists: [fourth_shift_on("2025-08-31")], () => {
-    expect from_july("2025-09-01") == prints([expected])
-  })
-}
-
-test "a role can be held back twice, but not at a promotion that has passed" with scenarios {
-  with_kim(role: [made_leader(none)], lists: [three_shifts()], () => {
-    expect from_july("2026-03-01") == prints([
-      promoted_a_shift_short,
-      "Held back: kim, Day: Team Leader step 2 at 37.35 needs 30h 00m more.",
-    ])
-    expect run_command("policy kim --on 2025-09-01 --until 2025-12-31")
-      == prints(["No step is expected by 2025-12-31."])
-  })
-}
-
-test "a role is held back at its last day, if its wait is over by then" with scenarios {
-  last_day = each("2025-12-19", "2025-07-06", "2025-12-31")
-  with_kim(role: ["\"ends\": \"{last_day}\""], lists: [three_shifts()], () => {
-    expect run_forecast() == prints([
-      "No step is expected by 2025-12-31.",
-      "{short_of_step_2} 7h 12m more. The role ends on {last_day}.",
-    ])
-
-    held_back = json.parse(held_back_as_json(run_forecast(flags: " --json")))
-    expect json.equals(
-      json.encode(held_back.root().item(0).at("cutoff").raw()),
-      "\{\"kind\": \"role_end\", \"date\": \"{last_day}\"}",
-    )
-  })
-}
-
-test "but not if it ends before its wait does" with scenarios {
-  with_kim(role: [`"ends": "2025-07-05"`], lists: [three_shifts()], () => {
-    expect run_forecast() == prints(["No step is expected by 2025-12-31."])
-  })
-}
-
-test "a qualification is in time on the day of the promotion, and no later" with scenarios {
-  promotion = "2025-09-01  kim, Day: Team Leader step 2 at 37.35, promotion"
-  raise = "2025-09-01  kim, Day: Support Worker step 3 at 35.50, raise, "
-    + "earned by shift s4 on 2025-01-13, 0h 24m carried forward"
-  held_back = "Held back: kim, Day: Support Worker step 3 at 35.50 needs Certificate IV. "
-    + "The role is promoted on 2025-09-01."
-  (earned, expected) =
-    each(("2025-09-01", "{raise}\n{promotion}"), ("2025-09-02", "{promotion}\n{held_back}"))
-  certificate = diploma(earned).replace("Diploma", "Certificate IV")
-  with_kim(role: [`"step": 2`, made_leader(none)], lists: [thirty_hours(), certificate], () => {
-    expect from_july("2025-09-30") == prints([expected])
-  })
-}
-
-test "a role that needs nothing isn't held back, even as the calendar ends" with scenarios {
-  last_shifts = shifts(456, ["9999-12-28", "9999-12-29", "9999-12-30", "9999-12-31"])
-  with_workers(demo_policy, [kim(lists: [last_shifts]).replace("2025", "9999")], () => {
-    expect run_command("policy kim --on 9999-12-01 --until 9999-12-31")
-      == prints(["No step is expected by 9999-12-31."])
-  })
-}

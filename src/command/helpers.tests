@@ -73,6 +73,14 @@ pub fn as_leader(shifts: [Shift]) -> List<Shift> {
 
 pub fn made_leader(on: Str, step: Int? = none) -> Promotion { promotion("Team Leader", on, step) }
 
+// She's 14h 48m short of step 2, until her roster brings `september_raise`.
+pub fn rostered_kim(id: Str = "kim") -> Worker {
+  kim(id, shifts: daily_shifts(2), roster: [fortnightly()])
+}
+
+pub const september_raise = "2025-09-16  kim, Day: Support Worker step 2 at 34.45, raise, "
+  + "earned by the Day roster on 2025-09-15, 1h 12m carried forward"
+
 // The commands that `scene` runs read these two files.
 pub fn with_files(policy_file: [u8], workers_file: [u8], scene: fn()) {
   files: [(Str, [u8])] = [("policy", policy_file), ("workers", workers_file)]
