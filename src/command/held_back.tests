@@ -4,8 +4,8 @@ import json
 import server/scenarios
 import ../pay/fixtures { date }
 import ./helpers {
-  daily_shifts, day_shift, kim, made_leader, prints, qualification, rostered_kim, run_forecast,
-  september_raise, with_workers,
+  daily_shifts, day_shift, kim, made_leader, policy_with_diploma, prints, qualification,
+  rostered_kim, run_forecast, september_raise, with_workers,
 }
 
 const short_of_step_2 = "Held back: kim, Day: Support Worker step 2 at 34.45 needs"
@@ -155,5 +155,21 @@ test "a shift on a role's last day is too late for a raise, so the role is held 
   with_workers([leaver], () => {
     expect run_forecast("2025-05-31", until)
       == prints([no_step_by(until), "{short_of_step_2} 0h 48m more. The role ends on 2025-09-15."])
+  })
+}
+
+test "a role that's promoted on its last day can be held back in both grades" with scenarios {
+  lines = `
+    2025-09-01  kim, Day: Team Leader step 1 at 34.80, promotion, step 3 withheld for lack of Diploma
+    Held back: kim, Day: Support Worker step 2 at 34.45 needs 7h 12m more. The role is promoted on 2025-09-01.
+    Held back: kim, Day: Team Leader step 2 at 37.35 needs 30h 00m more, and Diploma. The role ends on 2025-09-01.
+    `
+
+  var rules = policy_with_diploma()
+  rules.grades[1].raises[0].months = 0
+  promotion = made_leader("2025-09-01", 3)
+  leaver = kim(ends: "2025-09-01", promotions: [promotion], shifts: daily_shifts(3))
+  with_workers([leaver], rules, () => {
+    expect run_forecast("2025-07-31", "2025-12-31") == prints([lines])
   })
 }
