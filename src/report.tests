@@ -1,6 +1,7 @@
+import ./pay/drawn/clerk { with_roster_worked }
+import ./pay/drawn/generators { ForecastCase, random_forecast_case }
 import ./pay/fixtures { date }
 import ./pay/forecast { forecast }
-import ./pay/model { ForecastCase, random_forecast_case, with_roster_worked }
 import ./pay/policy { Grade, Policy, Raise }
 import ./pay/replay { replay }
 

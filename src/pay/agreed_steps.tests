@@ -2,7 +2,7 @@
 
 import random
 import ./fixtures { date }
-import ./model { random_policy, random_worker }
+import ./drawn/generators { random_policy, random_worker }
 import ./policy { Grade, Policy, Rate }
 import ./replay { replay }
 

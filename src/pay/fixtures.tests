@@ -8,6 +8,14 @@ pub fn date(text: Str) -> time.Date { time.Date.read(text) else panic("a test's 
 
 pub fn day(text: Str) -> time.DayNumber { date(text).day_number() }
 
+pub fn days_after(from: time.Date, days: Int) -> time.Date {
+  from.plus_days(days) else panic("it's in range")
+}
+
+pub fn months_after(from: time.Date, months: Int) -> time.Date {
+  from.plus_months(months) else panic("it's in range")
+}
+
 fn grade(name: Str, rates: [Rate]) -> Grade {
   raises = rates[1..].map(rate => Raise { rate, months: 12, hours: 100 })
   Grade { name, starting_rate: rates[0], raises }

@@ -1,11 +1,12 @@
-// Compares `replay` with the clerk of model.tests on careers of real size: ten years or so of
+// Compares `replay` and `forecast` with the clerk, on careers of real size: ten years or so of
 // weekly rosters, steps of about 12 months and 1,000 hours, and years of prior service.
 
 import random
 import time { Date }
-import ./fixtures { date }
+import ./fixtures { date, days_after, months_after }
 import ./forecast { forecast }
-import ./model { clerks_forecast, clerks_report, days_after, months_after, pick, random_promotion }
+import ./drawn/clerk { clerks_forecast, clerks_report }
+import ./drawn/generators { pick, random_promotion }
 import ./policy { Grade, HigherDutiesRule, LeaveRule, Policy, Raise, Rate }
 import ./records { Leave, PriorService, Qualification, Role, RosterLine, Shift, Worker }
 import ./replay { replay }

@@ -4,7 +4,7 @@
 import json
 import time
 import ./forecast { forecast }
-import ./model { ForecastCase, random_forecast_case }
+import ./drawn/generators { ForecastCase, random_forecast_case }
 import ./policy { HigherDutiesRule, read_policy }
 import ./records { Worker, read_workers }
 import ./replay { replay }

@@ -1,8 +1,8 @@
 // Checks what a report says of the next raise against what then happens, in a later replay.
 
 import random
-import ./fixtures { date }
-import ./model { days_after, random_policy, random_worker, report_day }
+import ./fixtures { date, days_after }
+import ./drawn/generators { random_policy, random_worker, report_day }
 import ./records { Qualification, Shift }
 import ./replay { replay }
 

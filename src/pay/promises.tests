@@ -2,7 +2,9 @@
 
 import time { Date }
 import ./forecast { ExpectedStep, forecast }
-import ./model { ForecastCase, as_forecast, days_after, random_forecast_case, with_roster_worked }
+import ./drawn/clerk { as_forecast, with_roster_worked }
+import ./drawn/generators { ForecastCase, random_forecast_case }
+import ./fixtures { days_after }
 import ./records { Role, Worker }
 import ./replay { replay }
 import ./status { CutoffKind }

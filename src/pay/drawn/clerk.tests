@@ -1,25 +1,15 @@
-// Compares `replay` and `forecast` with a payroll clerk who goes through the calendar one day at a
-// time. The clerk shares only the input and output types with the library, and has to stay that
-// way.
+// A payroll clerk who goes through the calendar one day at a time, as a model of `replay` and
+// `forecast`. The clerk shares only the input and output types with the library, and has to stay
+// that way.
 
-import random
 import time { Date }
-import ./fixtures { date }
-import ./forecast { ExpectedStep, Forecast, HeldBack, forecast }
-import ./policy { Grade, HigherDutiesRule, LeaveRule, Policy, Raise, Rate }
-import ./records { Leave, PriorService, Promotion, Qualification, Role, RosterLine, Shift, Worker }
-import ./replay { replay }
-import ./status {
+import ../fixtures { days_after, months_after }
+import ../forecast { ExpectedStep, Forecast, HeldBack }
+import ../policy { Policy, Raise, Rate }
+import ../records { PriorService, Role, Shift, Worker }
+import ../status {
   Cutoff, CutoffKind, EarningShift, NextStep, PayStep, Reason, RoleStatus, RosteredShift, Source,
   Withheld,
-}
-
-pub fn days_after(from: Date, days: Int) -> Date {
-  from.plus_days(days) else panic("it's in range")
-}
-
-pub fn months_after(from: Date, months: Int) -> Date {
-  from.plus_months(months) else panic("it's in range")
 }
 
 data Slip { source: Source, minutes: Int }
@@ -320,12 +310,12 @@ pub fn as_forecast(pay: PayStep) -> PayStep {
 
 pub fn clerks_forecast(rules: Policy, worker: Worker, on: Date, until: Date) -> Forecast {
   report = clerks_statuses(rules, with_roster_worked(worker, on, until), until)
-  var outlook = Forecast { expected: [], held_back: [] }
+  var forecast = Forecast { expected: [], held_back: [] }
   for today in days_after(on, 1).through(until) {
     for (status, _) in report {
       for pay in status.history {
         if pay.from != today { continue }
-        outlook.expected.push(ExpectedStep {
+        forecast.expected.push(ExpectedStep {
           worker: worker.id,
           role: status.role,
           pay: as_forecast(pay),
@@ -335,13 +325,13 @@ pub fn clerks_forecast(rules: Policy, worker: Worker, on: Date, until: Date) -> 
   }
 
   for (status, cut_off) in report {
-    outlook.held_back.append(
+    forecast.held_back.append(
       cut_off.filter(held => held.cutoff is some(cutoff) and cutoff.date > on)
     )
     next = status.next else continue
     is_lacking = next.minutes_needed > 0 or next.missing_qualification is not none
     if is_lacking and next.ruled_out_by is none and next.wait_ends is some(end) and end <= until {
-      outlook.held_back.push(HeldBack {
+      forecast.held_back.push(HeldBack {
         worker: worker.id,
         role: status.role,
         grade: status.current.grade,
@@ -350,204 +340,5 @@ pub fn clerks_forecast(rules: Policy, worker: Worker, on: Date, until: Date) -> 
     }
   }
 
-  outlook
-}
-
-// The random cases have short steps and few dates, so that events often fall on the same day.
-
-pub fn pick<T: Copy + Owned>(edit rng: random.Rng, choices: [T]) -> T {
-  choices[rng.below(choices.size)]
-}
-
-pub fn random_policy(edit rng: random.Rng) -> Policy {
-  var grades = List<Grade>()
-  for name in ["A", "B", "C"] {
-    starting_rate = Rate.units(10_000 * (20 + rng.below(4)))
-    var raises = List<Raise>(), rate = starting_rate
-    for _ in 0..rng.below(5) {
-      rate += Rate.units(10_000 * rng.below(3))
-      qualification: Text? = if rng.below(5) == 0 { pick(edit rng, ["Cert", "CPR"]) } else { none }
-      raises.push(Raise {
-        rate,
-        months: u32(rng.below(3)),
-        hours: u32(rng.below(5)),
-        qualification,
-      })
-    }
-
-    grades.push(Grade { name, starting_rate, raises })
-  }
-
-  Policy {
-    grades,
-    carry_over: rng.below(2) == 0,
-    roles_share_hours: rng.below(2) == 0,
-    higher_duties: pick(edit rng, HigherDutiesRule.all),
-    unpaid_leave: pick(edit rng, [LeaveRule.counts, :pauses, :pauses_after(u32(rng.below(12)))]),
-    promotion_increase: Rate.units(10_000 * rng.below(2)),
-  }
-}
-
-fn random_day(edit rng: random.Rng, from: Date, days: Int) -> Date {
-  days_after(from, if rng.below(2) == 0 { rng.below(days) } else { rng.below(days) / 30 * 30 })
-}
-
-// A third have an agreed step, which may pay less than the worker gets or need a qualification.
-pub fn random_promotion(edit rng: random.Rng, grade: Grade, on: Date) -> Promotion {
-  step: Int? = if rng.below(3) == 0 { 1 + rng.below(grade.raises.size + 1) } else { none }
-  Promotion { grade: grade.name, date: on, step }
-}
-
-fn random_role(edit rng: random.Rng, rules: Policy, name: Str) -> Role {
-  grade = pick(edit rng, [0, 0, 1, 2])
-  starts = random_day(edit rng, date("2024-01-01"), 70)
-  var role = Role { name, grade: rules.grades[grade].name, starts }, latest = starts
-  if rng.below(4) == 0 {
-    role.step = 1 + rng.below(rules.grades[grade].raises.size + 1)
-  }
-
-  if rng.below(3) == 0 {
-    role.prior_service = PriorService { months: rng.below(5), minutes: 20 * rng.below(40) }
-  }
-
-  for higher in rules.grades[grade + 1..] {
-    if rng.below(2) == 0 { continue }
-    latest = random_day(edit rng, days_after(latest, 1), 90)
-    role.promotions.insert(0, random_promotion(edit rng, higher, latest))
-  }
-
-  if rng.below(4) == 0 { role.ends = random_day(edit rng, latest, 100) }
-  role
-}
-
-pub fn random_worker(edit rng: random.Rng, rules: Policy) -> Worker {
-  var worker = Worker { id: "Ann", roles: [] }
-  for number in 0..1 + rng.below(3) { worker.roles.push(random_role(edit rng, rules, "r{number}")) }
-
-  for number in 0..rng.below(40) {
-    role = pick(edit rng, worker.roles)
-    days = if role.ends is some(last_day) {
-      time.days_between(role.starts, last_day) + 1
-    } else {
-      200
-    }
-
-    worked = random_day(edit rng, role.starts, days)
-    minutes = pick(edit rng, [0, 1, 59, 60, 60, 120])
-    grade: Text? = if rng.below(3) == 0 { pick(edit rng, rules.grades).name } else { none }
-    worker.shifts.push(Shift { id: "s{number}", role: role.name, date: worked, minutes, grade })
-  }
-
-  for _ in 0..rng.below(5) {
-    from = random_day(edit rng, date("2023-12-15"), 200)
-    role: Text? = if rng.below(2) == 0 { pick(edit rng, worker.roles).name } else { none }
-    worker.unpaid_leave.push(Leave { from, to: random_day(edit rng, from, 35), role })
-  }
-
-  for _ in 0..rng.below(3) {
-    earned = random_day(edit rng, date("2023-11-01"), 250)
-    worker.qualifications.push(Qualification {
-      name: pick(edit rng, ["Cert", "Cert", "CPR"]),
-      earned,
-    })
-  }
-
-  worker
-}
-
-// Half of the reports are for a day when something happens, or the day on either side of it.
-pub fn report_day(edit rng: random.Rng, worker: Worker) -> Date {
-  if rng.below(2) == 0 { return random_day(edit rng, date("2024-01-01"), 280) }
-
-  var days = worker.qualifications.map(held => held.earned)
-  for role in worker.roles {
-    days.push(role.ends else role.starts)
-    days.append(role.promotions.map(promotion => promotion.date))
-  }
-
-  days_after(pick(edit rng, days), rng.below(3) - 1)
-}
-
-pub data ForecastCase { rules: Policy, worker: Worker, on: Date, until: Date }
-
-pub fn random_forecast_case(seed: u64) -> ForecastCase {
-  var rng = random.new(seed)
-  rules = random_policy(edit rng)
-  var worker = random_worker(edit rng, rules)
-
-  // With fewer recorded shifts, more is left to the roster.
-  if rng.below(2) == 0 { worker.shifts.truncate(rng.below(8)) }
-  for _ in 0..rng.below(5) {
-    from = random_day(edit rng, date("2023-12-01"), 200)
-    worker.roster.push(RosterLine {
-      role: pick(edit rng, worker.roles).name,
-      from,
-      to: if rng.below(3) == 0 { random_day(edit rng, from, 150) } else { none },
-      every: pick(edit rng, [1, 2, 7, 14, 30, 30]),
-      minutes: pick(edit rng, [0, 1, 20, 59, 60, 120]),
-      grade: if rng.below(3) == 0 { pick(edit rng, rules.grades).name } else { none },
-    })
-  }
-
-  days = [report_day(edit rng, worker), report_day(edit rng, worker)].sorted()
-  until = if days[0] < days[1] { days[1] } else { days_after(days[0], 1) }
-  ForecastCase { rules, worker, on: days[0], until }
-}
-
-fn compare(seed: u64) {
-  var rng = random.new(seed)
-  rules = random_policy(edit rng)
-  worker = random_worker(edit rng, rules)
-  on = report_day(edit rng, worker)
-  expect replay(rules, worker, on) == clerks_report(rules, worker, on)
-}
-
-test "a replay agrees with a clerk who goes day by day" (seed: u64) { compare(seed) }
-
-test "the same, on a fixed set of cases" { compare(u64(each(0..5000))) }
-
-test "any shift is refused if it's negative or longer than a day, and otherwise counts" (
-  seed: u64,
-) {
-  var rng = random.new(seed)
-  rules = random_policy(edit rng)
-  var worker = random_worker(edit rng, rules)
-  on = report_day(edit rng, worker)
-  if worker.shifts.is_empty() { return }
-
-  at = rng.below(worker.shifts.size)
-  minutes = each(-1, 0, 1440, 1441, rng.below(3000), Int(u32.max_value()), 1 << 32)
-  worker.shifts[at].minutes = minutes
-  if minutes > 24 * 60 {
-    expect replay(rules, worker, on) fails :shift_too_long(id) and id == worker.shifts[at].id
-  } else if minutes < 0 {
-    expect replay(rules, worker, on) fails :negative_shift(id) and id == worker.shifts[at].id
-  } else {
-    expect replay(rules, worker, on) == clerks_report(rules, worker, on)
-  }
-}
-
-fn compare_forecasts(seed: u64) -> Forecast {
-  ForecastCase { rules, worker, on, until } = random_forecast_case(seed)
-  expected = clerks_forecast(rules, worker, on, until)
-  expect forecast(rules, worker, on, until) == expected
-  expected
-}
-
-test "a forecast agrees with the clerk" (seed: u64) { _ = compare_forecasts(seed) }
-
-test "the same, on a fixed set that has each kind of line" {
-  set_time_limit(120s)
-  forecasts = List.filled_by(5000, seed => compare_forecasts(u64(seed)))
-  steps = forecasts.flat_map(outlook => outlook.expected)
-  for reason in Reason.all { expect steps.count(step => step.pay.reason == reason) > 100 }
-  expect steps.count(step => step.pay.earned_by is some(:roster(by)) and by.role == step.role) > 100
-  expect steps.count(step => step.pay.earned_by is some(:roster(by)) and by.role != step.role) > 100
-
-  held_back = forecasts.flat_map(outlook => outlook.held_back)
-  expect held_back.count(held => held.next.minutes_needed > 0) > 100
-  expect held_back.count(held => held.next.minutes_needed == 0) > 100
-  for kind in CutoffKind.all {
-    expect held_back.count(held => held.cutoff?.kind == kind) > 100
-  }
+  forecast
 }
