@@ -83,7 +83,7 @@ test "a promotion says so just when a qualification lowers its step" (seed: u64)
   _ = check_promotions(seed)
 }
 
-test "the same, on a fixed set in which many are lowered" {
+test "each lowered promotion is explained, on a fixed set in which many are lowered" {
   set_time_limit(120s)
   expect List.filled_by(5000, seed => check_promotions(u64(seed))).sum() > 100
 }

@@ -17,7 +17,9 @@ fn compare(seed: u64) {
 
 test "a replay agrees with a clerk who goes day by day" (seed: u64) { compare(seed) }
 
-test "the same, on a fixed set of cases" { compare(u64(each(0..5000))) }
+test "a replay agrees with the clerk on a fixed set of short careers" {
+  compare(u64(each(0..5000)))
+}
 
 test "any shift is refused if it's negative or longer than a day, and otherwise counts" (
   seed: u64,
@@ -49,7 +51,7 @@ fn compare_forecasts(seed: u64) -> Forecast {
 
 test "a forecast agrees with the clerk" (seed: u64) { _ = compare_forecasts(seed) }
 
-test "the same, on a fixed set that has each kind of line" {
+test "a forecast agrees with the clerk on a fixed set that has each kind of line" {
   set_time_limit(120s)
   forecasts = List.filled_by(5000, seed => compare_forecasts(u64(seed)))
   steps = forecasts.flat_map(one => one.expected)

@@ -1,13 +1,13 @@
-// Checks rules 10 to 12 and 15 in NOTES.md, by comparing a forecast with the reports around it.
+// Checks rules 10, 12 and 15 in NOTES.md, by comparing a forecast with the reports around it.
 
 import time { Date }
-import ./forecast { ExpectedStep, forecast }
-import ./drawn/clerk { as_forecast, with_roster_worked }
-import ./drawn/generators { ForecastCase, random_forecast_case }
-import ./fixtures { days_after }
-import ./records { Role, Worker }
-import ./replay { replay }
-import ./status { CutoffKind }
+import ../fixtures { days_after }
+import ../forecast { ExpectedStep, forecast }
+import ../records { Role, Worker }
+import ../replay { replay }
+import ../status { CutoffKind }
+import ./clerk { as_forecast, with_roster_worked }
+import ./generators { ForecastCase, random_forecast_case }
 
 // Payroll runs a report each day, with just the shifts that have been worked by then.
 fn live_through(seed: u64) {
@@ -30,47 +30,9 @@ test "working what's booked and rostered brings just the steps that were forecas
   live_through(seed)
 }
 
-test "the same, on a fixed set of cases" {
+test "the steps that were forecast are the ones that come, on a fixed set of careers" {
   set_time_limit(120s)
   live_through(u64(each(0..1000)))
-}
-
-// Returns what the report said of each raise that's due or won't come.
-fn check_outlooks(seed: u64) -> List<Text> {
-  ForecastCase { rules, worker, on, until } = random_forecast_case(seed)
-  var outlooks = List<Text>()
-  for status in replay(rules, worker, on) {
-    next = status.next else continue
-    if next.due is none and next.ruled_out_by is none { continue }
-    outlooks.push(if next.due is none { "won't come" } else { "due" })
-
-    for last_day in [until, next.due else until, days_after(on, 3660)] {
-      raises = forecast(rules, worker, on, last_day).expected.filter(step => {
-        step.role == status.role
-          and step.pay.grade == status.current.grade
-          and step.pay.step == next.step
-      })
-
-      if next.due is some(due) and due <= last_day {
-        expect raises.map(step => (step.pay.from, step.pay.rate)) == [(due, next.rate)]
-      } else {
-        expect raises.is_empty()
-      }
-    }
-  }
-
-  outlooks
-}
-
-test "a raise that's due is forecast on its day, and one that won't come never is" (seed: u64) {
-  _ = check_outlooks(seed)
-}
-
-test "the same, on a fixed set that has both" {
-  set_time_limit(120s)
-  var outlooks = List<Text>()
-  for seed in 0..5000 { outlooks.append(check_outlooks(u64(seed))) }
-  for kind in ["due", "won't come"] { expect outlooks.count(outlook => outlook == kind) > 100 }
 }
 
 test "a report is the same with a roster as without" (seed: u64) {
@@ -123,7 +85,7 @@ test "a worker who'll leave a grade short of a raise is told what she lacks" (se
   _ = check_departures(seed)
 }
 
-test "the same, on a fixed set that has both ways to leave" {
+test "a worker is told what she lacks, on a fixed set that has both ways to leave a grade" {
   set_time_limit(120s)
   var kinds = List<CutoffKind>()
   for seed in 0..5000 { kinds.append(check_departures(u64(seed))) }

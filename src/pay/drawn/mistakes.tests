@@ -3,11 +3,11 @@
 
 import json
 import time
-import ./forecast { forecast }
-import ./drawn/generators { ForecastCase, random_forecast_case }
-import ./policy { HigherDutiesRule, read_policy }
-import ./records { Worker, read_workers }
-import ./replay { replay }
+import ../forecast { forecast }
+import ../policy { HigherDutiesRule, read_policy }
+import ../records { Worker, read_workers }
+import ../replay { replay }
+import ./generators { ForecastCase, random_forecast_case }
 
 fn refusal<T: Owned, E: Shown>(attempt: fn() -> T fails E) -> Text {
   _ = attempt() catch e { return "{e}" }
@@ -47,7 +47,7 @@ test "a stray space anywhere in a policy is refused" (seed: u64) {
   }
 }
 
-test "one anywhere in a worker's records is refused, whether they're read or built" (seed: u64) {
+test "a stray space anywhere in a worker is refused, whether it's read or built" (seed: u64) {
   ForecastCase { rules, worker, on, until } = random_forecast_case(seed)
   expect read_workers(json.encode([worker])) == [worker]
 

@@ -1,10 +1,10 @@
 // Checks rule 13 in NOTES.md, by replaying a career before and after a wage review.
 
 import random
-import ./fixtures { date }
-import ./drawn/generators { random_policy, random_worker }
-import ./policy { Grade, Policy, Rate }
-import ./replay { replay }
+import ../fixtures { date }
+import ../policy { Grade, Policy, Rate }
+import ../replay { replay }
+import ./generators { random_policy, random_worker }
 
 // Every rate is drawn again, and so is the increase.
 fn reviewed(edit rng: random.Rng, rules: Policy) -> Policy {
@@ -50,7 +50,7 @@ test "a wage review never moves a promotion that has an agreed step" (seed: u64)
   _ = review_wages(seed)
 }
 
-test "the same, on a fixed set in which it moves others" {
+test "a wage review leaves agreed steps alone, on a fixed set in which it moves others" {
   var outcomes = List<Text>()
   for seed in 0..5000 { outcomes.append(review_wages(u64(seed))) }
   for kind in ["as agreed", "unqualified", "moved"] {

@@ -3,14 +3,14 @@
 
 import random
 import time { Date }
-import ./fixtures { date, days_after, months_after }
-import ./forecast { forecast }
-import ./drawn/clerk { clerks_forecast, clerks_report }
-import ./drawn/generators { pick, random_promotion }
-import ./policy { Grade, HigherDutiesRule, LeaveRule, Policy, Raise, Rate }
-import ./records { Leave, PriorService, Qualification, Role, RosterLine, Shift, Worker }
-import ./replay { replay }
-import ./status { PayStep }
+import ../fixtures { date, days_after, months_after }
+import ../forecast { forecast }
+import ../policy { Grade, HigherDutiesRule, LeaveRule, Policy, Raise, Rate }
+import ../records { Leave, PriorService, Qualification, Role, RosterLine, Shift, Worker }
+import ../replay { replay }
+import ../status { PayStep }
+import ./clerk { clerks_forecast, clerks_report }
+import ./generators { pick, random_promotion }
 
 const first_day = Date { year: 2012, month: 1, day: 1 }
 const last_day = Date { year: 2024, month: 12, day: 31 }
@@ -145,7 +145,7 @@ test "a career of many years agrees with the clerk" (seed: u64) {
   _ = compare(seed)
 }
 
-test "the same, on a fixed set that has the cases which need years" {
+test "long careers agree with the clerk on a fixed set that has the cases which need years" {
   set_time_limit(120s)
   var steps = List<PayStep>()
   for seed in 0..300 { steps.append(compare(u64(seed))) }
