@@ -59,3 +59,9 @@ pub fn roster_line(role_name: Str, from: Str, interval: Int, minutes: Int) -> Ro
 pub fn worker(take roles: List<Role>, take shifts: List<Shift> = []) -> Worker {
   Worker { id: "Ann", roles, shifts }
 }
+
+// Returns the words that the attempt fails with, or "accepted".
+pub fn refusal<T: Owned, E: Shown>(attempt: fn() -> T fails E) -> Text {
+  _ = attempt() catch e { return "{e}" }
+  "accepted"
+}

@@ -1,3 +1,5 @@
+import ./fixtures { refusal }
+
 const rules = `
   "carry_over": true, "unpaid_leave": {"pauses_after": 14}, "promotion_increase": 0.5,
   "roles_share_hours": true, "higher_duties": "both_grades"
@@ -5,13 +7,8 @@ const rules = `
 
 fn with_grades(grades: Str) -> Policy { read_policy("\{{rules}, \"grades\": [{grades}]}") }
 
-fn refusal(grades: Str) -> Text {
-  _ = with_grades(grades) catch e { return "{e}" }
-  "accepted"
-}
-
-fn refusal_of_raises(raises: Str) -> Text {
-  refusal(`{"name": "A", "starting_rate": 20, "raises": [` + raises + "]}")
+fn with_raises(raises: Str) -> Policy {
+  with_grades(`{"name": "A", "starting_rate": 20, "raises": [` + raises + "]}")
 }
 
 test "a grade's steps are its starting rate and then its raises" {
@@ -27,22 +24,23 @@ test "a grade's steps are its starting rate and then its raises" {
 }
 
 test "a grade needs a name of its own and a rate" {
-  expect refusal(`{"name": "A", "starting_rate": 20}, {"name": "A", "starting_rate": 30}`)
-    .contains("two grades have the same name")
-  expect refusal(`{"name": " ", "starting_rate": 20}`).contains("can't be blank")
-  expect refusal(`{"name": "A", "starting_rate": -1}`).contains("can't be negative")
+  namesakes = `{"name": "A", "starting_rate": 20}, {"name": "A", "starting_rate": 30}`
+  expect refusal(() => with_grades(namesakes)).contains("two grades have the same name")
+  expect refusal(() => with_grades(`{"name": " ", "starting_rate": 20}`)).contains("can't be blank")
+  expect refusal(() => with_grades(`{"name": "A", "starting_rate": -1}`))
+    .contains("can't be negative")
 }
 
 test "a raise can't be a pay cut" {
-  expect refusal_of_raises(`{"rate": 20, "months": 1, "hours": 1}`) == "accepted"
-  expect refusal_of_raises(`{"rate": 19.99, "months": 1, "hours": 1}`).contains("can't pay less")
-  expect refusal_of_raises(
-    `{"rate": 22, "months": 1, "hours": 1}, {"rate": 21, "months": 1, "hours": 1}`
-  ).contains("can't pay less")
+  expect refusal(() => with_raises(`{"rate": 20, "months": 1, "hours": 1}`)) == "accepted"
+  expect refusal(() => with_raises(`{"rate": 19.99, "months": 1, "hours": 1}`))
+    .contains("can't pay less")
+  falling = `{"rate": 22, "months": 1, "hours": 1}, {"rate": 21, "months": 1, "hours": 1}`
+  expect refusal(() => with_raises(falling)).contains("can't pay less")
 }
 
 test "a requirement that's left out or misspelled is refused" {
-  expect refusal_of_raises(`{"rate": 21, "months": 1}`).contains("hours")
-  expect refusal_of_raises(`{"rate": 21, "months": 1, "hours": 1, "qualifcation": "X"}`)
+  expect refusal(() => with_raises(`{"rate": 21, "months": 1}`)).contains("hours")
+  expect refusal(() => with_raises(`{"rate": 21, "months": 1, "hours": 1, "qualifcation": "X"}`))
     .contains("qualifcation")
 }

@@ -1,9 +1,4 @@
-import ./fixtures { date }
-
-fn refusal(file: Str) -> Text {
-  _ = read_workers(file) catch e { return "{e}" }
-  "accepted"
-}
+import ./fixtures { date, refusal }
 
 test "a worker who's listed twice is refused, and named" {
   file = `
@@ -15,21 +10,22 @@ test "a worker who's listed twice is refused, and named" {
                  {"id": "s4", "role": "Day", "date": "2025-01-13", "minutes": 456}]}]
     `
 
-  expect refusal(file) == "kim: two workers have this id"
+  expect refusal(() => read_workers(file)) == "kim: two workers have this id"
 }
 
 test "workers with their own ids are read in order" {
   file = `[{"id": "kim", "roles": []}, {"id": "Kim", "roles": []}, {"id": "ann", "roles": []}]`
   expect read_workers(file).map(worker => worker.id) == ["kim", "Kim", "ann"]
-  expect refusal(file.replace("ann", "kim")) == "kim: two workers have this id"
+  expect refusal(() => read_workers(file.replace("ann", "kim"))) == "kim: two workers have this id"
 }
 
 test "a misspelled field is refused" {
-  expect refusal(`[{"id": "kim", "roles": [], "shfits": []}]`).contains("shfits")
+  expect refusal(() => read_workers(`[{"id": "kim", "roles": [], "shfits": []}]`))
+    .contains("shfits")
 }
 
 test "an id can't differ from another by a stray space" {
-  expect refusal(`[{"id": "kim", "roles": []}, {"id": "kim ", "roles": []}]`)
+  expect refusal(() => read_workers(`[{"id": "kim", "roles": []}, {"id": "kim ", "roles": []}]`))
     == `kim : "kim " begins or ends with white space`
 }
 
@@ -37,7 +33,7 @@ test "a name can have spaces inside it and letters of any size at its ends, but 
   id = each("Mary Ann", "Mary\u{A0}Ann", "é", "Zoà", "李", "𠮷")
   file = `[{"id": "ID", "roles": []}]`
   expect read_workers(file.replace("ID", id))[0].id == id
-  expect refusal(file.replace("ID", "")).contains("can't be blank")
+  expect refusal(() => read_workers(file.replace("ID", ""))).contains("can't be blank")
 }
 
 // Most tests write their files with `json.encode`, which would hide a change to a field's name.

@@ -3,16 +3,12 @@
 
 import json
 import time
+import ../fixtures { refusal }
 import ../forecast { forecast }
 import ../policy { HigherDutiesRule, read_policy }
 import ../records { Worker, read_workers }
 import ../replay { replay }
 import ./generators { ForecastCase, random_forecast_case }
-
-fn refusal<T: Owned, E: Shown>(attempt: fn() -> T fails E) -> Text {
-  _ = attempt() catch e { return "{e}" }
-  "accepted"
-}
 
 data Misspaced { name: Text, file: Text }
 
