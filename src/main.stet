@@ -5,9 +5,9 @@ import io
 import json
 import system
 import time
-import ./pay/careers { Problem }
 import ./pay/forecast { combine, forecast, is_in_range }
 import ./pay/policy { Policy }
+import ./pay/problems { Problem }
 import ./pay/records { Worker }
 import ./pay/replay { replay }
 import ./report { WorkerStatus }

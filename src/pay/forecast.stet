@@ -45,7 +45,7 @@ pub fn is_in_range(on: time.Date, until: time.Date) -> Bool {
 }
 
 // Returns the steps after the day `on`, up to and including `until`, and the roles that are held
-// back in that time. Fails with OutOfRange, or with a careers.Problem as `replay` does.
+// back in that time. Fails with OutOfRange, or with a Problem as `replay` does.
 pub fn forecast(policy: Policy, worker: Worker, on: time.Date, until: time.Date) -> Forecast
     uses nothing {
   claim (fails OutOfRange) == not 1 <= epoch_day(until) - epoch_day(on) <= 3660

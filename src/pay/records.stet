@@ -3,14 +3,14 @@
 
 import json { Json }
 import time
-import ./careers { Problem }
 import ./policy { has_stray_space }
+import ./problems { Problem }
 
-// Unlike a name in the policy it can hold a stray space, so that it's refused with its worker.
-pub type Name = Text where not it.is_empty(), "can't be blank"
+// Unlike a policy's `Name`, it can hold a stray space, so that one is refused with its worker.
+pub type UncheckedName = Text where not it.is_empty(), "can't be blank"
 
 pub data Worker {
-  id: Name,
+  id: UncheckedName,
   roles: List<Role>,
   shifts: List<Shift> = [],
   qualifications: List<Qualification> = [],
@@ -21,8 +21,8 @@ pub data Worker {
 pub Worker is Json
 
 pub data Role {
-  name: Name,
-  grade: Name,  // the grade that it starts in
+  name: UncheckedName,
+  grade: UncheckedName,  // the grade that it starts in
   step: Int = 1,
   starts: time.Date,
   ends: time.Date? = none,  // its last day
@@ -34,32 +34,32 @@ pub data Role {
 pub data PriorService { months: Int, minutes: Int }
 
 pub data Promotion {
-  grade: Name,
+  grade: UncheckedName,
   date: time.Date,    // the first day in the new grade
   step: Int? = none,  // the agreed step, in place of the one that the policy would pick
 }
 
 pub data Shift {
-  id: Name,
-  role: Name,
+  id: UncheckedName,
+  role: UncheckedName,
   date: time.Date,
   minutes: Int,
-  grade: Name? = none,  // the grade that it was worked at, for higher duties
+  grade: UncheckedName? = none,  // the grade that it was worked at, for higher duties
 }
 
-pub data Qualification { name: Name, earned: time.Date }
+pub data Qualification { name: UncheckedName, earned: time.Date }
 
 // Both dates are days of leave. With no role, it's leave from all of them.
-pub data Leave { from: time.Date, to: time.Date, role: Name? = none }
+pub data Leave { from: time.Date, to: time.Date, role: UncheckedName? = none }
 
 // A shift on `from` and every `every` days after it, which only a forecast counts.
 pub data RosterLine {
-  role: Name,
+  role: UncheckedName,
   from: time.Date,
   to: time.Date? = none,  // its last possible day
   every: Int,
   minutes: Int,
-  grade: Name? = none,  // the grade that it's worked at, for higher duties
+  grade: UncheckedName? = none,  // the grade that it's worked at, for higher duties
 }
 
 // Fails with the first name or id in the records that begins or ends with white space.

@@ -23,7 +23,7 @@ import ./status {
 import ./waiting { Day, Pauses }
 
 // Returns the status of each role that has started, at the end of the day `on`. Fails with a
-// careers.Problem if any of the records, even a later one, contradicts the others or the policy.
+// Problem if any of the records, even a later one, contradicts the others or the policy.
 pub fn replay(policy: Policy, worker: Worker, on: time.Date) -> List<RoleStatus> uses nothing {
   // Neither a promotion nor a raise ever lowers a role's hourly rate.
   claim if succeeds {

@@ -3,8 +3,9 @@
 
 import time
 import ./career_rules { has_no_gaps }
-import ./careers { Career, Job, Problem, Work, end_of_calendar, max_shift_minutes }
+import ./careers { Career, Job, Work, end_of_calendar }
 import ./policy { Policy, Rank }
+import ./problems { Problem, max_shift_minutes }
 import ./records { RosterLine }
 import ./roster_rules { are_patterns_of, is_pattern_of, is_pattern_work, is_roster_work }
 import ./waiting { Day, Span }
@@ -18,24 +19,8 @@ pub data Pattern {
   minutes: u32,
 } where interval >= 1
 
-pub type LineFault =
-  | unknown_role(role: Text)
-  | unknown_grade(grade: Text)
-  | impossible_minutes
-  | impossible_interval
-  | ends_before_start
-
-pub LineFault is Shown {
-  fn text(self) -> Text {
-    match self {
-      :unknown_role(role) => Problem.unknown_role(role).text()
-      :unknown_grade(grade) => Problem.unknown_grade(grade).text()
-      :impossible_minutes => "\"minutes\" must be 0 to {max_shift_minutes}"
-      :impossible_interval => "\"every\" must be at least 1"
-      :ends_before_start => "\"to\" is before \"from\""
-    }
-  }
-}
+// The library's callers may import it from here too.
+pub type LineFault = problems.LineFault
 
 pub fn check_roster(policy: Policy, jobs: [Job], lines: [RosterLine]) -> List<Pattern> {
   claim if succeeds { are_patterns_of(policy, lines, jobs, result) }
