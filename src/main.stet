@@ -7,8 +7,7 @@ import system
 import time
 import ./pay/forecast { combine, forecast, is_in_range }
 import ./pay/policy { Policy }
-import ./pay/problems { Problem }
-import ./pay/records { Worker }
+import ./pay/records { Worker, add_new_id, have_distinct_ids }
 import ./pay/replay { replay }
 import ./report { WorkerStatus }
 
@@ -50,16 +49,18 @@ fn for_each_worker<T: Owned, E: Shown>(
   workers: [Worker],
   work_out: fn(Worker) -> T fails E,
 ) -> List<T> {
-  var answers = List<T>(), ids = Set<Text>()
-  for worker in workers {
-    // Two records for one person would split their hours.
-    if ids.has(worker.id) {
-      refuse(worker.id, "{Problem.repeated_id}")
-      continue
-    }
+  // Nobody's hours are split between two records.
+  claim if succeeds { have_distinct_ids(workers) }
 
-    ids.add(worker.id)
-    answer = work_out(worker) catch problem {
+  var answers = List<T>(), ids = Set<Text>()
+  for at, worker in workers {
+    invariant answers.size <= at and every earlier in workers[..at] { ids.has(earlier.id) }
+    invariant if answers.size == at { have_distinct_ids(workers[..at]) }
+
+    answer = {
+      add_new_id(edit ids, worker.id)
+      work_out(worker)
+    } catch problem {
       refuse(worker.id, "{problem}")
       continue
     }

@@ -62,6 +62,16 @@ pub data RosterLine {
   grade: UncheckedName? = none,  // the grade that it's worked at, for higher duties
 }
 
+// Adds a worker's id to those seen so far, or fails if it's among them, since two records for one
+// person would split their hours.
+pub fn add_new_id(edit ids: Set<Text>, id: Text) {
+  claim fails == (old ids).has(id)
+  claim every other: Text { ids.has(other) == (other == id or (old ids).has(other)) }
+
+  if ids.has(id) { fail Problem.repeated_id }
+  ids.add(id)
+}
+
 // Fails with the first name or id in the records that begins or ends with white space.
 internal fn check_names(worker: Worker) {
   check_name(worker.id)
@@ -107,15 +117,18 @@ pub fn read_workers(source: [u8]) -> List<Worker> {
   workers = json.decode_strict<List<Worker>>(source)
   var ids = Set<Text>()
   for worker in workers {
-    if ids.has(worker.id) { fail RefusedWorker { id: worker.id, problem: :repeated_id } }
-    ids.add(worker.id)
-    check_names(worker) catch problem { fail RefusedWorker { id: worker.id, problem } }
+    {
+      add_new_id(edit ids, worker.id)
+      check_names(worker)
+    } catch problem {
+      fail RefusedWorker { id: worker.id, problem }
+    }
   }
 
   workers
 }
 
-spec fn have_distinct_ids(workers: [Worker]) -> Bool {
+pub spec fn have_distinct_ids(workers: [Worker]) -> Bool {
   every at, worker in workers {
     every earlier in 0..at { workers[earlier].id != worker.id }
   }
