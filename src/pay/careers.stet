@@ -9,7 +9,7 @@ import ./hours { Origin }
 import ./policy { Policy, Rank, Step }
 import ./problems { max_shift_minutes }
 import ./recognition { Recognition, is_countable, recognize }
-import ./records { Leave, Role, Shift, Worker }
+import ./records { Leave, Qualification, Role, Shift, Worker }
 import ./waiting { Day, Span, covers }
 
 pub data Career {
@@ -52,9 +52,25 @@ pub const end_of_calendar = time.Date { year: 9999, month: 12, day: 31 }
 pub fn Career.new(policy: Policy, worker: Worker) -> Career {
   claim if succeeds { is_career_of(policy, worker, result) }
 
+  var (jobs, job_positions) = check_roles(policy, worker.roles)
+  check_leave(edit jobs, job_positions, worker.unpaid_leave)
+  work = check_shifts(policy, worker.shifts, jobs, job_positions)
+  Career { jobs, work, qualified_since: first_earned(worker.qualifications) }
+}
+
+// Returns a job for each role, with no leave yet, and each one's position by its name.
+fn check_roles(policy: Policy, roles: [Role]) -> (List<Job>, Map<Text, Size>) {
+  claim if succeeds {
+    are_jobs_of(policy, roles, result.0) and are_positions(result.1, result.0)
+  }
+
+  claim if succeeds {
+    every job in result.0 { job.leave.is_empty() }
+  }
+
   var jobs = List<Job>(), job_positions = Map<Text, Size>()
-  for at, role in worker.roles {
-    invariant are_jobs_of(policy, worker.roles[..at], jobs)
+  for at, role in roles {
+    invariant are_jobs_of(policy, roles[..at], jobs)
     invariant are_positions(job_positions, jobs)
     invariant every job in jobs { job.leave.is_empty() }
 
@@ -63,39 +79,7 @@ pub fn Career.new(policy: Policy, worker: Worker) -> Career {
     jobs.push(check_role(policy, role))
   }
 
-  for at, leave in worker.unpaid_leave {
-    invariant are_jobs_of(policy, worker.roles, jobs)
-    invariant are_positions(job_positions, jobs)
-    invariant every job in jobs { has_its_leave(worker.unpaid_leave[..at], job) }
-
-    spec before = jobs
-    assign_leave(edit jobs, job_positions, leave)
-    prove every position, job in jobs { has_its_leave(worker.unpaid_leave[..at + 1], job) } by {
-      one_more_record(worker.unpaid_leave, at, before[position], job)
-    }
-  }
-
-  var work = List<Work>(), shift_ids = Set<Text>()
-  for at, shift in worker.shifts {
-    invariant is_work_of(policy, worker.shifts[..at], jobs, work)
-    invariant every earlier in worker.shifts[..at] { shift_ids.has(earlier.id) }
-
-    // A timesheet that was exported twice would otherwise double its hours.
-    if shift_ids.has(shift.id) { fail Problem.repeated_shift(shift.id) }
-    shift_ids.add(shift.id)
-    work.push(check_shift(policy, shift, jobs, find_job(job_positions, shift.role)))
-  }
-
-  var qualified_since = Map<Text, time.DayNumber>()
-  for at, qualification in worker.qualifications {
-    invariant are_first_earned(worker.qualifications[..at], qualified_since)
-
-    earned = qualification.earned.day_number()
-    edit earliest = qualified_since.get_or_insert(qualification.name, earned)
-    earliest = min(earliest, earned)
-  }
-
-  Career { jobs, work, qualified_since }
+  (jobs, job_positions)
 }
 
 spec fn are_positions(job_positions: Map<Text, Size>, jobs: [Job]) -> Bool {
@@ -177,6 +161,32 @@ fn split_at_promotions(policy: Policy, role: Role, whole: Posting) -> List<Posti
   postings + [rest]
 }
 
+// Gives each job the leave that's an absence from it.
+fn check_leave(edit jobs: List<Job>, job_positions: Map<Text, Size>, records: [Leave]) {
+  proved require are_positions(job_positions, jobs)
+  proved require every job in jobs { job.leave.is_empty() }
+
+  claim if succeeds {
+    differ_only_in_leave(old jobs, jobs) and every job in jobs { has_its_leave(records, job) }
+  }
+
+  for at, leave in records {
+    invariant differ_only_in_leave(old jobs, jobs) and are_positions(job_positions, jobs)
+    invariant every job in jobs { has_its_leave(records[..at], job) }
+
+    spec before = jobs
+    assign_leave(edit jobs, job_positions, leave)
+    prove every position, job in jobs { has_its_leave(records[..at + 1], job) } by {
+      one_more_record(records, at, before[position], job)
+    }
+  }
+}
+
+spec fn differ_only_in_leave(before: [Job], after: [Job]) -> Bool {
+  after.size == before.size
+    and every at, job in after { identical(job, Job { ..before[at], leave: job.leave }) }
+}
+
 fn assign_leave(edit jobs: List<Job>, job_positions: Map<Text, Size>, leave: Leave) {
   proved require are_positions(job_positions, jobs)
 
@@ -214,6 +224,30 @@ fn Job.add_leave(edit self, days: Span) {
   if first <= days.last { @leave.push(Span { first, last: days.last }) }
 }
 
+fn check_shifts(
+  policy: Policy,
+  shifts: [Shift],
+  jobs: [Job],
+  job_positions: Map<Text, Size>,
+) -> List<Work> {
+  proved require are_positions(job_positions, jobs)
+
+  claim if succeeds { is_work_of(policy, shifts, jobs, result) }
+
+  var work = List<Work>(), shift_ids = Set<Text>()
+  for at, shift in shifts {
+    invariant is_work_of(policy, shifts[..at], jobs, work)
+    invariant every earlier in shifts[..at] { shift_ids.has(earlier.id) }
+
+    // A timesheet that was exported twice would otherwise double its hours.
+    if shift_ids.has(shift.id) { fail Problem.repeated_shift(shift.id) }
+    shift_ids.add(shift.id)
+    work.push(check_shift(policy, shift, jobs, find_job(job_positions, shift.role)))
+  }
+
+  work
+}
+
 fn check_shift(policy: Policy, shift: Shift, jobs: [Job], job: Size) -> Work {
   claim if succeeds and jobs[job].name == shift.role { is_shift(policy, shift, jobs, result) }
 
@@ -228,4 +262,20 @@ fn check_shift(policy: Policy, shift: Shift, jobs: [Job], job: Size) -> Work {
 
   higher_rank: Rank? = if worked_rank > rank { worked_rank } else { none }
   Work { origin: :shift(shift.id), job, rank, higher_rank, day, minutes: u32(shift.minutes) }
+}
+
+// Returns the day on which each qualification was first earned, by its name.
+fn first_earned(qualifications: [Qualification]) -> Map<Text, time.DayNumber> {
+  claim are_first_earned(qualifications, result)
+
+  var qualified_since = Map<Text, time.DayNumber>()
+  for at, qualification in qualifications {
+    invariant are_first_earned(qualifications[..at], qualified_since)
+
+    earned = qualification.earned.day_number()
+    edit earliest = qualified_since.get_or_insert(qualification.name, earned)
+    earliest = min(earliest, earned)
+  }
+
+  qualified_since
 }
