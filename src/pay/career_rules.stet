@@ -1,4 +1,4 @@
-// What `Career.new` is proved to make of a worker's records. Like those in rules.stet, these are
+// What `check_career` is proved to make of a worker's records. Like those in rules.stet, these are
 // definitions for claims.
 
 import time { epoch_day }

@@ -4,14 +4,14 @@
 import json { Json }
 import time { epoch_day }
 import ./career_rules { is_career_of, jobs_have_no_gaps }
-import ./careers { Career }
+import ./checks { check_career, check_records }
 import ./forecast_rules {
   coming_steps, has_worked_roster, held_back_items, is_by_date, is_forecast_of,
 }
 import ./policy { Policy }
-import ./records { Worker, check_names }
+import ./records { Worker }
 import ./replay { replay_career }
-import ./roster { check_roster, rostered_work }
+import ./roster { rostered_work }
 import ./roster_rules { is_valid_line }
 import ./rules { Outcome }
 import ./safeguards { forecast_does_no_harm, forecasts_do_no_harm }
@@ -54,7 +54,7 @@ pub fn forecast(policy: Policy, worker: Worker, on: time.Date, until: time.Date)
   }
 
   // It follows the same rules as a report, with the rostered shifts worked.
-  claim if succeeds and Career(policy, worker) returns checked {
+  claim if succeeds and check_career(policy, worker) returns checked {
     is_career_of(policy, worker, checked)
       and is_forecast_of(policy, worker, checked, on, until, result)
   }
@@ -65,9 +65,7 @@ pub fn forecast(policy: Policy, worker: Worker, on: time.Date, until: time.Date)
 
   if not is_in_range(on, until) { fail OutOfRange {} }
 
-  check_names(worker)
-  var career = Career(policy, worker)
-  patterns = check_roster(policy, career.jobs, worker.roster)
+  var (career, patterns) = check_records(policy, worker)
   last_day = until.day_number()
   proof jobs_have_no_gaps(policy, worker.roles, career.jobs)
 

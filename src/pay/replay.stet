@@ -3,13 +3,13 @@
 import time
 import ./career_rules { is_career_of }
 import ./careers { Career, Job, Posting }
+import ./checks { check_career, check_records }
 import ./crediting { shift_credits }
 import ./hours { Credit, Ledger }
 import ./policy { Grade, Policy, Raise, Rate }
 import ./progression { Service, Standing }
 import ./promotion { Placement, place }
-import ./records { RosterLine, Worker, check_names }
-import ./roster { check_roster }
+import ./records { RosterLine, Worker }
 import ./roster_rules { is_valid_line }
 import ./rules {
   MissedRaise, Outcome, Stint, are_outcomes_of, are_reported, are_stints_of, is_missed_raise,
@@ -33,7 +33,7 @@ pub fn replay(policy: Policy, worker: Worker, on: time.Date) -> List<RoleStatus>
   }
 
   // Every date, earning shift and carried minute is the one that the rules give.
-  claim if succeeds and Career(policy, worker) returns checked {
+  claim if succeeds and check_career(policy, worker) returns checked {
     is_career_of(policy, worker, checked)
       and is_report_of(policy, checked, time.epoch_day(on), result)
   }
@@ -66,7 +66,7 @@ pub fn replay(policy: Policy, worker: Worker, on: time.Date) -> List<RoleStatus>
 
   // It's made from the career alone, which has no roster.
   claim if succeeds {
-    Career(policy, worker) returns checked
+    check_career(policy, worker) returns checked
       and replay_career(policy, checked, on.day_number()).map(outcome => outcome.status) == result
   }
 
@@ -75,9 +75,7 @@ pub fn replay(policy: Policy, worker: Worker, on: time.Date) -> List<RoleStatus>
     every line in worker.roster { is_valid_line(policy, worker, line) }
   }
 
-  check_names(worker)
-  career = Career(policy, worker)
-  _ = check_roster(policy, career.jobs, worker.roster)  // Only a forecast uses it.
+  (career, _) = check_records(policy, worker)  // Only a forecast uses the roster.
   today = on.day_number()
   statuses = replay_career(policy, career, today).map(outcome => outcome.status)
   proof reports_do_no_harm(policy, worker, career, on, today, statuses)

@@ -3,11 +3,10 @@
 
 import time
 import ./career_rules { has_no_gaps }
-import ./careers { Career, Job, Work, end_of_calendar }
-import ./policy { Policy, Rank }
-import ./problems { Problem, max_shift_minutes }
-import ./records { RosterLine }
-import ./roster_rules { are_patterns_of, is_pattern_of, is_pattern_work, is_roster_work }
+import ./careers { Career, Work }
+import ./policy { Rank }
+import ./problems
+import ./roster_rules { is_pattern_work, is_roster_work }
 import ./waiting { Day, Span }
 
 // A roster's line that has been checked, with its names resolved.
@@ -21,41 +20,6 @@ pub data Pattern {
 
 // The library's callers may import it from here too.
 pub type LineFault = problems.LineFault
-
-pub fn check_roster(policy: Policy, jobs: [Job], lines: [RosterLine]) -> List<Pattern> {
-  claim if succeeds { are_patterns_of(policy, lines, jobs, result) }
-
-  var patterns = List<Pattern>()
-  for at, line in lines {
-    pattern = check_line(policy, jobs, line) catch fault {
-      fail Problem.bad_roster_line(at + 1, fault)
-    }
-
-    patterns.push(pattern)
-  }
-
-  patterns
-}
-
-fn check_line(policy: Policy, jobs: [Job], line: RosterLine) -> Pattern {
-  claim if succeeds { is_pattern_of(policy, line, jobs, result) }
-
-  job = jobs.find_where(job => job.name == line.role) else fail LineFault.unknown_role(line.role)
-  var worked_rank: Rank? = none
-  if line.grade is some(grade) {
-    worked_rank = policy.rank_of(grade) else fail LineFault.unknown_grade(grade)
-  }
-
-  if not 0 <= line.minutes <= max_shift_minutes { fail LineFault.impossible_minutes }
-  if line.every < 1 { fail LineFault.impossible_interval }
-
-  first = line.from.day_number()
-  last = (line.to else end_of_calendar).day_number()
-  if last < first { fail LineFault.ends_before_start }
-
-  days = Span { first, last }
-  Pattern { job, worked_rank, days, interval: line.every, minutes: u32(line.minutes) }
-}
 
 // Returns the shifts that the patterns give after `today`, up to and including `last_day`, with
 // each pattern's after those of the one before.
