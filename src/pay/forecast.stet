@@ -8,12 +8,12 @@ import ./checks { check_career, check_records }
 import ./forecast_rules {
   coming_steps, has_worked_roster, held_back_items, is_by_date, is_forecast_of,
 }
+import ./outcomes { Outcome }
 import ./policy { Policy }
 import ./records { Worker }
 import ./replay { replay_career }
 import ./roster { rostered_work }
 import ./roster_rules { is_valid_line }
-import ./rules { Outcome }
 import ./safeguards { forecast_does_no_harm, forecasts_do_no_harm }
 import ./status { Cutoff, NextStep, PayStep }
 

@@ -29,7 +29,7 @@ pub proof fn forecasts_do_no_harm(
         and are_sound(policy, worker, role, on, until, outcome.status.history)
     }
   } by {
-    status_is_sound(policy, worker, worked, started[at], on, until, last_day, outcome.status)
+    status_is_sound(policy, worker, worked, started[at], on, until, last_day, outcome)
   }
 
   prove every step in forecast.expected {
@@ -46,7 +46,7 @@ pub proof fn forecasts_do_no_harm(
     }
   } by {
     role = worker.roles[started[at]]
-    status_is_sound(policy, worker, worked, started[at], on, until, last_day, outcome.status)
+    status_is_sound(policy, worker, worked, started[at], on, until, last_day, outcome)
     misses_are_real(policy, role, worked, started[at], until, last_day, outcome)
   }
 }

@@ -3,11 +3,12 @@
 import time { Date, epoch_day }
 import ./careers { Career, Work }
 import ./forecast { ExpectedStep, Forecast, HeldBack }
+import ./outcomes { Outcome }
 import ./policy { Policy }
 import ./records { Worker }
 import ./roster { Pattern }
 import ./roster_rules { are_patterns_of, is_roster_work }
-import ./rules { Outcome, are_outcomes_of }
+import ./rules { are_outcomes_of }
 import ./status { NextStep }
 
 // Whether it's drawn from the true outcomes for `until`, on the career with the roster's shifts

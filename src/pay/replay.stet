@@ -6,15 +6,15 @@ import ./careers { Career, Job, Posting }
 import ./checks { check_career, check_records }
 import ./crediting { shift_credits }
 import ./hours { Credit, Ledger }
+import ./outcomes { MissedRaise, Outcome, Stint }
 import ./policy { Grade, Policy, Raise, Rate }
 import ./progression { Service, Standing }
 import ./promotion { Placement, place }
 import ./records { RosterLine, Worker }
 import ./roster_rules { is_valid_line }
 import ./rules {
-  MissedRaise, Outcome, Stint, are_outcomes_of, are_reported, are_stints_of, is_missed_raise,
-  is_next_step, is_outcome_of, is_report_of, is_ruled_out_rightly, is_service_of, is_stint_of,
-  started_jobs, sums_up,
+  are_outcomes_of, are_reported, are_stints_of, is_missed_raise, is_next_step, is_outcome_of,
+  is_report_of, is_ruled_out_rightly, is_service_of, is_stint_of, started_jobs, sums_up,
 }
 import ./safeguards { does_no_harm, has_distinct_roles, reports_do_no_harm }
 import ./status {
@@ -77,9 +77,9 @@ pub fn replay(policy: Policy, worker: Worker, on: time.Date) -> List<RoleStatus>
 
   (career, _) = check_records(policy, worker)  // Only a forecast uses the roster.
   today = on.day_number()
-  statuses = replay_career(policy, career, today).map(outcome => outcome.status)
-  proof reports_do_no_harm(policy, worker, career, on, today, statuses)
-  statuses
+  outcomes = replay_career(policy, career, today)
+  proof reports_do_no_harm(policy, worker, career, on, today, outcomes)
+  outcomes.map(outcome => outcome.status)
 }
 
 // Rule 12: a roster never earns real pay.

@@ -4,40 +4,27 @@
 import time { epoch_day }
 import ./careers { Career, Job, Posting }
 import ./crediting { owed_credits }
+import ./outcomes { MissedRaise, Outcome, Stint }
 import ./policy { Grade, Policy, Rate }
 import ./progression { Service, Standing }
 import ./promotion { Placement }
-import ./status { Cutoff, CutoffKind, NextStep, PayStep, RoleStatus }
+import ./status { CutoffKind, NextStep, PayStep, RoleStatus }
 import ./waiting { Day }
 
-// A role's time in one grade: what counted, how far it climbed, and how that's reported.
-pub data Stint {
-  service: Service,
-  standings: List<Standing>,
-  steps: List<PayStep>,  // one for each standing
-  next: NextStep?,
-  missed: MissedRaise?,
-}
-
-// A raise whose wait was over, but which still lacked something when the role left its grade.
-pub data MissedRaise { grade: Text, next: NextStep, cutoff: Cutoff }
-
-// What a replay finds of one role. Only a forecast shows the missed raises, earliest first.
-pub data Outcome { status: RoleStatus, missed: List<MissedRaise> }
-
-// Whether there's a true status for each job that has started by `today`, in order, and no other.
+// Whether the statuses are those of the career's true outcomes.
 pub spec fn is_report_of(
   policy: Policy,
   career: Career,
   today: time.DayNumber,
   statuses: [RoleStatus],
 ) -> Bool {
-  started = started_jobs(career.jobs, career.jobs.size, today)
-  statuses.size == started.size
-    and every at, status in statuses { is_status_of(policy, career, started[at], today, status) }
+  any outcomes: List<Outcome> {
+    are_outcomes_of(policy, career, today, outcomes)
+      and statuses == outcomes.map(outcome => outcome.status)
+  }
 }
 
-// The same, with the raises that each of those jobs has missed.
+// Whether there's a true outcome for each job that has started by `today`, in order, and no other.
 pub spec fn are_outcomes_of(
   policy: Policy,
   career: Career,
@@ -54,21 +41,8 @@ pub spec fn started_jobs(jobs: [Job], count: Int, today: time.DayNumber) -> [Int
   range_list(0, count).filter(at => jobs.get(at) is some(job) and job.days.first <= today)
 }
 
-// Whether the status is made of a true stint for each grade that the job has been in.
-pub spec fn is_status_of(
-  policy: Policy,
-  career: Career,
-  position: Int,
-  today: time.DayNumber,
-  status: RoleStatus,
-) -> Bool {
-  job = career.jobs.get(position) else return false
-  any stints: List<Stint> {
-    are_stints_of(policy, career, position, today, stints) and sums_up(job, stints, today, status)
-  }
-}
-
-// The same, with just the raises that those stints missed.
+// Whether its status is made of a true stint for each grade that the job has been in, and it has
+// just the raises that those stints missed.
 pub spec fn is_outcome_of(
   policy: Policy,
   career: Career,
@@ -104,7 +78,7 @@ pub spec fn are_stints_of(
 pub spec fn sums_up(job: Job, stints: [Stint], today: time.DayNumber, status: RoleStatus) -> Bool {
   latest = stints.last() else return false
   is_one_left_out = job.postings.get(stints.size) is some(posting) and posting.days.first <= today
-  has_its_outlook = if job.days.last < today {
+  has_its_next_step = if job.days.last < today {
     status.ended is some(last_day) and epoch_day(last_day) == job.days.last and status.next is none
   } else {
     status.ended is none and status.next == latest.next
@@ -114,7 +88,7 @@ pub spec fn sums_up(job: Job, stints: [Stint], today: time.DayNumber, status: Ro
     and status.role == job.name
     and status.history == stints.flat_map(stint => stint.steps)
     and status.history.last() == status.current
-    and has_its_outlook
+    and has_its_next_step
 }
 
 // Whether the stint is what the rules make of a posting by the end of `today`. `old_rate` is what

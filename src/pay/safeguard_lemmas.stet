@@ -36,11 +36,14 @@ proof fn status_is_sound(
   asked: Date,
   on: Date,
   today: time.DayNumber,
-  status: RoleStatus,
+  outcome: Outcome,
 ) {
+  spec status = outcome.status
+
   require today == epoch_day(on), position < worker.roles.size
   require is_grounded(policy, worker, asked, career),
-    is_status_of(policy, career, position, today, status)
+    is_outcome_of(policy, career, position, today, outcome)
+
   claim status.role == worker.roles[position].name
   claim are_sound(policy, worker, worker.roles[position], asked, on, status.history)
   claim if status.next is some(next) { is_honest(worker.roles[position], on, next) }

@@ -13,6 +13,7 @@ import ./forecast_rules {
   are_held_back, coming_steps, has_worked_roster, held_back_items, is_by_date,
 }
 import ./hours { Credit, completed_beforehand }
+import ./outcomes { Outcome, Stint }
 import ./policy { Grade, Policy, Raise, Rate }
 import ./progression { Service, Standing }
 import ./records { Promotion, Role, RosterLine, Worker }
@@ -20,8 +21,8 @@ import ./replay { replay }
 import ./roster { Pattern }
 import ./roster_rules { are_patterns_of, is_pattern_of, is_pattern_work, is_roster_work, is_worked }
 import ./rules {
-  Outcome, Stint, are_outcomes_of, are_stints_of, is_next_step, is_outcome_of, is_report_of,
-  is_service_of, is_status_of, is_stint_of, started_jobs, sums_up,
+  are_outcomes_of, are_stints_of, is_next_step, is_outcome_of, is_service_of, is_stint_of,
+  started_jobs, sums_up,
 }
 import ./status { Cutoff, NextStep, PayStep, RoleStatus }
 import ./waiting { anniversary }
@@ -281,14 +282,14 @@ pub proof fn reports_do_no_harm(
   career: Career,
   on: Date,
   today: time.DayNumber,
-  statuses: [RoleStatus],
+  outcomes: [Outcome],
 ) {
   require today == epoch_day(on)
-  require is_career_of(policy, worker, career), is_report_of(policy, career, today, statuses)
-  claim every status in statuses { does_no_harm(policy, worker, on, status) }
+  require is_career_of(policy, worker, career), are_outcomes_of(policy, career, today, outcomes)
+  claim every outcome in outcomes { does_no_harm(policy, worker, on, outcome.status) }
 
   started = started_jobs(career.jobs, career.jobs.size, today)
-  prove every at, status in statuses { does_no_harm(policy, worker, on, status) } by {
-    status_is_sound(policy, worker, career, started[at], on, on, today, status)
+  prove every at, outcome in outcomes { does_no_harm(policy, worker, on, outcome.status) } by {
+    status_is_sound(policy, worker, career, started[at], on, on, today, outcome)
   }
 }
