@@ -2,25 +2,24 @@
 
 import time
 import ./career_rules { is_career_of }
-import ./careers { Career, Job, Posting }
+import ./careers { Career, Posting }
 import ./checks { check_career, check_records }
 import ./crediting { shift_credits }
 import ./hours { Credit, Ledger }
+import ./next_steps { cutoff_of, missed_raise, next_step }
 import ./outcomes { MissedRaise, Outcome, Stint }
-import ./policy { Grade, Policy, Raise, Rate }
+import ./policy { Grade, Policy, Rate }
 import ./progression { Service, Standing }
 import ./promotion { Placement, place }
 import ./records { RosterLine, Worker }
 import ./roster_rules { is_valid_line }
 import ./rules {
-  are_outcomes_of, are_reported, are_stints_of, is_missed_raise, is_next_step, is_outcome_of,
-  is_report_of, is_ruled_out_rightly, is_service_of, is_stint_of, started_jobs, sums_up,
+  are_outcomes_of, are_reported, are_stints_of, is_outcome_of, is_report_of, is_service_of,
+  is_stint_of, started_jobs, sums_up,
 }
 import ./safeguards { does_no_harm, has_distinct_roles, reports_do_no_harm }
-import ./status {
-  Cutoff, CutoffKind, EarningShift, NextStep, PayStep, Reason, RoleStatus, RosteredShift, Source,
-}
-import ./waiting { Day, Pauses }
+import ./status { EarningShift, NextStep, PayStep, Reason, RoleStatus, RosteredShift, Source }
+import ./waiting { Pauses, date_of }
 
 // Returns the status of each role that has started, at the end of the day `on`. Fails with a
 // Problem if any of the records, even a later one, contradicts the others or the policy.
@@ -272,84 +271,3 @@ fn source_of(credit: Credit) -> Source {
     :prior_service => :prior_service
   }
 }
-
-// Returns none if the role stays in the posting's grade for good.
-fn cutoff_of(job: Job, posting: Posting) -> CutoffKind? {
-  if posting.days.last < job.days.last { return :promotion }
-  if job.has_end { :role_end } else { none }
-}
-
-// A raise is only due if it comes by `last_chance`, which is the day of any `cutoff`.
-fn next_step(
-  grade: Grade,
-  service: Service,
-  standing: Standing,
-  current_rate: Rate,
-  last_chance: time.DayNumber,
-  cutoff: CutoffKind?,
-  today: Day,
-) -> NextStep? {
-  // The hours still needed are the fewest that would complete the step's hours.
-  claim if result is some(next) and grade.raise_from(standing.step) is some(raise) {
-    next.minutes_counted == service.counted(standing, today + 1)
-      and next.minutes_needed == max(0, Int(raise.hours) * 60 - next.minutes_counted)
-  }
-
-  claim (result is none) == (standing.step >= grade.top_step())
-  claim is_next_step(grade, service, standing, current_rate, last_chance, today, result)
-  claim if result is some(next) { is_ruled_out_rightly(cutoff, last_chance, today, next) }
-
-  // With any other shifts and qualifications, a raise that's ruled out still isn't complete on any
-  // of the days that are left.
-  claim if result?.ruled_out_by is not none and grade.raise_from(standing.step) is some(raise) {
-    every other: Service {
-      keener = Service { ..service, ledger: other.ledger, qualified_since: other.qualified_since }
-      every day in today + 1..last_chance + 1 { not keener.is_complete(standing, raise, day) }
-    }
-  }
-
-  raise = try grade.raise_from(standing.step)
-  minutes_counted = service.ledger.minutes_before(today + 1) - standing.used_minutes
-  wait_ends = service.pauses.wait_end(standing.since, raise.months, service.role_starts)
-  due = service.due_day(standing, raise)
-  has_time = wait_ends is some(end) and max(end, today + 1) <= last_chance
-  NextStep {
-    step: standing.step + 1,
-    rate: max(current_rate, raise.rate),
-    minutes_counted,
-    minutes_needed: max(0, raise.minutes() - minutes_counted),
-    wait_ends: wait_ends.map(date_of),
-    missing_qualification: missing_qualification(service, raise),
-    due: if due is some(day) and day <= last_chance { date_of(day) } else { none },
-    ruled_out_by: if has_time {
-      none
-    } else {
-      cutoff.map(kind => Cutoff { kind, date: date_of(last_chance) })
-    },
-  }
-}
-
-// Returns the raise above `standing`, if its wait is over when the role leaves the grade.
-fn missed_raise(
-  grade: Grade,
-  service: Service,
-  standing: Standing,
-  current_rate: Rate,
-  last_chance: time.DayNumber,
-  kind: CutoffKind,
-) -> MissedRaise? {
-  claim is_missed_raise(grade, service, standing, current_rate, last_chance, kind, result)
-
-  // A shift on the day itself is too late, so the hours are those of the evening before.
-  next = try next_step(grade, service, standing, current_rate, last_chance, none, last_chance - 1)
-  cutoff = Cutoff { kind, date: date_of(last_chance) }
-  wait_ends = try next.wait_ends
-  if wait_ends <= cutoff.date { MissedRaise { grade: grade.name, next, cutoff } } else { none }
-}
-
-fn missing_qualification(service: Service, raise: Raise) -> Text? {
-  name = try raise.qualification
-  if service.qualified_since.has(name) { none } else { name }
-}
-
-fn date_of(day: time.DayNumber) -> time.Date { time.Date.from_day_number(day) }

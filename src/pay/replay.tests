@@ -1,6 +1,7 @@
 import ./fixtures { date, long_work, promotion, role, sample_policy, shift, worker }
-import ./policy { LeaveRule }
+import ./policy { LeaveRule, Raise }
 import ./records { Leave, PriorService, Qualification, Role, Shift }
+import ./status { Cutoff }
 
 fn status_on(on: Str, ann: Worker, rules: Policy = sample_policy()) -> RoleStatus {
   replay(rules, ann, date(on))[0]

@@ -241,6 +241,7 @@ spec fn names_its_credit(service: Service, standing: Standing, pay: PayStep) -> 
 }
 
 // Whether `next` is the step above `standing`, with just what it still needs at the end of `today`.
+// That's a Day because a raise that's missed on the calendar's first day asks about the one before.
 pub spec fn is_next_step(
   grade: Grade,
   service: Service,
@@ -279,7 +280,7 @@ pub spec fn is_next_step(
 pub spec fn is_ruled_out_rightly(
   cutoff: CutoffKind?,
   last_chance: time.DayNumber,
-  today: Day,
+  today: time.DayNumber,
   next: NextStep,
 ) -> Bool {
   is_too_late = next.wait_ends is not some(end) or last_chance < max(epoch_day(end), today + 1)

@@ -6,6 +6,8 @@ import ./policy { LeaveRule }
 // A date as a count of days. It has no range, since a wait can end after the calendar does.
 pub type Day = Int
 
+internal fn date_of(day: time.DayNumber) -> time.Date { time.Date.from_day_number(day) }
+
 // The days from `first` to `last`, including both.
 pub data Span { first: time.DayNumber, last: time.DayNumber } where first <= last
 
