@@ -55,7 +55,7 @@ fn role_section(worker: Str, role: RoleStatus, on: time.Date) -> Text {
     section.add(line("  {row}"))
   }
 
-  outlook = if role.ended is some(last_day) {
+  last_line = if role.ended is some(last_day) {
     "The role ended on {last_day}."
   } else if role.next is some(next) {
     describe_next(next, on)
@@ -63,7 +63,7 @@ fn role_section(worker: Str, role: RoleStatus, on: time.Date) -> Text {
     "This is the top of the grade."
   }
 
-  section + line("  {outlook}")
+  section + line("  {last_line}")
 }
 
 fn history_row(pay: PayStep) -> List<Text> {

@@ -15,6 +15,12 @@ pub spec fn is_career_of(policy: Policy, worker: Worker, career: Career) -> Bool
     and are_first_earned(worker.qualifications, career.qualified_since)
 }
 
+pub spec fn has_distinct_roles(worker: Worker) -> Bool {
+  every at, role in worker.roles {
+    every earlier in 0..at { worker.roles[earlier].name != role.name }
+  }
+}
+
 // Whether there's a job for each role, and no two have the same name.
 pub spec fn are_jobs_of(policy: Policy, roles: [Role], jobs: [Job]) -> Bool {
   jobs.size == roles.size and every at, job in jobs {

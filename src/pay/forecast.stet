@@ -14,7 +14,7 @@ import ./records { Worker }
 import ./replay { replay_career }
 import ./roster { rostered_work }
 import ./roster_rules { is_valid_line }
-import ./safeguards { forecast_does_no_harm, forecasts_do_no_harm }
+import ./safeguards { forecast_rules_imply_safeguards, is_harmless_forecast }
 import ./status { Cutoff, NextStep, PayStep }
 
 pub data Forecast {
@@ -61,7 +61,7 @@ pub fn forecast(policy: Policy, worker: Worker, on: time.Date, until: time.Date)
 
   // No step is one that a report couldn't hold, or is put down to a shift that won't be worked.
   // Whoever is held back can be told what they lack.
-  claim if succeeds { forecast_does_no_harm(policy, worker, on, until, result) }
+  claim if succeeds { is_harmless_forecast(policy, worker, on, until, result) }
 
   if not is_in_range(on, until) { fail OutOfRange {} }
 
@@ -73,15 +73,15 @@ pub fn forecast(policy: Policy, worker: Worker, on: time.Date, until: time.Date)
   spec recorded = career
   career.work.append(rostered_work(career, patterns, on.day_number(), last_day))
   outcomes = replay_career(policy, career, last_day)
-  outlook = Forecast {
+  answer = Forecast {
     expected: steps_after(worker.id, outcomes, on),
     held_back: outcomes.flat_map(outcome => held_back(worker.id, outcome, on, until)),
   }
 
-  proof forecasts_do_no_harm(
-    policy, worker, recorded, career, on, until, last_day, outcomes, outlook,
+  proof forecast_rules_imply_safeguards(
+    policy, worker, recorded, career, on, until, last_day, outcomes, answer,
   )
-  outlook
+  answer
 }
 
 // Joins several workers' forecasts. Within a day, and among those held back, they keep their order.

@@ -13,16 +13,16 @@ fn march(ann: Worker, rules: Policy = sample_policy()) -> Forecast {
   forecast(rules, ann, date("2025-02-28"), date("2025-03-31"))
 }
 
-fn steps_of(outlook: Forecast) -> List<Text> {
-  outlook.expected.map(step => "{step.pay.from} {step.role} {step.pay.grade}{step.pay.step}")
+fn steps_of(answer: Forecast) -> List<Text> {
+  answer.expected.map(step => "{step.pay.from} {step.role} {step.pay.grade}{step.pay.step}")
 }
 
 test "only the rostered shifts after the report's day count" {
-  outlook = march(rostered([daily()]))
-  expect steps_of(outlook) == ["2025-03-06 day A2"]
-  expect outlook.expected[0].pay.earned_by
+  answer = march(rostered([daily()]))
+  expect steps_of(answer) == ["2025-03-06 day A2"]
+  expect answer.expected[0].pay.earned_by
     == :roster(RosteredShift { role: "day", date: date("2025-03-05") })
-  expect outlook.held_back.map(held => held.role) == ["night"]
+  expect answer.held_back.map(held => held.role) == ["night"]
 }
 
 test "a line's last day can have a shift" {

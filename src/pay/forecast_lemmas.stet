@@ -1,9 +1,9 @@
-// The proof of `forecast_does_no_harm`, which builds on the one for reports.
+// The proof of `is_harmless_forecast`, which builds on the one for reports.
 
 part of safeguards
 
 // `worked` is the career with the roster's shifts, and `outcomes` are its own for `until`.
-pub proof fn forecasts_do_no_harm(
+pub proof fn forecast_rules_imply_safeguards(
   policy: Policy,
   worker: Worker,
   career: Career,
@@ -19,7 +19,7 @@ pub proof fn forecasts_do_no_harm(
   require are_outcomes_of(policy, worked, last_day, outcomes)
   require is_by_date(forecast.expected, coming_steps(worker.id, outcomes, on))
   require are_held_back(worker.id, outcomes, on, until, forecast.held_back)
-  claim forecast_does_no_harm(policy, worker, on, until, forecast)
+  claim is_harmless_forecast(policy, worker, on, until, forecast)
 
   roster_is_grounded(policy, worker, career, worked, on, until)
   started = started_jobs(worked.jobs, worked.jobs.size, last_day)
@@ -56,27 +56,27 @@ proof fn misses_are_real(
   role: Role,
   career: Career,
   position: Size,
-  on: Date,
+  until: Date,
   today: time.DayNumber,
   outcome: Outcome,
 ) {
-  require today == epoch_day(on), position < career.jobs.size
+  require today == epoch_day(until), position < career.jobs.size
   require is_job_of(policy, role, career.jobs[position])
   require is_outcome_of(policy, career, position, today, outcome)
-  claim every missed in outcome.missed { is_real_miss(role, on, missed.next, missed.cutoff) }
+  claim every missed in outcome.missed { is_real_miss(role, until, missed.next, missed.cutoff) }
 
   prove every stints: List<Stint> {
     if are_stints_of(policy, career, position, today, stints) {
       every stint in stints {
-        stint.missed is not some(missed) or is_real_miss(role, on, missed.next, missed.cutoff)
+        stint.missed is not some(missed) or is_real_miss(role, until, missed.next, missed.cutoff)
       }
     }
   } by {
     prove every at, stint in stints {
-      stint.missed is not some(missed) or is_real_miss(role, on, missed.next, missed.cutoff)
+      stint.missed is not some(missed) or is_real_miss(role, until, missed.next, missed.cutoff)
     } by {
       old_rate = if at == 0 { none } else { stints[at - 1].steps.last()?.rate }
-      miss_is_real(policy, role, career, position, at, old_rate, on, today, stint)
+      miss_is_real(policy, role, career, position, at, old_rate, until, today, stint)
     }
   }
 }
@@ -88,18 +88,18 @@ proof fn miss_is_real(
   position: Size,
   at: Size,
   old_rate: Rate?,
-  on: Date,
+  until: Date,
   today: time.DayNumber,
   stint: Stint,
 ) {
   spec job = career.jobs[position]
   spec posting = job.postings[at]
 
-  require today == epoch_day(on), position < career.jobs.size, is_job_of(policy, role, job)
+  require today == epoch_day(until), position < career.jobs.size, is_job_of(policy, role, job)
   require at < job.postings.size
   require is_stint_of(policy, career, position, posting, old_rate, today, stint)
 
-  claim if stint.missed is some(missed) { is_real_miss(role, on, missed.next, missed.cutoff) }
+  claim if stint.missed is some(missed) { is_real_miss(role, until, missed.next, missed.cutoff) }
 
   // A posting that ends before its job does is followed by a promotion.
   if job.postings.get(at + 1) is some(following) {

@@ -1,7 +1,7 @@
 // The library's entry point, which replays a worker's records into the status of each role.
 
 import time
-import ./career_rules { is_career_of }
+import ./career_rules { has_distinct_roles, is_career_of }
 import ./careers { Career, Posting }
 import ./checks { check_career, check_records }
 import ./crediting { shift_credits }
@@ -17,7 +17,7 @@ import ./rules {
   are_outcomes_of, are_reported, are_stints_of, is_outcome_of, is_report_of, is_service_of,
   is_stint_of, started_jobs, sums_up,
 }
-import ./safeguards { does_no_harm, has_distinct_roles, reports_do_no_harm }
+import ./safeguards { is_harmless_status, report_rules_imply_safeguards }
 import ./status { EarningShift, NextStep, PayStep, Reason, RoleStatus, RosteredShift, Source }
 import ./waiting { Pauses, date_of }
 
@@ -41,7 +41,7 @@ pub fn replay(policy: Policy, worker: Worker, on: time.Date) -> List<RoleStatus>
   // served, skips a qualification, departs from an agreed step for any other reason or names a
   // shift that didn't happen. No raise is held out that won't come.
   claim if succeeds {
-    every status in result { does_no_harm(policy, worker, on, status) }
+    every status in result { is_harmless_status(policy, worker, on, status) }
   }
 
   // A role's name says which one a status is for.
@@ -77,7 +77,7 @@ pub fn replay(policy: Policy, worker: Worker, on: time.Date) -> List<RoleStatus>
   (career, _) = check_records(policy, worker)  // Only a forecast uses the roster.
   today = on.day_number()
   outcomes = replay_career(policy, career, today)
-  proof reports_do_no_harm(policy, worker, career, on, today, outcomes)
+  proof report_rules_imply_safeguards(policy, worker, career, on, today, outcomes)
   outcomes.map(outcome => outcome.status)
 }
 

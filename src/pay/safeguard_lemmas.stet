@@ -1,16 +1,36 @@
-// The steps of `reports_do_no_harm`, from a status down to one credit.
+// The proof of `is_harmless_status`, from a status down to one credit.
 
 part of safeguards
 
-// Whether the career has the worker's roles and qualifications, and no work but their recorded
-// shifts and those that they're rostered for after `asked`.
-spec fn is_grounded(policy: Policy, worker: Worker, asked: Date, career: Career) -> Bool {
-  are_jobs_of(policy, worker.roles, career.jobs)
-    and are_first_earned(worker.qualifications, career.qualified_since)
-    and every work in career.work { is_real_work(worker, asked, career.jobs, work) }
+pub proof fn report_rules_imply_safeguards(
+  policy: Policy,
+  worker: Worker,
+  career: Career,
+  on: Date,
+  today: time.DayNumber,
+  outcomes: [Outcome],
+) {
+  require today == epoch_day(on)
+  require is_career_of(policy, worker, career), are_outcomes_of(policy, career, today, outcomes)
+  claim every outcome in outcomes { is_harmless_status(policy, worker, on, outcome.status) }
+
+  started = started_jobs(career.jobs, career.jobs.size, today)
+  prove every at, outcome in outcomes {
+    is_harmless_status(policy, worker, on, outcome.status)
+  } by {
+    status_is_sound(policy, worker, career, started[at], on, on, today, outcome)
+  }
 }
 
-spec fn is_real_work(worker: Worker, asked: Date, jobs: [Job], work: Work) -> Bool {
+// Whether the career has the worker's roles and qualifications, and no work but their recorded
+// shifts and those that they're rostered for after `on`.
+spec fn is_grounded(policy: Policy, worker: Worker, on: Date, career: Career) -> Bool {
+  are_jobs_of(policy, worker.roles, career.jobs)
+    and are_first_earned(worker.qualifications, career.qualified_since)
+    and every work in career.work { is_real_work(worker, on, career.jobs, work) }
+}
+
+spec fn is_real_work(worker: Worker, on: Date, jobs: [Job], work: Work) -> Bool {
   job = jobs.get(work.job) else return false
   match work.origin {
     :shift(id) => any shift in worker.shifts {
@@ -21,7 +41,7 @@ spec fn is_real_work(worker: Worker, asked: Date, jobs: [Job], work: Work) -> Bo
     }
     :roster(role) => any line in worker.roster {
       line.role == role == job.name
-        and will_be_worked(worker, line, asked, work.day)
+        and will_be_worked(worker, line, on, work.day)
         and line.minutes == work.minutes
     }
     :prior_service => false
@@ -33,30 +53,30 @@ proof fn status_is_sound(
   worker: Worker,
   career: Career,
   position: Size,
-  asked: Date,
   on: Date,
+  until: Date,
   today: time.DayNumber,
   outcome: Outcome,
 ) {
   spec status = outcome.status
 
-  require today == epoch_day(on), position < worker.roles.size
-  require is_grounded(policy, worker, asked, career),
+  require today == epoch_day(until), position < worker.roles.size
+  require is_grounded(policy, worker, on, career),
     is_outcome_of(policy, career, position, today, outcome)
 
   claim status.role == worker.roles[position].name
-  claim are_sound(policy, worker, worker.roles[position], asked, on, status.history)
-  claim if status.next is some(next) { is_honest(worker.roles[position], on, next) }
+  claim are_sound(policy, worker, worker.roles[position], on, until, status.history)
+  claim if status.next is some(next) { is_honest(worker.roles[position], until, next) }
 
   role = worker.roles[position]
   prove every stints: List<Stint> {
     if are_stints_of(policy, career, position, today, stints) {
-      are_sound(policy, worker, role, asked, on, stints.flat_map(stint => stint.steps))
+      are_sound(policy, worker, role, on, until, stints.flat_map(stint => stint.steps))
     }
   } by {
-    prove every at, stint in stints { are_sound(policy, worker, role, asked, on, stint.steps) } by {
+    prove every at, stint in stints { are_sound(policy, worker, role, on, until, stint.steps) } by {
       old_rate = if at == 0 { none } else { stints[at - 1].steps.last()?.rate }
-      stint_is_sound(policy, worker, career, position, at, old_rate, asked, on, today, stint)
+      stint_is_sound(policy, worker, career, position, at, old_rate, on, until, today, stint)
     }
   }
 
@@ -65,36 +85,36 @@ proof fn status_is_sound(
     if are_stints_of(policy, career, position, today, stints)
         and sums_up(job, stints, today, status)
         and status.next is some(next) {
-      is_honest(role, on, next)
+      is_honest(role, until, next)
     }
   } by {
     at = stints.size - 1
     old_rate = if at == 0 { none } else { stints[at - 1].steps.last()?.rate }
-    outlook_is_honest(policy, role, career, position, at, old_rate, on, today, stints[at])
+    next_step_is_honest(policy, role, career, position, at, old_rate, until, today, stints[at])
   }
 }
 
 // `at` is the posting that the job is in at the end of `today`.
-proof fn outlook_is_honest(
+proof fn next_step_is_honest(
   policy: Policy,
   role: Role,
   career: Career,
   position: Size,
   at: Size,
   old_rate: Rate?,
-  on: Date,
+  until: Date,
   today: time.DayNumber,
   stint: Stint,
 ) {
   spec job = career.jobs[position]
   spec posting = job.postings[at]
 
-  require today == epoch_day(on), position < career.jobs.size, is_job_of(policy, role, job)
+  require today == epoch_day(until), position < career.jobs.size, is_job_of(policy, role, job)
   require at < job.postings.size, posting.days.first <= today <= job.days.last
   require job.postings.get(at + 1) is not some(following) or following.days.first > today
   require is_stint_of(policy, career, position, posting, old_rate, today, stint)
 
-  claim if stint.next is some(next) { is_honest(role, on, next) }
+  claim if stint.next is some(next) { is_honest(role, until, next) }
 
   // The promotions up to this posting's have passed.
   prove every other in 0..at + 1 { job.postings[other].days.first <= today } by {
@@ -158,8 +178,8 @@ proof fn stint_is_sound(
   position: Size,
   at: Size,
   old_rate: Rate?,
-  asked: Date,
   on: Date,
+  until: Date,
   today: time.DayNumber,
   stint: Stint,
 ) {
@@ -167,12 +187,12 @@ proof fn stint_is_sound(
   spec posting = job.postings[at]
   spec role = worker.roles[position]
 
-  require today == epoch_day(on), is_grounded(policy, worker, asked, career)
+  require today == epoch_day(until), is_grounded(policy, worker, on, career)
   require position < career.jobs.size, at < job.postings.size, posting.days.first <= today
   require (old_rate is none) == (at == 0)
   require is_stint_of(policy, career, position, posting, old_rate, today, stint)
 
-  claim are_sound(policy, worker, role, asked, on, stint.steps)
+  claim are_sound(policy, worker, role, on, until, stint.steps)
 
   posting_fits_its_role(policy, role, job, at)
   last_day = min(today, min(job.days.last, posting.days.last + 1))
@@ -216,7 +236,7 @@ proof fn stint_is_sound(
 
   agreement_is_kept(policy, worker, career, position, at, old_rate, today, stint)
 
-  prove every n, pay in stint.steps { names_real_work(policy, worker, role, asked, pay) } by {
+  prove every n, pay in stint.steps { names_real_work(policy, worker, role, on, pay) } by {
     standing = stint.standings[n]
     if standing.earned_by is some(earning) {
       before = stint.standings[n - 1]

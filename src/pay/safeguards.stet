@@ -1,11 +1,16 @@
 // Things that a worker must never find in their report or their forecast. They're worded from the
 // records and the answer alone, and are proved from the definitions in rules.stet and the files
 // like it. So a mistake that got into both those and the code would still have to get past these.
+//
+// Here and in the lemmas, `on` is the report's day. `until` is the last day that's replayed, which
+// is a forecast's last day, or for a report is `on` again. `today` is `until` as a day number.
 
 part forecast_lemmas, safeguard_lemmas, wage_review
 
 import time { Date, date_of_epoch_day, epoch_day, month_length }
-import ./career_rules { are_first_earned, are_jobs_of, begins, go_upward, is_career_of, is_job_of }
+import ./career_rules {
+  are_first_earned, are_jobs_of, begins, go_upward, has_distinct_roles, is_career_of, is_job_of,
+}
 import ./careers { Career, Job, Posting, Work }
 import ./crediting { is_owed, owed_credits }
 import ./forecast { Forecast, HeldBack }
@@ -27,9 +32,14 @@ import ./rules {
 import ./status { Cutoff, NextStep, PayStep, RoleStatus }
 import ./waiting { anniversary }
 
-// Whether the status is for one of the worker's roles, and neither its steps nor its outlook does
-// them any harm.
-pub spec fn does_no_harm(policy: Policy, worker: Worker, on: Date, status: RoleStatus) -> Bool {
+// Whether the status is for one of the worker's roles, and neither its history nor its next step
+// does them any harm.
+pub spec fn is_harmless_status(
+  policy: Policy,
+  worker: Worker,
+  on: Date,
+  status: RoleStatus,
+) -> Bool {
   any role in worker.roles {
     role.name == status.role
       and are_sound(policy, worker, role, on, on, status.history)
@@ -39,7 +49,7 @@ pub spec fn does_no_harm(policy: Policy, worker: Worker, on: Date, status: RoleS
 
 // Whether each step of a forecast is still to come, and is as sound as one in a report. Nobody is
 // held back without cause.
-pub spec fn forecast_does_no_harm(
+pub spec fn is_harmless_forecast(
   policy: Policy,
   worker: Worker,
   on: Date,
@@ -70,23 +80,23 @@ spec fn lacks_something(next: NextStep) -> Bool {
   next.minutes_needed > 0 or next.missing_qualification is not none
 }
 
-// The steps are those up to `on`, with the roster worked after `asked`. A report has the same day
+// The steps are those up to `until`, with the roster worked after `on`. A report has the same day
 // for both, so none of its steps can be put down to a roster.
 spec fn are_sound(
   policy: Policy,
   worker: Worker,
   role: Role,
-  asked: Date,
   on: Date,
+  until: Date,
   steps: [PayStep],
 ) -> Bool {
   every pay in steps {
     keeps_its_minutes(policy, pay)
-      and is_in_time(role, on, pay)
+      and is_in_time(role, until, pay)
       and has_served_its_months(policy, role, pay)
       and skips_no_qualification(policy, worker, role, pay)
       and keeps_its_agreement(policy, worker, role, pay)
-      and names_real_work(policy, worker, role, asked, pay)
+      and names_real_work(policy, worker, role, on, pay)
   }
 }
 
@@ -95,9 +105,11 @@ spec fn keeps_its_minutes(policy: Policy, pay: PayStep) -> Bool {
   if policy.carry_over { pay.dropped_minutes == 0 } else { pay.carried_minutes == 0 }
 }
 
-// No step begins before the role does, after it has ended, or after the day of the report.
-spec fn is_in_time(role: Role, on: Date, pay: PayStep) -> Bool {
-  epoch_day(role.starts) <= epoch_day(pay.from) <= min(epoch_day(on), epoch_day(role.ends else on))
+// No step begins before the role does, after it has ended, or after the last day that's replayed.
+spec fn is_in_time(role: Role, until: Date, pay: PayStep) -> Bool {
+  epoch_day(role.starts)
+    <= epoch_day(pay.from)
+    <= min(epoch_day(until), epoch_day(role.ends else until))
 }
 
 // No raise is paid until the months in the role and those that were recognized add up to its wait.
@@ -173,14 +185,14 @@ spec fn names_real_work(
   policy: Policy,
   worker: Worker,
   role: Role,
-  asked: Date,
+  on: Date,
   pay: PayStep,
 ) -> Bool {
   match pay.earned_by {
     none => true
     some(:roster(named)) => any line in worker.roster {
       line.role == named.role
-        and will_be_worked(worker, line, asked, epoch_day(named.date))
+        and will_be_worked(worker, line, on, epoch_day(named.date))
         and epoch_day(named.date) < epoch_day(pay.from)
         and line.minutes > 0
         and (line.role == role.name or policy.roles_share_hours)
@@ -197,7 +209,7 @@ spec fn names_real_work(
 
 // A forecast never counts on a day that has passed or isn't on the line, or when the worker is out
 // of the role, away from it or already has a shift in it.
-spec fn will_be_worked(worker: Worker, line: RosterLine, asked: Date, day: Int) -> Bool {
+spec fn will_be_worked(worker: Worker, line: RosterLine, on: Date, day: Int) -> Bool {
   is_away = any leave in worker.unpaid_leave {
     epoch_day(leave.from) <= day <= epoch_day(leave.to)
       and (leave.role is none or leave.role == line.role)
@@ -211,7 +223,7 @@ spec fn will_be_worked(worker: Worker, line: RosterLine, asked: Date, day: Int) 
     role.name == line.role and is_between(role.starts, day, role.ends)
   }
 
-  day > epoch_day(asked)
+  day > epoch_day(on)
     and is_between(line.from, day, line.to)
     and line.every > 0
     and (day - epoch_day(line.from)) % line.every == 0
@@ -226,42 +238,42 @@ spec fn is_between(first: Date, day: Int, last: Date?) -> Bool {
 
 // A raise is never held out when the role ends or is promoted too soon for it. Nor is one written
 // off for anything but the role's next promotion, or else its last day.
-spec fn is_honest(role: Role, on: Date, next: NextStep) -> Bool {
+spec fn is_honest(role: Role, until: Date, next: NextStep) -> Bool {
   is_promoted_first = any promotion in role.promotions {
-    epoch_day(promotion.date) > epoch_day(on) and is_too_soon(promotion.date, on, next)
+    epoch_day(promotion.date) > epoch_day(until) and is_too_soon(promotion.date, until, next)
   }
 
   cutoff = next.ruled_out_by
     else return not is_promoted_first
-      and not (role.ends is some(last) and is_too_soon(last, on, next))
+      and not (role.ends is some(last) and is_too_soon(last, until, next))
 
   is_real = match cutoff.kind {
-    :promotion => is_next_promotion(role, on, cutoff.date)
+    :promotion => is_next_promotion(role, until, cutoff.date)
     :role_end => not is_promoted_first
       and role.ends is some(last)
       and epoch_day(last) == epoch_day(cutoff.date)
   }
 
-  is_real and is_too_soon(cutoff.date, on, next) and next.due is none
+  is_real and is_too_soon(cutoff.date, until, next) and next.due is none
 }
 
-// Whether the day is over by the time of the report, or comes before the wait ends.
-spec fn is_too_soon(day: Date, on: Date, next: NextStep) -> Bool {
+// Whether the day is over by the end of `until`, or comes before the wait ends.
+spec fn is_too_soon(day: Date, until: Date, next: NextStep) -> Bool {
   wait_ends = next.wait_ends else return true
-  epoch_day(day) <= epoch_day(on) or epoch_day(day) < epoch_day(wait_ends)
+  epoch_day(day) <= epoch_day(until) or epoch_day(day) < epoch_day(wait_ends)
 }
 
-spec fn is_next_promotion(role: Role, on: Date, day: Date) -> Bool {
-  epoch_day(day) > epoch_day(on)
+spec fn is_next_promotion(role: Role, until: Date, day: Date) -> Bool {
+  epoch_day(day) > epoch_day(until)
     and (any promotion in role.promotions { epoch_day(promotion.date) == epoch_day(day) })
     and every promotion in role.promotions {
-      not epoch_day(on) < epoch_day(promotion.date) < epoch_day(day)
+      not epoch_day(until) < epoch_day(promotion.date) < epoch_day(day)
     }
 }
 
 // A raise is only said to be missed at one of the role's promotions or its last day, when its wait
 // is over and it still lacks something.
-spec fn is_real_miss(role: Role, on: Date, next: NextStep, cutoff: Cutoff) -> Bool {
+spec fn is_real_miss(role: Role, until: Date, next: NextStep, cutoff: Cutoff) -> Bool {
   day = epoch_day(cutoff.date)
   is_real = match cutoff.kind {
     :promotion => any promotion in role.promotions { epoch_day(promotion.date) == day }
@@ -270,26 +282,8 @@ spec fn is_real_miss(role: Role, on: Date, next: NextStep, cutoff: Cutoff) -> Bo
 
   is_real
     and next.wait_ends is some(end)
-    and epoch_day(end) <= day <= epoch_day(on)
+    and epoch_day(end) <= day <= epoch_day(until)
     and lacks_something(next)
     and next.due is none
     and next.ruled_out_by is none
-}
-
-pub proof fn reports_do_no_harm(
-  policy: Policy,
-  worker: Worker,
-  career: Career,
-  on: Date,
-  today: time.DayNumber,
-  outcomes: [Outcome],
-) {
-  require today == epoch_day(on)
-  require is_career_of(policy, worker, career), are_outcomes_of(policy, career, today, outcomes)
-  claim every outcome in outcomes { does_no_harm(policy, worker, on, outcome.status) }
-
-  started = started_jobs(career.jobs, career.jobs.size, today)
-  prove every at, outcome in outcomes { does_no_harm(policy, worker, on, outcome.status) } by {
-    status_is_sound(policy, worker, career, started[at], on, on, today, outcome)
-  }
 }

@@ -54,12 +54,6 @@ spec fn enter_alike(promotion: Promotion, before: [PayStep], after: [PayStep]) -
   }
 }
 
-pub spec fn has_distinct_roles(worker: Worker) -> Bool {
-  every at, role in worker.roles {
-    every earlier in 0..at { worker.roles[earlier].name != role.name }
-  }
-}
-
 proof fn reports_land_alike(
   policy: Policy,
   reviewed: Policy,
@@ -69,8 +63,8 @@ proof fn reports_land_alike(
   after: [RoleStatus],
 ) {
   require ask_the_same(policy, reviewed), has_distinct_roles(worker)
-  require every status in before { does_no_harm(policy, worker, on, status) }
-  require every status in after { does_no_harm(reviewed, worker, on, status) }
+  require every status in before { is_harmless_status(policy, worker, on, status) }
+  require every status in after { is_harmless_status(reviewed, worker, on, status) }
 
   claim every role in worker.roles {
     every promotion in role.promotions {
