@@ -195,7 +195,33 @@ proof fn stint_is_sound(
   claim are_sound(policy, worker, role, on, until, stint.steps)
 
   posting_fits_its_role(policy, role, job, at)
-  last_day = min(today, min(job.days.last, posting.days.last + 1))
+  months_are_served(policy, worker, career, position, at, old_rate, today, stint)
+  qualifications_are_held(policy, worker, career, position, at, old_rate, today, stint)
+  agreement_is_kept(policy, worker, career, position, at, old_rate, today, stint)
+  named_work_is_real(policy, worker, career, position, at, old_rate, on, today, stint)
+}
+
+proof fn months_are_served(
+  policy: Policy,
+  worker: Worker,
+  career: Career,
+  position: Size,
+  at: Size,
+  old_rate: Rate?,
+  today: time.DayNumber,
+  stint: Stint,
+) {
+  spec job = career.jobs[position]
+  spec posting = job.postings[at]
+  spec role = worker.roles[position]
+
+  require position < career.jobs.size, position < worker.roles.size, at < job.postings.size
+  require is_job_of(policy, role, job), (old_rate is none) == (at == 0)
+  require is_stint_of(policy, career, position, posting, old_rate, today, stint)
+
+  claim every pay in stint.steps { has_served_its_months(policy, role, pay) }
+
+  posting_fits_its_role(policy, role, job, at)
   grade = policy.grades[posting.rank]
 
   // A wait can't be over before it begins, so no step is older than the one below it.
@@ -214,7 +240,30 @@ proof fn stint_is_sound(
       wait_is_served(role, before.since, raise.months, pay.from)
     }
   }
+}
 
+proof fn qualifications_are_held(
+  policy: Policy,
+  worker: Worker,
+  career: Career,
+  position: Size,
+  at: Size,
+  old_rate: Rate?,
+  today: time.DayNumber,
+  stint: Stint,
+) {
+  spec job = career.jobs[position]
+  spec posting = job.postings[at]
+  spec role = worker.roles[position]
+
+  require position < career.jobs.size, position < worker.roles.size, at < job.postings.size
+  require is_job_of(policy, role, job), (old_rate is none) == (at == 0)
+  require are_first_earned(worker.qualifications, career.qualified_since)
+  require is_stint_of(policy, career, position, posting, old_rate, today, stint)
+
+  claim every pay in stint.steps { skips_no_qualification(policy, worker, role, pay) }
+
+  grade = policy.grades[posting.rank]
   given_step = if at == 0 { role.step } else { 1 }
 
   // The entry skips no qualification, and each raise needs that of the one step that it climbs.
@@ -233,9 +282,33 @@ proof fn stint_is_sound(
   prove every n, pay in stint.steps { skips_no_qualification(policy, worker, role, pay) } by {
     qualifications_add_up(worker, grade, given_step, stint.steps, n)
   }
+}
 
-  agreement_is_kept(policy, worker, career, position, at, old_rate, today, stint)
+proof fn named_work_is_real(
+  policy: Policy,
+  worker: Worker,
+  career: Career,
+  position: Size,
+  at: Size,
+  old_rate: Rate?,
+  on: Date,
+  today: time.DayNumber,
+  stint: Stint,
+) {
+  spec job = career.jobs[position]
+  spec posting = job.postings[at]
+  spec role = worker.roles[position]
 
+  require position < career.jobs.size, position < worker.roles.size, at < job.postings.size
+  require is_job_of(policy, role, job), (old_rate is none) == (at == 0)
+  require is_grounded(policy, worker, on, career)
+  require is_stint_of(policy, career, position, posting, old_rate, today, stint)
+
+  claim every pay in stint.steps { names_real_work(policy, worker, role, on, pay) }
+
+  posting_fits_its_role(policy, role, job, at)
+  last_day = min(today, min(job.days.last, posting.days.last + 1))
+  grade = policy.grades[posting.rank]
   prove every n, pay in stint.steps { names_real_work(policy, worker, role, on, pay) } by {
     standing = stint.standings[n]
     if standing.earned_by is some(earning) {
