@@ -55,7 +55,7 @@ fn asking_no_qualification(rules: Policy, grade_name: Str) -> Policy {
   Policy { ..rules, grades }
 }
 
-// Rule 16: a promotion is lowered if it would land higher in a grade that asked for no
+// Rule 16 in NOTES.md: a promotion is lowered if it would land higher in a grade that asked for no
 // qualification. Returns how many were.
 fn check_promotions(seed: u64) -> Int {
   ForecastCase { rules, worker, until, .. } = random_forecast_case(seed)

@@ -13,6 +13,9 @@ grep -qF '"kind": "prior_service"' report.json
 "$PROGRAM" "$demo/policy.json" "$demo/workers.json" --on 2025-08-31 --until 2026-02-28 > forecast
 diff "$demo/forecast.txt" forecast
 
+# README.md shows every line of both.
+if grep -hvxFf "$demo/../README.md" report forecast; then exit 1; fi
+
 # A report that can't be written is a failure.
 if [ -c /dev/full ]; then
   code=0

@@ -15,7 +15,7 @@ spec fn goes_to(policy: Policy, work: Work, rank: Rank) -> Bool {
   }
 }
 
-// Rule 5 in full: whether a shift is owed to the job at position `job` during `posting`.
+// Rule 5 in NOTES.md: whether a shift is owed to the job at position `job` during `posting`.
 pub spec fn is_owed(policy: Policy, work: Work, job: Size, posting: Posting) -> Bool {
   if work.day > posting.days.last or not goes_to(policy, work, posting.rank) { return false }
 

@@ -81,7 +81,7 @@ pub fn replay(policy: Policy, worker: Worker, on: time.Date) -> List<RoleStatus>
   outcomes.map(outcome => outcome.status)
 }
 
-// Rule 12: a roster never earns real pay.
+// Rule 12 in NOTES.md: a roster never earns real pay.
 pub proof fn reports_ignore_rosters(
   policy: Policy,
   worker: Worker,

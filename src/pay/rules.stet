@@ -179,7 +179,8 @@ spec fn is_entry(
   }
 }
 
-// Rules 1, 2 and 4: each raise is the one that the service grants next, and none is missed.
+// Rules 1, 2 and 4 in NOTES.md: each raise is the one that the service grants next, and none is
+// missed.
 spec fn is_climb(
   grade: Grade,
   carry_over: Bool,
@@ -288,8 +289,8 @@ pub spec fn is_ruled_out_rightly(
   is_too_late and cutoff == named.kind and epoch_day(named.date) == last_chance
 }
 
-// Rule 15: whether a role that leaves its grade on `last_chance` misses a raise just when its wait
-// is over, and needs what it did as that day began.
+// Rule 15 in NOTES.md: whether a role that leaves its grade on `last_chance` misses a raise just
+// when its wait is over, and needs what it did as that day began.
 pub spec fn is_missed_raise(
   grade: Grade,
   service: Service,

@@ -1,4 +1,4 @@
-// Rule 13: a wage review never moves a promotion that has an agreed step.
+// Rule 13 in NOTES.md: a wage review never moves a promotion that has an agreed step.
 
 part of safeguards
 

@@ -203,7 +203,7 @@ pub fn Pauses.wait_end(
   time.DayNumber.of(end)
 }
 
-// Rule 6, for any pauses that `Pauses.new` returns.
+// Rule 6 in NOTES.md, for any pauses that `Pauses.new` returns.
 pub proof fn leave_costs_at_most_its_days(
   pauses: Pauses,
   leave: [Span],
