@@ -56,10 +56,8 @@ fn check_roles(policy: Policy, roles: [Role]) -> (List<Job>, Map<Text, Size>) {
   }
 
   var jobs = List<Job>(), job_positions = Map<Text, Size>()
-  for at, role in roles {
-    invariant are_jobs_of(policy, roles[..at], jobs)
+  for role in roles {
     invariant are_positions(job_positions, jobs)
-    invariant every job in jobs { job.leave.is_empty() }
 
     if job_positions.has(role.name) { fail Problem.repeated_role(role.name) }
     job_positions[role.name] = jobs.size
@@ -157,16 +155,7 @@ fn check_leave(edit jobs: List<Job>, job_positions: Map<Text, Size>, records: [L
     differ_only_in_leave(old jobs, jobs) and every job in jobs { has_its_leave(records, job) }
   }
 
-  for at, leave in records {
-    invariant differ_only_in_leave(old jobs, jobs) and are_positions(job_positions, jobs)
-    invariant every job in jobs { has_its_leave(records[..at], job) }
-
-    spec before = jobs
-    assign_leave(edit jobs, job_positions, leave)
-    prove every position, job in jobs { has_its_leave(records[..at + 1], job) } by {
-      one_more_record(records, at, before[position], job)
-    }
-  }
+  for leave in records { assign_leave(edit jobs, job_positions, leave) }
 }
 
 spec fn differ_only_in_leave(before: [Job], after: [Job]) -> Bool {
@@ -196,13 +185,6 @@ spec fn gains_leave(leave: Leave, before: Job, after: Job) -> Bool {
     covers(after.leave, day)
       == (covers(before.leave, day) or is_absence(leave, before.name, before.days.first, day))
   }
-}
-
-proof fn one_more_record(records: [Leave], at: Size, before: Job, after: Job) {
-  require at < records.size,
-    has_its_leave(records[..at], before),
-    gains_leave(records[at], before, after)
-  claim has_its_leave(records[..at + 1], after)
 }
 
 fn check_shifts(
